@@ -1,0 +1,28 @@
+// One team's side of the score sheet.
+import ./events { Excess, Refusal }
+import ./rules { Athlete, LineupRules, find_repeat }
+
+pub type Squad {
+  pub readonly roster: List<Athlete>,
+  // This is empty until the starting lineup is reported.
+  pub readonly lineup: List<Athlete> = [],
+}
+
+pub fn Squad.new(roster: [Athlete]) -> Squad { Squad { roster } }
+
+pub fn Squad.numbers(self) -> List<Int> { @lineup.map(athlete => athlete.number) }
+
+// Replaces the whole lineup, so that swaps which only fit the cap together are judged together.
+pub fn Squad.field(edit self, numbers: [Int], limits: LineupRules) fails Refusal {
+  if not limits.min_players <= numbers.size <= limits.max_players { fail :wrong_lineup_size }
+  if find_repeat(numbers) is some(number) { fail :named_twice(number) }
+  for number in numbers {
+    if not @roster.any(athlete => athlete.number == number) { fail :not_on_roster(number) }
+  }
+
+  lineup = @roster.filter(athlete => numbers.has(athlete.number))
+  total = lineup.sum(athlete => Int(athlete.half_points))
+  cap = Int(limits.cap) + lineup.sum(athlete => Int(athlete.allowance))
+  if total > cap { fail :over_cap(Excess { total, cap }) }
+  @lineup = lineup
+}

@@ -1,0 +1,20 @@
+import ../rugby { Game }
+import ../src/events { Event, Lineup }
+import ../src/rules { Athlete, LineupRules, Rules, Team }
+
+pub const circuit = Rules { lineup: LineupRules { cap: 16, min_players: 3, max_players: 4 } }
+
+// Numbers 1 to 7 have that many half points. Number 8 is a 2.0 with an allowance of 0.5.
+pub const roster: List<Athlete> = List.filled_by(7, i => Athlete {
+  number: i + 1,
+  half_points: u8(i + 1),
+}) + [Athlete { number: 8, half_points: 4, allowance: 1 }]
+
+pub fn lineup(team: Team, numbers: [Int]) -> Event { :substitution(Lineup { team, numbers }) }
+
+// Both teams start with 1, 2, 6 and 7, who total exactly 8.0.
+pub fn ready_game(rules: Rules = circuit) -> Game {
+  var game = Game(rules, roster, roster)
+  for team in Team.all { _ = game.report(lineup(team, [1, 2, 6, 7])) }
+  game
+}
