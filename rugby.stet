@@ -1,7 +1,7 @@
 // The scoring table's logic for a game of wheelchair rugby. The scoreboard program keeps the
 // buttons, the displays and the real time, and this library tells it what to sound, release or
 // refuse.
-import ./src/board { Board }
+import ./src/board { Board, Update }
 import ./src/events { Event, Refusal }
 import ./src/play { Play }
 import ./src/rules { Athlete, BadSetup, Rules }
@@ -13,8 +13,25 @@ export fn Game.new(rules: Rules, home: [Athlete], away: [Athlete]) -> Game fails
   Game { play: Play(rules, home, away) }
 }
 
-// Enters an event.
-export fn Game.report(edit self, event: Event) fails Refusal { @play.apply(event) }
+// The time that was given is before the game's own, which is `now`.
+pub data TimeWentBack { now: Int }
+
+// Tells the game the time, in milliseconds on any steady clock that isn't negative. Call it as
+// often as the displays need, and just before each report.
+export fn Game.advance(edit self, now: Int) -> Update fails TimeWentBack {
+  if now < @play.clocks.now { fail TimeWentBack { now: @play.clocks.now } }
+
+  before = @play
+  horns = @play.advance(now)
+  Update { ..Update.between(before, @play), horns }
+}
+
+// Enters an event, at the time that `advance` was last given.
+export fn Game.report(edit self, event: Event) -> Update fails Refusal {
+  before = @play
+  @play.apply(event)
+  Update.between(before, @play)
+}
 
 export fn Game.board(self) -> Board { Board.of(@play) }
 

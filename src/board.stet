@@ -1,19 +1,67 @@
 // What the library tells the scoreboard.
+import ./clocks { Expiry, Millis, Phase }
 import ./play { Play }
 import ./rules { Team }
 
+pub type ClockName = game | shot
+
+pub data Reading { clock: ClockName, left_ms: Millis, is_running: Bool }
+
 pub data TeamBoard {
+  score: Int,
   // Shirt numbers in roster order, including any players in the penalty box.
   lineup: List<Int>,
 }
 
 // Everything that a display might show.
-pub data Board { home: TeamBoard, away: TeamBoard }
+pub data Board {
+  phase: Phase,
+  // The team that the shot clock is counting for.
+  possession: Team?,
+  clocks: List<Reading>,
+  home: TeamBoard,
+  away: TeamBoard,
+}
+
+// What the table has to do after a call.
+pub data Update {
+  phase: Phase,
+  // Each clock that has started, stopped or changed its time.
+  clocks: List<Reading>,
+  // The horns to sound now, earliest first.
+  horns: List<Expiry> = [],
+}
 
 pub fn Board.of(play: Play) -> Board {
-  Board { home: team_board(play, :home), away: team_board(play, :away) }
+  Board {
+    phase: play.clocks.phase,
+    possession: play.possession,
+    clocks: readings(play),
+    home: team_board(play, :home),
+    away: team_board(play, :away),
+  }
+}
+
+// An update is the difference between two states, so it can't disagree with the board.
+pub fn Update.between(before: Play, after: Play) -> Update {
+  shown = readings(before)
+  Update {
+    phase: after.clocks.phase,
+    clocks: readings(after).filter(clock => not shown.has(clock)),
+  }
 }
 
 fn team_board(play: Play, team: Team) -> TeamBoard {
-  TeamBoard { lineup: play.squad(team).numbers() }
+  squad = play.squad(team)
+  TeamBoard { score: squad.score, lineup: squad.numbers() }
+}
+
+fn readings(play: Play) -> List<Reading> {
+  clocks = play.clocks
+  is_live = clocks.phase is :live
+  [reading(:game, clocks.game_left, is_live), reading(:shot, clocks.shot_left, is_live)]
+}
+
+fn reading(clock: ClockName, left_ms: Millis, may_run: Bool) -> Reading {
+  Reading { clock, left_ms, is_running: may_run and left_ms > 0 }
 }

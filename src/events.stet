@@ -5,13 +5,28 @@ import ./rules { Team }
 pub data Lineup { team: Team, numbers: List<Int> }
 
 pub type Event =
+  // The team has put the ball in play, so the clocks start.
+  | inbound(Team)
+  // The team has won the ball, or been given it anew, and gets a full shot clock.
+  | possession(Team)
+  // Stops the clocks, if the ball is live.
+  | whistle
+  // The team has scored. This stops the clocks too.
+  | goal(Team)
   // A team's starting lineup, or its whole lineup after any number of swaps.
   | substitution(Lineup)
 
 // Both numbers are in half points, and `cap` includes the lineup's allowances.
 pub data Excess { total: Int, cap: Int }
 
-pub type Refusal = over_cap(Excess) | wrong_lineup_size | not_on_roster(Int) | named_twice(Int)
+pub type Refusal =
+  | over_cap(Excess)
+  | wrong_lineup_size
+  | not_on_roster(Int)
+  | named_twice(Int)
+  | no_lineup(Team)
+  | ball_is_live
+  | period_is_over
 
 Refusal is Shown {
   fn text(self) -> Text {
@@ -21,6 +36,9 @@ Refusal is Shown {
       :wrong_lineup_size => "the lineup has too many or too few players"
       :not_on_roster(number) => "number {number} isn't on the roster"
       :named_twice(number) => "number {number} is named twice"
+      :no_lineup(team) => "the {team.name} team has no lineup yet"
+      :ball_is_live => "the ball is live"
+      :period_is_over => "the period is over"
     }
   }
 }

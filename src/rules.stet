@@ -18,10 +18,10 @@ pub data LineupRules {
   max_players: u8,
 }
 
-pub data Rules { lineup: LineupRules }
+pub data Rules { lineup: LineupRules, period_ms: u32, shot_clock_ms: u32 }
 
 // Why a game can't be set up.
-pub type BadSetup = impossible_lineup_size | shared_number(Player)
+pub type BadSetup = impossible_lineup_size | zero_length | shared_number(Player)
 
 // An athlete, by team and shirt number.
 pub data Player { team: Team, number: Int }
@@ -30,6 +30,7 @@ BadSetup is Shown {
   fn text(self) -> Text {
     match self {
       :impossible_lineup_size => "min_players has to be from 1 to max_players"
+      :zero_length => "a period or the shot clock has no length"
       :shared_number(player) => "two {player.team.name} athletes have the number {player.number}"
     }
   }
@@ -37,6 +38,7 @@ BadSetup is Shown {
 
 pub fn Rules.check(self) fails BadSetup {
   if not 1 <= @lineup.min_players <= @lineup.max_players { fail :impossible_lineup_size }
+  if @period_ms == 0 or @shot_clock_ms == 0 { fail :zero_length }
 }
 
 pub fn check_roster(team: Team, roster: [Athlete]) fails BadSetup {

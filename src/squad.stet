@@ -6,6 +6,7 @@ pub type Squad {
   pub readonly roster: List<Athlete>,
   // This is empty until the starting lineup is reported.
   pub readonly lineup: List<Athlete> = [],
+  pub readonly score: Int = 0,
 }
 
 pub fn Squad.new(roster: [Athlete]) -> Squad { Squad { roster } }
@@ -26,3 +27,5 @@ pub fn Squad.field(edit self, numbers: [Int], limits: LineupRules) fails Refusal
   if total > cap { fail :over_cap(Excess { total, cap }) }
   @lineup = lineup
 }
+
+pub fn Squad.add_goal(edit self) { @score += 1 }

@@ -1,8 +1,14 @@
 import ../rugby { Game }
+import ../src/board { ClockName, Update }
+import ../src/clocks { Horn }
 import ../src/events { Event, Lineup }
 import ../src/rules { Athlete, LineupRules, Rules, Team }
 
-pub const circuit = Rules { lineup: LineupRules { cap: 16, min_players: 3, max_players: 4 } }
+pub const circuit = Rules {
+  lineup: LineupRules { cap: 16, min_players: 3, max_players: 4 },
+  period_ms: 480_000,
+  shot_clock_ms: 40_000,
+}
 
 // Numbers 1 to 7 have that many half points. Number 8 is a 2.0 with an allowance of 0.5.
 pub const roster: List<Athlete> = List.filled_by(7, i => Athlete {
@@ -17,4 +23,25 @@ pub fn ready_game(rules: Rules = circuit) -> Game {
   var game = Game(rules, roster, roster)
   for team in Team.all { _ = game.report(lineup(team, [1, 2, 6, 7])) }
   game
+}
+
+// Moves to the time `at`, and reports the event then.
+pub fn enter(edit game: Game, at: Int, event: Event) -> Update {
+  _ = game.advance(at)
+  game.report(event)
+}
+
+// A game in which the home team put the ball in play at time 0.
+pub fn live_game(rules: Rules = circuit) -> Game {
+  var game = ready_game(rules)
+  _ = game.report(:inbound(:home))
+  game
+}
+
+pub fn left(game: Game, clock: ClockName) -> Int? {
+  game.board().clocks.first_where(reading => reading.clock == clock)?.left_ms
+}
+
+pub fn horns(update: Update) -> List<(Horn, Int)> {
+  update.horns.map(expiry => (expiry.horn, Int(expiry.at)))
 }

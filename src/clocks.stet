@@ -1,0 +1,69 @@
+// The clocks of a game, which the phase of play starts and stops.
+
+// A number of milliseconds. As a time, it's on the caller's own scale.
+pub type Millis = Int where it >= 0
+
+pub type Phase =
+  // The ball is dead, and no clock runs.
+  | stopped
+  // The game and shot clocks run.
+  | live
+
+pub type Horn = period | shot
+
+// A clock ran out at `at`, having last been started or set at `started_at`.
+pub data Expiry { horn: Horn, started_at: Millis, at: Millis }
+
+pub type Clocks {
+  pub readonly now: Millis = 0,
+  pub readonly phase: Phase = :stopped,
+  pub readonly game_left: Millis,
+  pub readonly shot_left: Millis,
+  phase_started_at: Millis = 0,
+  shot_set_at: Millis = 0,
+}
+
+pub fn Clocks.new(period: Millis, shot: Millis) -> Clocks {
+  Clocks { game_left: period, shot_left: shot }
+}
+
+pub fn Clocks.enter(edit self, phase: Phase) {
+  @phase = phase
+  @phase_started_at = @now
+}
+
+pub fn Clocks.set_shot(edit self, left: Millis) {
+  @shot_left = left
+  @shot_set_at = @now
+}
+
+// Runs live play up to `until`, or to the end of the period if that comes first.
+pub fn Clocks.run_play(edit self, until: Millis) -> List<Expiry> {
+  require @phase is :live, until >= @now
+
+  played = min(until - @now, @game_left)
+  var expiries = List<Expiry>()
+
+  // If both clocks run out together, the period is over and there was no violation.
+  if 0 < @shot_left <= played and @shot_left < @game_left {
+    started_at = max(@phase_started_at, @shot_set_at)
+    expiries.push(Expiry { horn: :shot, started_at, at: @now + @shot_left })
+  }
+
+  @now += played
+  @game_left -= played
+  @shot_left -= min(played, @shot_left)
+  if @game_left == 0 {
+    expiries.push(Expiry { horn: :period, started_at: @phase_started_at, at: @now })
+    @enter(:stopped)
+  }
+
+  expiries
+}
+
+// Lets time pass while the ball is dead.
+pub fn Clocks.wait(edit self, until: Millis) {
+  require until >= @now
+
+  @now = until
+}
