@@ -3,7 +3,7 @@ import ./clocks { Expiry, Millis, Phase }
 import ./play { Play }
 import ./rules { Team }
 
-pub type ClockName = game | shot
+pub type ClockName = game | shot | interval
 
 pub data Reading { clock: ClockName, left_ms: Millis, is_running: Bool }
 
@@ -15,6 +15,8 @@ pub data TeamBoard {
 
 // Everything that a display might show.
 pub data Board {
+  // This counts from 1, and overtime carries on the count.
+  period: Int,
   phase: Phase,
   // The team that the shot clock is counting for.
   possession: Team?,
@@ -34,6 +36,7 @@ pub data Update {
 
 pub fn Board.of(play: Play) -> Board {
   Board {
+    period: play.period,
     phase: play.clocks.phase,
     possession: play.possession,
     clocks: readings(play),
@@ -59,7 +62,11 @@ fn team_board(play: Play, team: Team) -> TeamBoard {
 fn readings(play: Play) -> List<Reading> {
   clocks = play.clocks
   is_live = clocks.phase is :live
-  [reading(:game, clocks.game_left, is_live), reading(:shot, clocks.shot_left, is_live)]
+  [
+    reading(:game, clocks.game_left, is_live),
+    reading(:shot, clocks.shot_left, is_live),
+    reading(:interval, clocks.pause_left, true),
+  ]
 }
 
 fn reading(clock: ClockName, left_ms: Millis, may_run: Bool) -> Reading {

@@ -8,8 +8,11 @@ pub type Phase =
   | stopped
   // The game and shot clocks run.
   | live
+  // A period has ended, and the next hasn't been set up.
+  | interval
+  | over
 
-pub type Horn = period | shot
+pub type Horn = period | shot | interval
 
 // A clock ran out at `at`, having last been started or set at `started_at`.
 pub data Expiry { horn: Horn, started_at: Millis, at: Millis }
@@ -19,6 +22,8 @@ pub type Clocks {
   pub readonly phase: Phase = :stopped,
   pub readonly game_left: Millis,
   pub readonly shot_left: Millis,
+  // What's left of the interval, and 0 in any other phase.
+  pub readonly pause_left: Millis = 0,
   phase_started_at: Millis = 0,
   shot_set_at: Millis = 0,
 }
@@ -27,9 +32,15 @@ pub fn Clocks.new(period: Millis, shot: Millis) -> Clocks {
   Clocks { game_left: period, shot_left: shot }
 }
 
-pub fn Clocks.enter(edit self, phase: Phase) {
+pub fn Clocks.enter(edit self, phase: Phase, pause: Millis = 0) {
   @phase = phase
+  @pause_left = pause
   @phase_started_at = @now
+}
+
+pub fn Clocks.set_up_period(edit self, length: Millis) {
+  @game_left = length
+  @enter(:stopped)
 }
 
 pub fn Clocks.set_shot(edit self, left: Millis) {
@@ -55,15 +66,18 @@ pub fn Clocks.run_play(edit self, until: Millis) -> List<Expiry> {
   @shot_left -= min(played, @shot_left)
   if @game_left == 0 {
     expiries.push(Expiry { horn: :period, started_at: @phase_started_at, at: @now })
-    @enter(:stopped)
   }
 
   expiries
 }
 
 // Lets time pass while the ball is dead.
-pub fn Clocks.wait(edit self, until: Millis) {
+pub fn Clocks.wait(edit self, until: Millis) -> Expiry? {
   require until >= @now
 
+  waited = min(until - @now, @pause_left)
+  expiry = Expiry { horn: :interval, started_at: @phase_started_at, at: @now + waited }
+  @pause_left -= waited
   @now = until
+  if waited > 0 and @pause_left == 0 { expiry } else { none }
 }

@@ -15,6 +15,8 @@ pub type Event =
   | goal(Team)
   // A team's starting lineup, or its whole lineup after any number of swaps.
   | substitution(Lineup)
+  // Ends the interval, and sets the clocks for the next period.
+  | next_period
 
 // Both numbers are in half points, and `cap` includes the lineup's allowances.
 pub data Excess { total: Int, cap: Int }
@@ -27,6 +29,8 @@ pub type Refusal =
   | no_lineup(Team)
   | ball_is_live
   | period_is_over
+  | period_is_not_over
+  | game_is_over
 
 Refusal is Shown {
   fn text(self) -> Text {
@@ -39,6 +43,8 @@ Refusal is Shown {
       :no_lineup(team) => "the {team.name} team has no lineup yet"
       :ball_is_live => "the ball is live"
       :period_is_over => "the period is over"
+      :period_is_not_over => "the period isn't over"
+      :game_is_over => "the game is over"
     }
   }
 }

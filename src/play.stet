@@ -1,5 +1,5 @@
 // The state of a game at one moment, and what time and each event do to it.
-import ./clocks { Clocks, Expiry, Millis }
+import ./clocks { Clocks, Expiry, Millis, Phase }
 import ./events { Event, Lineup, Refusal }
 import ./rules { Athlete, BadSetup, Rules, Team, check_roster }
 import ./squad { Squad }
@@ -9,6 +9,7 @@ pub type Play {
   pub readonly home: Squad,
   pub readonly away: Squad,
   pub readonly clocks: Clocks,
+  pub readonly period: Int = 1,
   // The team that the shot clock is counting for.
   pub readonly possession: Team? = none,
 }
@@ -30,25 +31,51 @@ pub fn Play.advance(edit self, now: Millis) -> List<Expiry> {
   require now >= @clocks.now
 
   var expiries = List<Expiry>()
-  if @clocks.phase is :live { expiries = @clocks.run_play(now) }
-  @clocks.wait(now)
+  if @clocks.phase is :live {
+    expiries = @clocks.run_play(now)
+    if @clocks.game_left == 0 { @end_period() }
+  }
+
+  if @clocks.wait(now) is some(expiry) { expiries.push(expiry) }
   expiries
+}
+
+// Begins the interval or ends the game, unless the right one of those has been done already.
+fn Play.end_period(edit self) {
+  if @rules.ends_after(@period, is_level: @home.score == @away.score) {
+    @clocks.enter(:over)
+  } else if @clocks.phase is not :interval {
+    @clocks.enter(:interval, @rules.interval_after(@period))
+  }
+}
+
+// Says why an event makes no sense in a phase, if it doesn't. A whistle or a goal is taken at any
+// time, since one that came just before a horn is entered just after it.
+table phase_refusal(event: Event, phase: Phase) -> Refusal? {
+  :whistle or :goal(_)            | _         => none
+  _                               | :over     => :game_is_over
+  :next_period                    | :interval => none
+  :next_period                    | _         => :period_is_not_over
+  :inbound(_) or :possession(_)   | :interval => :period_is_over
+  :inbound(_) or :substitution(_) | :live     => :ball_is_live
+  _                               | _         => none
 }
 
 // Each event is checked before it changes anything.
 pub fn Play.apply(edit self, event: Event) fails Refusal {
+  if phase_refusal(event, @clocks.phase) is some(refusal) { fail refusal }
+
   match event {
     :inbound(team) => @inbound(team)
     :possession(team) => @reset_shot_clock(team)
     :whistle => @stop_play()
     :goal(team) => @score_goal(team)
     :substitution(lineup) => @substitute(lineup)
+    :next_period => @set_up_next_period()
   }
 }
 
 fn Play.inbound(edit self, team: Team) fails Refusal {
-  if @clocks.phase is :live { fail :ball_is_live }
-  if @clocks.game_left == 0 { fail :period_is_over }
   if @home.lineup.is_empty() { fail :no_lineup(:home) }
   if @away.lineup.is_empty() { fail :no_lineup(:away) }
 
@@ -69,11 +96,18 @@ fn Play.score_goal(edit self, team: Team) {
   @stop_play()
   @squad(team).add_goal()
   @reset_shot_clock(none)
+
+  // A goal that's entered after the horn may decide the game, or level it.
+  if @clocks.game_left == 0 { @end_period() }
 }
 
 fn Play.substitute(edit self, lineup: Lineup) fails Refusal {
-  if @clocks.phase is :live { fail :ball_is_live }
-
   limits = @rules.lineup
   @squad(lineup.team).field(lineup.numbers, limits)
+}
+
+fn Play.set_up_next_period(edit self) {
+  @period += 1
+  @clocks.set_up_period(@rules.length_of(@period))
+  @reset_shot_clock(none)
 }

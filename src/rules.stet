@@ -18,10 +18,21 @@ pub data LineupRules {
   max_players: u8,
 }
 
-pub data Rules { lineup: LineupRules, period_ms: u32, shot_clock_ms: u32 }
+pub data Rules {
+  lineup: LineupRules,
+  periods: u8,
+  period_ms: u32,
+  // The length of each extra period while the score is level, or 0 if a draw stands.
+  overtime_ms: u32,
+  // The time between periods, or 0 if it isn't timed.
+  interval_ms: u32,
+  // The same, in the middle of an even number of periods.
+  halftime_ms: u32,
+  shot_clock_ms: u32,
+}
 
 // Why a game can't be set up.
-pub type BadSetup = impossible_lineup_size | zero_length | shared_number(Player)
+pub type BadSetup = impossible_lineup_size | no_periods | zero_length | shared_number(Player)
 
 // An athlete, by team and shirt number.
 pub data Player { team: Team, number: Int }
@@ -30,6 +41,7 @@ BadSetup is Shown {
   fn text(self) -> Text {
     match self {
       :impossible_lineup_size => "min_players has to be from 1 to max_players"
+      :no_periods => "a game needs at least one period"
       :zero_length => "a period or the shot clock has no length"
       :shared_number(player) => "two {player.team.name} athletes have the number {player.number}"
     }
@@ -38,7 +50,21 @@ BadSetup is Shown {
 
 pub fn Rules.check(self) fails BadSetup {
   if not 1 <= @lineup.min_players <= @lineup.max_players { fail :impossible_lineup_size }
+  if @periods == 0 { fail :no_periods }
   if @period_ms == 0 or @shot_clock_ms == 0 { fail :zero_length }
+}
+
+// Periods are counted from 1, and overtime carries on the count.
+pub fn Rules.length_of(self, period: Int) -> u32 {
+  if period <= @periods { @period_ms } else { @overtime_ms }
+}
+
+pub fn Rules.interval_after(self, period: Int) -> u32 {
+  if @periods % 2 == 0 and period == @periods / 2 { @halftime_ms } else { @interval_ms }
+}
+
+pub fn Rules.ends_after(self, period: Int, is_level: Bool) -> Bool {
+  period >= @periods and (not is_level or @overtime_ms == 0)
 }
 
 pub fn check_roster(team: Team, roster: [Athlete]) fails BadSetup {

@@ -6,7 +6,11 @@ import ../src/rules { Athlete, LineupRules, Rules, Team }
 
 pub const circuit = Rules {
   lineup: LineupRules { cap: 16, min_players: 3, max_players: 4 },
+  periods: 4,
   period_ms: 480_000,
+  overtime_ms: 180_000,
+  interval_ms: 120_000,
+  halftime_ms: 300_000,
   shot_clock_ms: 40_000,
 }
 
