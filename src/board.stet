@@ -3,7 +3,7 @@ import ./clocks { Expiry, Millis, Phase }
 import ./play { Play }
 import ./rules { Team }
 
-pub type ClockName = game | shot | interval
+pub type ClockName = game | shot | timeout | interval
 
 pub data Reading { clock: ClockName, left_ms: Millis, is_running: Bool }
 
@@ -11,6 +11,8 @@ pub data TeamBoard {
   score: Int,
   // Shirt numbers in roster order, including any players in the penalty box.
   lineup: List<Int>,
+  // How many are left of each kind in the rules.
+  timeouts_left: List<Int>,
 }
 
 // Everything that a display might show.
@@ -56,7 +58,8 @@ pub fn Update.between(before: Play, after: Play) -> Update {
 
 fn team_board(play: Play, team: Team) -> TeamBoard {
   squad = play.squad(team)
-  TeamBoard { score: squad.score, lineup: squad.numbers() }
+  timeouts_left = List.filled_by(play.rules.timeouts.size, kind => play.timeouts_left(team, kind))
+  TeamBoard { score: squad.score, lineup: squad.numbers(), timeouts_left }
 }
 
 fn readings(play: Play) -> List<Reading> {
@@ -65,7 +68,8 @@ fn readings(play: Play) -> List<Reading> {
   [
     reading(:game, clocks.game_left, is_live),
     reading(:shot, clocks.shot_left, is_live),
-    reading(:interval, clocks.pause_left, true),
+    reading(:timeout, if clocks.phase is :timeout { clocks.pause_left } else { 0 }, true),
+    reading(:interval, if clocks.phase is :interval { clocks.pause_left } else { 0 }, true),
   ]
 }
 

@@ -8,11 +8,12 @@ pub type Phase =
   | stopped
   // The game and shot clocks run.
   | live
+  | timeout
   // A period has ended, and the next hasn't been set up.
   | interval
   | over
 
-pub type Horn = period | shot | interval
+pub type Horn = period | shot | timeout | interval
 
 // A clock ran out at `at`, having last been started or set at `started_at`.
 pub data Expiry { horn: Horn, started_at: Millis, at: Millis }
@@ -22,7 +23,7 @@ pub type Clocks {
   pub readonly phase: Phase = :stopped,
   pub readonly game_left: Millis,
   pub readonly shot_left: Millis,
-  // What's left of the interval, and 0 in any other phase.
+  // What's left of the timeout or the interval, and 0 in any other phase.
   pub readonly pause_left: Millis = 0,
   phase_started_at: Millis = 0,
   shot_set_at: Millis = 0,
@@ -76,8 +77,12 @@ pub fn Clocks.wait(edit self, until: Millis) -> Expiry? {
   require until >= @now
 
   waited = min(until - @now, @pause_left)
-  expiry = Expiry { horn: :interval, started_at: @phase_started_at, at: @now + waited }
+  horn = if @phase is :timeout { Horn.timeout } else { Horn.interval }
+  expiry = Expiry { horn, started_at: @phase_started_at, at: @now + waited }
   @pause_left -= waited
   @now = until
-  if waited > 0 and @pause_left == 0 { expiry } else { none }
+  if waited == 0 or @pause_left > 0 { return none }
+
+  if @phase is :timeout { @phase = :stopped }
+  expiry
 }

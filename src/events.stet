@@ -4,6 +4,9 @@ import ./rules { Team }
 // Everyone who is to be in a team's lineup, including any who are in the penalty box.
 pub data Lineup { team: Team, numbers: List<Int> }
 
+// `kind` is a position in the rules' `timeouts`.
+pub data Timeout { team: Team, kind: Int }
+
 pub type Event =
   // The team has put the ball in play, so the clocks start.
   | inbound(Team)
@@ -13,6 +16,8 @@ pub type Event =
   | whistle
   // The team has scored. This stops the clocks too.
   | goal(Team)
+  // Stops play and starts the timeout's clock. An inbound ends it early.
+  | timeout(Timeout)
   // A team's starting lineup, or its whole lineup after any number of swaps.
   | substitution(Lineup)
   // Ends the interval, and sets the clocks for the next period.
@@ -31,6 +36,9 @@ pub type Refusal =
   | period_is_over
   | period_is_not_over
   | game_is_over
+  | unknown_kind(Int)
+  | no_timeouts_left
+  | timeout_is_running
 
 Refusal is Shown {
   fn text(self) -> Text {
@@ -45,6 +53,9 @@ Refusal is Shown {
       :period_is_over => "the period is over"
       :period_is_not_over => "the period isn't over"
       :game_is_over => "the game is over"
+      :unknown_kind(kind) => "the rules have no kind {kind}"
+      :no_timeouts_left => "the team has no timeouts of that kind left"
+      :timeout_is_running => "a timeout is running already"
     }
   }
 }

@@ -1,6 +1,6 @@
 // The state of a game at one moment, and what time and each event do to it.
 import ./clocks { Clocks, Expiry, Millis, Phase }
-import ./events { Event, Lineup, Refusal }
+import ./events { Event, Lineup, Refusal, Timeout }
 import ./rules { Athlete, BadSetup, Rules, Team, check_roster }
 import ./squad { Squad }
 
@@ -24,6 +24,14 @@ pub fn Play.new(rules: Rules, home: [Athlete], away: [Athlete]) -> Play fails Ba
 
 pub fn Play.squad(self, team: Team) -> edit Squad {
   if team is :home { @home } else { @away }
+}
+
+pub fn Play.timeouts_left(self, team: Team, kind: Size) -> Int {
+  require kind < @rules.timeouts.size
+
+  rule = @rules.timeouts[kind]
+  overtimes = max(@period - Int(@rules.periods), 0)
+  Int(rule.per_game) + Int(rule.per_overtime) * overtimes - @squad(team).timeouts_used(kind)
 }
 
 // Lets time pass, and returns the clocks that ran out, earliest first.
@@ -58,6 +66,8 @@ table phase_refusal(event: Event, phase: Phase) -> Refusal? {
   :next_period                    | _         => :period_is_not_over
   :inbound(_) or :possession(_)   | :interval => :period_is_over
   :inbound(_) or :substitution(_) | :live     => :ball_is_live
+  :timeout(_)                     | :interval => :period_is_over
+  :timeout(_)                     | :timeout  => :timeout_is_running
   _                               | _         => none
 }
 
@@ -70,6 +80,7 @@ pub fn Play.apply(edit self, event: Event) fails Refusal {
     :possession(team) => @reset_shot_clock(team)
     :whistle => @stop_play()
     :goal(team) => @score_goal(team)
+    :timeout(timeout) => @take_timeout(timeout)
     :substitution(lineup) => @substitute(lineup)
     :next_period => @set_up_next_period()
   }
@@ -99,6 +110,20 @@ fn Play.score_goal(edit self, team: Team) {
 
   // A goal that's entered after the horn may decide the game, or level it.
   if @clocks.game_left == 0 { @end_period() }
+}
+
+fn Play.take_timeout(edit self, timeout: Timeout) fails Refusal {
+  Timeout { team, kind } = timeout
+  if not 0 <= kind < @rules.timeouts.size { fail :unknown_kind(kind) }
+  if @timeouts_left(team, kind) <= 0 { fail :no_timeouts_left }
+
+  @clocks.enter(:timeout, @rules.timeouts[kind].length_ms)
+  @squad(team).use_timeout(kind)
+
+  // A timeout doesn't save a team whose shot clock has already run out.
+  if @possession == team and 0 < @clocks.shot_left < @rules.shot_floor_ms {
+    @clocks.set_shot(@rules.shot_floor_ms)
+  }
 }
 
 fn Play.substitute(edit self, lineup: Lineup) fails Refusal {

@@ -18,6 +18,13 @@ pub data LineupRules {
   max_players: u8,
 }
 
+pub data TimeoutRule {
+  length_ms: u32,
+  per_game: u8,
+  // How many more each team gets at the start of each overtime.
+  per_overtime: u8 = 0,
+}
+
 pub data Rules {
   lineup: LineupRules,
   periods: u8,
@@ -29,10 +36,19 @@ pub data Rules {
   // The same, in the middle of an even number of periods.
   halftime_ms: u32,
   shot_clock_ms: u32,
+  // A team that takes a timeout with less than this on its shot clock has it raised to this.
+  shot_floor_ms: u32,
+  // The kinds of timeout. An event names one by its position here.
+  timeouts: List<TimeoutRule>,
 }
 
 // Why a game can't be set up.
-pub type BadSetup = impossible_lineup_size | no_periods | zero_length | shared_number(Player)
+pub type BadSetup =
+  | impossible_lineup_size
+  | no_periods
+  | zero_length
+  | floor_over_shot_clock
+  | shared_number(Player)
 
 // An athlete, by team and shirt number.
 pub data Player { team: Team, number: Int }
@@ -42,7 +58,8 @@ BadSetup is Shown {
     match self {
       :impossible_lineup_size => "min_players has to be from 1 to max_players"
       :no_periods => "a game needs at least one period"
-      :zero_length => "a period or the shot clock has no length"
+      :zero_length => "a period, a timeout or the shot clock has no length"
+      :floor_over_shot_clock => "shot_floor_ms is more than shot_clock_ms"
       :shared_number(player) => "two {player.team.name} athletes have the number {player.number}"
     }
   }
@@ -52,6 +69,8 @@ pub fn Rules.check(self) fails BadSetup {
   if not 1 <= @lineup.min_players <= @lineup.max_players { fail :impossible_lineup_size }
   if @periods == 0 { fail :no_periods }
   if @period_ms == 0 or @shot_clock_ms == 0 { fail :zero_length }
+  if @timeouts.any(rule => rule.length_ms == 0) { fail :zero_length }
+  if @shot_floor_ms > @shot_clock_ms { fail :floor_over_shot_clock }
 }
 
 // Periods are counted from 1, and overtime carries on the count.

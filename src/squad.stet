@@ -7,6 +7,8 @@ pub type Squad {
   // This is empty until the starting lineup is reported.
   pub readonly lineup: List<Athlete> = [],
   pub readonly score: Int = 0,
+  // The kind of each timeout that the team has taken.
+  timeouts_taken: List<Int> = [],
 }
 
 pub fn Squad.new(roster: [Athlete]) -> Squad { Squad { roster } }
@@ -29,3 +31,9 @@ pub fn Squad.field(edit self, numbers: [Int], limits: LineupRules) fails Refusal
 }
 
 pub fn Squad.add_goal(edit self) { @score += 1 }
+
+pub fn Squad.timeouts_used(self, kind: Int) -> Size {
+  @timeouts_taken.count(taken => taken == kind)
+}
+
+pub fn Squad.use_timeout(edit self, kind: Int) { @timeouts_taken.push(kind) }

@@ -1,8 +1,8 @@
 import ../rugby { Game }
 import ../src/board { ClockName, Update }
 import ../src/clocks { Horn }
-import ../src/events { Event, Lineup }
-import ../src/rules { Athlete, LineupRules, Rules, Team }
+import ../src/events { Event, Lineup, Timeout }
+import ../src/rules { Athlete, LineupRules, Rules, Team, TimeoutRule }
 
 pub const circuit = Rules {
   lineup: LineupRules { cap: 16, min_players: 3, max_players: 4 },
@@ -12,6 +12,11 @@ pub const circuit = Rules {
   interval_ms: 120_000,
   halftime_ms: 300_000,
   shot_clock_ms: 40_000,
+  shot_floor_ms: 15_000,
+  timeouts: [
+    TimeoutRule { length_ms: 30_000, per_game: 4, per_overtime: 1 },
+    TimeoutRule { length_ms: 60_000, per_game: 2 },
+  ],
 }
 
 // Numbers 1 to 7 have that many half points. Number 8 is a 2.0 with an allowance of 0.5.
@@ -21,6 +26,8 @@ pub const roster: List<Athlete> = List.filled_by(7, i => Athlete {
 }) + [Athlete { number: 8, half_points: 4, allowance: 1 }]
 
 pub fn lineup(team: Team, numbers: [Int]) -> Event { :substitution(Lineup { team, numbers }) }
+
+pub fn timeout(team: Team, kind: Int = 0) -> Event { :timeout(Timeout { team, kind }) }
 
 // Both teams start with 1, 2, 6 and 7, who total exactly 8.0.
 pub fn ready_game(rules: Rules = circuit) -> Game {
