@@ -1,9 +1,15 @@
 // What the library tells the scoreboard.
 import ./clocks { Expiry, Millis, Phase }
 import ./play { Play }
-import ./rules { Team }
+import ./rules { Player, Team }
 
-pub type ClockName = game | shot | timeout | interval
+pub type ClockName =
+  | game
+  | shot
+  | timeout
+  | interval
+  // There's one for each player in the box, which shows the time of all their penalties.
+  | penalty(Player)
 
 pub data Reading { clock: ClockName, left_ms: Millis, is_running: Bool }
 
@@ -34,6 +40,10 @@ pub data Update {
   clocks: List<Reading>,
   // The horns to sound now, earliest first.
   horns: List<Expiry> = [],
+  // The players to let out of the penalty box. Their clocks are gone.
+  released: List<Player>,
+  // The players to send to it.
+  confined: List<Player>,
 }
 
 pub fn Board.of(play: Play) -> Board {
@@ -53,6 +63,8 @@ pub fn Update.between(before: Play, after: Play) -> Update {
   Update {
     phase: after.clocks.phase,
     clocks: readings(after).filter(clock => not shown.has(clock)),
+    released: before.box.players().filter(player => not after.box.holds(player)),
+    confined: after.box.players().filter(player => not before.box.holds(player)),
   }
 }
 
@@ -65,12 +77,18 @@ fn team_board(play: Play, team: Team) -> TeamBoard {
 fn readings(play: Play) -> List<Reading> {
   clocks = play.clocks
   is_live = clocks.phase is :live
-  [
+  var shown: List<Reading> = [
     reading(:game, clocks.game_left, is_live),
     reading(:shot, clocks.shot_left, is_live),
     reading(:timeout, if clocks.phase is :timeout { clocks.pause_left } else { 0 }, true),
     reading(:interval, if clocks.phase is :interval { clocks.pause_left } else { 0 }, true),
   ]
+
+  for player in play.box.players() {
+    shown.push(reading(:penalty(player), play.box.time_left(player), is_live))
+  }
+
+  shown
 }
 
 fn reading(clock: ClockName, left_ms: Millis, may_run: Bool) -> Reading {

@@ -1,11 +1,14 @@
 // What the table reports, and why a report may be refused.
-import ./rules { Team }
+import ./rules { Player, Team }
 
 // Everyone who is to be in a team's lineup, including any who are in the penalty box.
 pub data Lineup { team: Team, numbers: List<Int> }
 
 // `kind` is a position in the rules' `timeouts`.
 pub data Timeout { team: Team, kind: Int }
+
+// `kind` is a position in the rules' `penalties`.
+pub data Foul { player: Player, kind: Int }
 
 pub type Event =
   // The team has put the ball in play, so the clocks start.
@@ -16,6 +19,8 @@ pub type Event =
   | whistle
   // The team has scored. This stops the clocks too.
   | goal(Team)
+  // Stops play and sends a player to the box, or adds to the time of one who is there.
+  | penalty(Foul)
   // Stops play and starts the timeout's clock. An inbound ends it early.
   | timeout(Timeout)
   // A team's starting lineup, or its whole lineup after any number of swaps.
@@ -31,6 +36,9 @@ pub type Refusal =
   | wrong_lineup_size
   | not_on_roster(Int)
   | named_twice(Int)
+  // The lineup leaves out this player, who has a penalty to serve.
+  | in_penalty_box(Int)
+  | not_in_lineup(Int)
   | no_lineup(Team)
   | ball_is_live
   | period_is_over
@@ -48,6 +56,8 @@ Refusal is Shown {
       :wrong_lineup_size => "the lineup has too many or too few players"
       :not_on_roster(number) => "number {number} isn't on the roster"
       :named_twice(number) => "number {number} is named twice"
+      :in_penalty_box(number) => "number {number} is in the penalty box, and can't be replaced"
+      :not_in_lineup(number) => "number {number} isn't in the lineup"
       :no_lineup(team) => "the {team.name} team has no lineup yet"
       :ball_is_live => "the ball is live"
       :period_is_over => "the period is over"

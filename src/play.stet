@@ -1,6 +1,7 @@
 // The state of a game at one moment, and what time and each event do to it.
 import ./clocks { Clocks, Expiry, Millis, Phase }
-import ./events { Event, Lineup, Refusal, Timeout }
+import ./events { Event, Foul, Lineup, Refusal, Timeout }
+import ./penalty_box { PenaltyBox }
 import ./rules { Athlete, BadSetup, Rules, Team, check_roster }
 import ./squad { Squad }
 
@@ -9,6 +10,7 @@ pub type Play {
   pub readonly home: Squad,
   pub readonly away: Squad,
   pub readonly clocks: Clocks,
+  pub readonly box: PenaltyBox = PenaltyBox(),
   pub readonly period: Int = 1,
   // The team that the shot clock is counting for.
   pub readonly possession: Team? = none,
@@ -40,7 +42,9 @@ pub fn Play.advance(edit self, now: Millis) -> List<Expiry> {
 
   var expiries = List<Expiry>()
   if @clocks.phase is :live {
+    game_left = @clocks.game_left
     expiries = @clocks.run_play(now)
+    @box.serve(game_left - @clocks.game_left)
     if @clocks.game_left == 0 { @end_period() }
   }
 
@@ -80,6 +84,7 @@ pub fn Play.apply(edit self, event: Event) fails Refusal {
     :possession(team) => @reset_shot_clock(team)
     :whistle => @stop_play()
     :goal(team) => @score_goal(team)
+    :penalty(foul) => @penalize(foul)
     :timeout(timeout) => @take_timeout(timeout)
     :substitution(lineup) => @substitute(lineup)
     :next_period => @set_up_next_period()
@@ -106,10 +111,23 @@ fn Play.stop_play(edit self) {
 fn Play.score_goal(edit self, team: Team) {
   @stop_play()
   @squad(team).add_goal()
+  @box.concede_goal(team.opponent(), @rules.goal_releases)
   @reset_shot_clock(none)
 
   // A goal that's entered after the horn may decide the game, or level it.
   if @clocks.game_left == 0 { @end_period() }
+}
+
+fn Play.penalize(edit self, foul: Foul) fails Refusal {
+  Foul { player, kind } = foul
+  rule = @rules.penalties.get(kind) else fail :unknown_kind(kind)
+  if not @squad(player.team).numbers().has(player.number) { fail :not_in_lineup(player.number) }
+
+  @stop_play()
+  @box.add(player, rule)
+  if rule.resets_shot_clock and @possession == player.team.opponent() {
+    @clocks.set_shot(@rules.shot_clock_ms)
+  }
 }
 
 fn Play.take_timeout(edit self, timeout: Timeout) fails Refusal {
@@ -127,6 +145,14 @@ fn Play.take_timeout(edit self, timeout: Timeout) fails Refusal {
 }
 
 fn Play.substitute(edit self, lineup: Lineup) fails Refusal {
+  // A penalized player's points still count, so a team can't swap them for room under the cap.
+  for penalty in @box.penalties {
+    player = penalty.player
+    if player.team == lineup.team and not lineup.numbers.has(player.number) {
+      fail :in_penalty_box(player.number)
+    }
+  }
+
   limits = @rules.lineup
   @squad(lineup.team).field(lineup.numbers, limits)
 }

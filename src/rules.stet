@@ -2,6 +2,13 @@
 
 pub type Team = home | away
 
+pub fn Team.opponent(self) -> Team {
+  if self is :home { :away } else { :home }
+}
+
+// An athlete, by team and shirt number.
+pub data Player { team: Team, number: Int }
+
 // Points are counted in halves, so an athlete who is classified 2.5 has 5 `half_points`.
 pub data Athlete {
   number: Int,
@@ -25,6 +32,22 @@ pub data TimeoutRule {
   per_overtime: u8 = 0,
 }
 
+pub data PenaltyRule {
+  length_ms: u32,
+  // If this is false, the penalty is served in full whatever is scored.
+  ends_on_goal: Bool,
+  // Whether the other team gets a full shot clock, if it has the ball.
+  resets_shot_clock: Bool = false,
+}
+
+// Whose penalty a goal ends. The choice is among the penalties that the conceding team is serving
+// and that say `ends_on_goal`.
+pub type ReleaseRule =
+  | nobody
+  | first_penalized
+  // A tie goes to the penalty that was given first.
+  | least_time_left
+
 pub data Rules {
   lineup: LineupRules,
   periods: u8,
@@ -40,6 +63,9 @@ pub data Rules {
   shot_floor_ms: u32,
   // The kinds of timeout. An event names one by its position here.
   timeouts: List<TimeoutRule>,
+  // The kinds of penalty, which are named in the same way.
+  penalties: List<PenaltyRule>,
+  goal_releases: ReleaseRule,
 }
 
 // Why a game can't be set up.
@@ -50,15 +76,12 @@ pub type BadSetup =
   | floor_over_shot_clock
   | shared_number(Player)
 
-// An athlete, by team and shirt number.
-pub data Player { team: Team, number: Int }
-
 BadSetup is Shown {
   fn text(self) -> Text {
     match self {
       :impossible_lineup_size => "min_players has to be from 1 to max_players"
       :no_periods => "a game needs at least one period"
-      :zero_length => "a period, a timeout or the shot clock has no length"
+      :zero_length => "a period, a timeout, a penalty or the shot clock has no length"
       :floor_over_shot_clock => "shot_floor_ms is more than shot_clock_ms"
       :shared_number(player) => "two {player.team.name} athletes have the number {player.number}"
     }
@@ -70,6 +93,7 @@ pub fn Rules.check(self) fails BadSetup {
   if @periods == 0 { fail :no_periods }
   if @period_ms == 0 or @shot_clock_ms == 0 { fail :zero_length }
   if @timeouts.any(rule => rule.length_ms == 0) { fail :zero_length }
+  if @penalties.any(rule => rule.length_ms == 0) { fail :zero_length }
   if @shot_floor_ms > @shot_clock_ms { fail :floor_over_shot_clock }
 }
 

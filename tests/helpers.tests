@@ -1,8 +1,8 @@
 import ../rugby { Game }
 import ../src/board { ClockName, Update }
 import ../src/clocks { Horn }
-import ../src/events { Event, Lineup, Timeout }
-import ../src/rules { Athlete, LineupRules, Rules, Team, TimeoutRule }
+import ../src/events { Event, Foul, Lineup, Timeout }
+import ../src/rules { Athlete, LineupRules, PenaltyRule, Player, Rules, Team, TimeoutRule }
 
 pub const circuit = Rules {
   lineup: LineupRules { cap: 16, min_players: 3, max_players: 4 },
@@ -17,6 +17,12 @@ pub const circuit = Rules {
     TimeoutRule { length_ms: 30_000, per_game: 4, per_overtime: 1 },
     TimeoutRule { length_ms: 60_000, per_game: 2 },
   ],
+  penalties: [
+    PenaltyRule { length_ms: 60_000, ends_on_goal: true, resets_shot_clock: true },
+    PenaltyRule { length_ms: 180_000, ends_on_goal: false },
+    PenaltyRule { length_ms: 30_000, ends_on_goal: true },
+  ],
+  goal_releases: :first_penalized,
 }
 
 // Numbers 1 to 7 have that many half points. Number 8 is a 2.0 with an allowance of 0.5.
@@ -28,6 +34,15 @@ pub const roster: List<Athlete> = List.filled_by(7, i => Athlete {
 pub fn lineup(team: Team, numbers: [Int]) -> Event { :substitution(Lineup { team, numbers }) }
 
 pub fn timeout(team: Team, kind: Int = 0) -> Event { :timeout(Timeout { team, kind }) }
+
+// The circuit's kinds of penalty.
+pub const common = 0
+pub const major = 1
+pub const short = 2
+
+pub fn home(number: Int) -> Player { Player { team: :home, number } }
+pub fn away(number: Int) -> Player { Player { team: :away, number } }
+pub fn penalty(player: Player, kind: Int = common) -> Event { :penalty(Foul { player, kind }) }
 
 // Both teams start with 1, 2, 6 and 7, who total exactly 8.0.
 pub fn ready_game(rules: Rules = circuit) -> Game {
