@@ -3,14 +3,21 @@
 // refuse.
 import ./src/board { Board, Update }
 import ./src/events { Event, Refusal }
+import ./src/logbook { Conflict, Edit, Entry, Logbook }
 import ./src/play { Play }
 import ./src/rules { Athlete, BadSetup, Rules }
 
-pub type Game { play: Play }
+pub type Game {
+  // The game before any entry, which is where a correction starts from.
+  start: Play,
+  play: Play,
+  logbook: Logbook = Logbook(),
+}
 
 // Sets up a game. The library keeps its own copy of the rules and the rosters.
 export fn Game.new(rules: Rules, home: [Athlete], away: [Athlete]) -> Game fails BadSetup {
-  Game { play: Play(rules, home, away) }
+  start = Play(rules, home, away)
+  Game { start, play: start }
 }
 
 // The time that was given is before the game's own, which is `now`.
@@ -30,11 +37,28 @@ export fn Game.advance(edit self, now: Int) -> Update fails TimeWentBack {
 export fn Game.report(edit self, event: Event) -> Update fails Refusal {
   before = @play
   @play.apply(event)
+  @logbook.record(@play.clocks.now, event)
   Update.between(before, @play)
 }
+
+// Makes all of the edits or none, and works the game out again as if the entries had been right.
+// The update takes the table from the mistaken game to the corrected one.
+export fn Game.correct(edit self, edits: [Edit]) -> Update fails Conflict {
+  now = @play.clocks.now
+  logbook = @logbook.edited(edits, now)
+  corrected = logbook.replay(@start, now)
+  update = Update.between(@play, corrected)
+  @logbook = logbook
+  @play = corrected
+  update
+}
+
+// The entries as corrected so far, earliest first. They're lent until the game is next changed.
+export fn Game.entries(self) -> [Entry] { @logbook.entries }
 
 export fn Game.board(self) -> Board { Board.of(@play) }
 
 // Each of these puts a failure into words for the table.
 export fn explain_setup(problem: BadSetup) -> Text { "{problem}" }
 export fn explain_refusal(refusal: Refusal) -> Text { "{refusal}" }
+export fn explain_conflict(conflict: Conflict) -> Text { "{conflict}" }

@@ -2,6 +2,7 @@ import ../rugby { Game }
 import ../src/board { ClockName, Update }
 import ../src/clocks { Horn }
 import ../src/events { Event, Foul, Lineup, Timeout }
+import ../src/logbook { Edit, Entry, Missed }
 import ../src/rules { Athlete, LineupRules, PenaltyRule, Player, Rules, Team, TimeoutRule }
 
 pub const circuit = Rules {
@@ -44,6 +45,9 @@ pub fn home(number: Int) -> Player { Player { team: :home, number } }
 pub fn away(number: Int) -> Player { Player { team: :away, number } }
 pub fn penalty(player: Player, kind: Int = common) -> Event { :penalty(Foul { player, kind }) }
 
+pub fn amend(id: Int, at: Int, event: Event) -> Edit { :amend(Entry { id, at, event }) }
+pub fn insert(at: Int, event: Event) -> Edit { :insert(Missed { at, event }) }
+
 // Both teams start with 1, 2, 6 and 7, who total exactly 8.0.
 pub fn ready_game(rules: Rules = circuit) -> Game {
   var game = Game(rules, roster, roster)
@@ -57,7 +61,7 @@ pub fn enter(edit game: Game, at: Int, event: Event) -> Update {
   game.report(event)
 }
 
-// A game in which the home team put the ball in play at time 0.
+// A game in which the home team put the ball in play at time 0. That was entry 3.
 pub fn live_game(rules: Rules = circuit) -> Game {
   var game = ready_game(rules)
   _ = game.report(:inbound(:home))

@@ -1,0 +1,89 @@
+// The record of what was entered, from which a corrected game is worked out again.
+import ./clocks { Millis }
+import ./events { Event, Refusal }
+import ./play { Play }
+
+// Ids count from 1 in the order that entries were made, and are never used again.
+pub data Entry { id: Int, at: Int, event: Event }
+
+pub data Missed { at: Int, event: Event }
+
+pub type Edit =
+  // Removes the entry with this id.
+  | strike(Int)
+  // Replaces the time and the event of the entry with the same id.
+  | amend(Entry)
+  // Adds an entry, after any others at the same time.
+  | insert(Missed)
+
+// The first entry that the corrected game would have refused.
+pub data Clash { id: Int, at: Int, refusal: Refusal }
+
+// Why a correction is refused.
+pub type Conflict =
+  | no_such_entry(Int)
+  // This time is negative, or hasn't come yet.
+  | bad_time(Int)
+  | clash(Clash)
+
+Conflict is Shown {
+  fn text(self) -> Text {
+    match self {
+      :no_such_entry(id) => "there's no entry {id}"
+      :bad_time(at) => "the time {at} ms is negative, or hasn't come yet"
+      :clash(clash) => "entry {clash.id} at {clash.at} ms would be refused: {clash.refusal}"
+    }
+  }
+}
+
+// The entries are in order of time, and then of id.
+pub type Logbook { pub readonly entries: List<Entry> = [], last_id: Int = 0 }
+
+pub fn Logbook.new() -> Logbook { Logbook {} }
+
+pub fn Logbook.record(edit self, at: Int, event: Event) {
+  @last_id += 1
+  @entries.push(Entry { id: @last_id, at, event })
+}
+
+pub fn Logbook.edited(self, edits: [Edit], now: Millis) -> Logbook fails Conflict {
+  var draft = self
+  for change in edits {
+    match change {
+      :strike(id) => _ = draft.entries.remove(draft.position(id))
+      :amend(entry) => {
+        check_time(entry.at, now)
+        draft.entries[draft.position(entry.id)] = entry
+      }
+      :insert(missed) => {
+        check_time(missed.at, now)
+        draft.record(missed.at, missed.event)
+      }
+    }
+  }
+
+  draft.entries.sort_by(entry => (entry.at, entry.id))
+  draft
+}
+
+// Plays every entry from `start`, and then runs on to `now`.
+pub fn Logbook.replay(self, start: Play, now: Millis) -> Play fails Conflict {
+  var play = start
+  for entry in @entries {
+    _ = play.advance(entry.at)
+    play.apply(entry.event) catch refusal {
+      fail :clash(Clash { id: entry.id, at: entry.at, refusal })
+    }
+  }
+
+  _ = play.advance(now)
+  play
+}
+
+fn Logbook.position(self, id: Int) -> Size fails Conflict {
+  @entries.find_where(entry => entry.id == id) else fail :no_such_entry(id)
+}
+
+fn check_time(at: Int, now: Millis) fails Conflict {
+  if not 0 <= at <= now { fail :bad_time(at) }
+}
