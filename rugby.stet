@@ -3,6 +3,7 @@
 // refuse.
 import ./src/board { Board, Update }
 import ./src/events { Event, Refusal }
+import ./src/horns { Horns }
 import ./src/logbook { Conflict, Edit, Entry, Logbook }
 import ./src/play { Play }
 import ./src/rules { Athlete, BadSetup, Rules }
@@ -12,6 +13,7 @@ pub type Game {
   start: Play,
   play: Play,
   logbook: Logbook = Logbook(),
+  horns: Horns = Horns(),
 }
 
 // Sets up a game. The library keeps its own copy of the rules and the rosters.
@@ -29,8 +31,13 @@ export fn Game.advance(edit self, now: Int) -> Update fails TimeWentBack {
   if now < @play.clocks.now { fail TimeWentBack { now: @play.clocks.now } }
 
   before = @play
-  horns = @play.advance(now)
-  Update { ..Update.between(before, @play), horns }
+  expiries = @play.advance(now)
+  var update = Update.between(before, @play)
+  for expiry in expiries {
+    if @horns.sound(expiry) { update.horns.push(expiry) } else { update.silenced.push(expiry) }
+  }
+
+  update
 }
 
 // Enters an event, at the time that `advance` was last given.
@@ -42,12 +49,19 @@ export fn Game.report(edit self, event: Event) -> Update fails Refusal {
 }
 
 // Makes all of the edits or none, and works the game out again as if the entries had been right.
-// The update takes the table from the mistaken game to the corrected one.
+// The update takes the table from the mistaken game to the corrected one, and has no horns.
 export fn Game.correct(edit self, edits: [Edit]) -> Update fails Conflict {
   now = @play.clocks.now
   logbook = @logbook.edited(edits, now)
-  corrected = logbook.replay(@start, now)
-  update = Update.between(@play, corrected)
+  (corrected, expiries) = logbook.replay(@start, now)
+
+  // A horn that turns out to be overdue could stop good play, so the table is only told of it.
+  silenced = expiries.filter(expiry => {
+    had_time = @play.clocks.left_until(expiry.horn) > 0
+    had_time and corrected.clocks.left_until(expiry.horn) == 0 and not @horns.is_old(expiry)
+  })
+
+  update = Update { ..Update.between(@play, corrected), silenced }
   @logbook = logbook
   @play = corrected
   update

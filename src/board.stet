@@ -40,6 +40,9 @@ pub data Update {
   clocks: List<Reading>,
   // The horns to sound now, earliest first.
   horns: List<Expiry> = [],
+  // Clocks that ran out and get no horn, because it has sounded already or because a correction
+  // has put that moment in the past. Show these to the table.
+  silenced: List<Expiry> = [],
   // The players to let out of the penalty box. Their clocks are gone.
   released: List<Player>,
   // The players to send to it.
@@ -80,8 +83,8 @@ fn readings(play: Play) -> List<Reading> {
   var shown: List<Reading> = [
     reading(:game, clocks.game_left, is_live),
     reading(:shot, clocks.shot_left, is_live),
-    reading(:timeout, if clocks.phase is :timeout { clocks.pause_left } else { 0 }, true),
-    reading(:interval, if clocks.phase is :interval { clocks.pause_left } else { 0 }, true),
+    reading(:timeout, clocks.left_until(:timeout), true),
+    reading(:interval, clocks.left_until(:interval), true),
   ]
 
   for player in play.box.players() {

@@ -33,6 +33,15 @@ pub fn Clocks.new(period: Millis, shot: Millis) -> Clocks {
   Clocks { game_left: period, shot_left: shot }
 }
 
+pub fn Clocks.left_until(self, horn: Horn) -> Millis {
+  match horn {
+    :period => @game_left
+    :shot => @shot_left
+    :timeout => if @phase is :timeout { @pause_left } else { 0 }
+    :interval => if @phase is :interval { @pause_left } else { 0 }
+  }
+}
+
 pub fn Clocks.enter(edit self, phase: Phase, pause: Millis = 0) {
   @phase = phase
   @pause_left = pause

@@ -1,5 +1,5 @@
 // The record of what was entered, from which a corrected game is worked out again.
-import ./clocks { Millis }
+import ./clocks { Expiry, Millis }
 import ./events { Event, Refusal }
 import ./play { Play }
 
@@ -66,18 +66,19 @@ pub fn Logbook.edited(self, edits: [Edit], now: Millis) -> Logbook fails Conflic
   draft
 }
 
-// Plays every entry from `start`, and then runs on to `now`.
-pub fn Logbook.replay(self, start: Play, now: Millis) -> Play fails Conflict {
-  var play = start
+// Plays every entry from `start`, and then runs on to `now`. Also returns each clock that ran
+// out on the way.
+pub fn Logbook.replay(self, start: Play, now: Millis) -> (Play, List<Expiry>) fails Conflict {
+  var play = start, expiries = List<Expiry>()
   for entry in @entries {
-    _ = play.advance(entry.at)
+    expiries += play.advance(entry.at)
     play.apply(entry.event) catch refusal {
       fail :clash(Clash { id: entry.id, at: entry.at, refusal })
     }
   }
 
-  _ = play.advance(now)
-  play
+  expiries += play.advance(now)
+  (play, expiries)
 }
 
 fn Logbook.position(self, id: Int) -> Size fails Conflict {

@@ -75,3 +75,7 @@ pub fn left(game: Game, clock: ClockName) -> Int? {
 pub fn horns(update: Update) -> List<(Horn, Int)> {
   update.horns.map(expiry => (expiry.horn, Int(expiry.at)))
 }
+
+pub fn silenced(update: Update) -> List<(Horn, Int)> {
+  update.silenced.map(expiry => (expiry.horn, Int(expiry.at)))
+}

@@ -1,0 +1,72 @@
+import ./helpers { amend, enter, horns, insert, left, live_game, silenced, timeout }
+
+test "a horn that a correction moves into the future stays silent, however it was moved" {
+  var game = live_game()
+  expect horns(game.advance(41_000)) == [(:shot, 40_000)]
+
+  update = match each(0..3) {
+    0 => game.correct([amend(3, 2000, :inbound(:home))])
+    1 => game.correct([:strike(3), insert(2000, :inbound(:home))])
+    else => game.correct([insert(9000, :whistle), insert(11_000, :inbound(:home))])
+  }
+
+  expect horns(update) == [] and left(game, :shot) == 1000
+  later = game.advance(43_000)
+  expect horns(later) == [] and silenced(later) == [(:shot, 42_000)]
+
+  _ = game.report(:possession(:away))
+  expect horns(game.advance(83_000)) == [(:shot, 83_000)]
+}
+
+test "replaying past horns neither sounds them nor mentions them" {
+  var game = live_game()
+  _ = game.advance(700_000)
+  update = game.correct([amend(3, each(0, 2000), :inbound(:away))])
+  expect horns(update) == [] and silenced(update) == []
+  expect horns(game.advance(999_000)) == []
+}
+
+test "neither the period's horn nor the interval's is repeated" {
+  var game = live_game()
+  _ = game.advance(481_000)
+  expect game.correct([amend(3, 2000, :inbound(:home))]).phase == :live
+
+  update = game.advance(603_000)
+  expect silenced(update) == [(:period, 482_000)] and horns(update) == [(:interval, 602_000)]
+  _ = game.correct([amend(3, 4000, :inbound(:home))])
+  expect silenced(game.advance(604_000)) == [(:interval, 604_000)]
+}
+
+test "a timeout that's made longer after its horn ends silently" {
+  var game = live_game()
+  _ = game.report(timeout(:home, 0))
+  expect horns(game.advance(35_000)) == [(:timeout, 30_000)]
+  expect game.correct([amend(4, 0, timeout(:home, 1))]).phase == :timeout
+  expect silenced(game.advance(60_000)) == [(:timeout, 60_000)]
+}
+
+test "time that's put back and then played ends with a new horn" {
+  var game = live_game()
+  _ = game.advance(485_000)
+  expect game.correct([insert(477_000, :whistle)]).phase == :stopped
+  _ = enter(edit game, 500_000, :inbound(:home))
+  expect horns(game.advance(503_000)) == [(:period, 503_000)]
+}
+
+test "an overdue horn is shown and not sounded, and isn't lost if that's corrected in turn" {
+  var game = live_game()
+  _ = enter(edit game, 39_000, :whistle)
+  _ = game.advance(45_000)
+  update = game.correct([:strike(4)])
+  expect horns(update) == [] and silenced(update) == [(:shot, 40_000)]
+
+  _ = game.correct([amend(3, 10_000, :inbound(:home))])
+  expect horns(game.advance(50_000)) == [(:shot, 50_000)]
+}
+
+test "a timeout that's struck didn't run out" {
+  var game = live_game()
+  _ = game.report(timeout(:home))
+  _ = enter(edit game, 35_000, timeout(:away))
+  expect silenced(game.correct([:strike(5)])) == []
+}
