@@ -67,8 +67,9 @@ export fn Game.correct(edit self, edits: [Edit]) -> Update fails Conflict {
   update
 }
 
-// The entries as corrected so far, earliest first. They're lent until the game is next changed.
-export fn Game.entries(self) -> [Entry] { @logbook.entries }
+// The entries as corrected so far, earliest first. This is a copy, so one of them can safely be
+// changed and passed to `correct`.
+export fn Game.entries(self) -> List<Entry> { @logbook.entries }
 
 export fn Game.board(self) -> Board { Board.of(@play) }
 

@@ -1,0 +1,204 @@
+// A scoreboard with lines of text for its buttons and displays. Each line of input is a time in
+// seconds and then a command, as in sample_game.txt. README.md lists the commands.
+#include <inttypes.h>
+#include <stdio.h>
+#include <stdlib.h>
+#include <string.h>
+#include "circuit.h"
+
+static const char *const team_names[] = {"home", "away"};
+static const char *const horn_names[] = {"period", "shot", "timeout", "interval"};
+static const char *const clock_names[] = {"game", "shot", "timeout", "interval", "penalty"};
+static const char *const phase_names[] = {"stopped", "live", "timeout", "interval", "over"};
+
+// ---- Buttons: each of these reads words from the current line ----
+
+enum { MAX_LINE = 256 };
+
+static const char *next_word(void) {
+  const char *word = strtok(NULL, " \t\r\n");
+  return word ? word : "";
+}
+
+static bool is(const char *word, const char *expected) { return strcmp(word, expected) == 0; }
+
+static bool parse_number(const char *word, int64_t *number) {
+  char extra;
+  return sscanf(word, "%18" SCNd64 "%c", number, &extra) == 1;
+}
+
+static bool parse_time(const char *word, int64_t *ms) {
+  char *end;
+  double seconds = strtod(word, &end);
+  if (end == word || *end || !(seconds >= 0 && seconds < 1e12)) return false;
+  *ms = (int64_t)(seconds * 1000 + 0.5);
+  return true;
+}
+
+static bool read_team(rugby_Team *team) {
+  const char *word = next_word();
+  *team = is(word, "home") ? rugby_Team_home : rugby_Team_away;
+  return is(word, team_names[*team]);
+}
+
+// The numbers are only good until the next call, which is enough because the library copies them.
+static bool read_lineup(rugby_Lineup *lineup) {
+  static int64_t numbers[MAX_LINE];
+  lineup->numbers = (rugby_IntList){.data = numbers};
+  if (!read_team(&lineup->team)) return false;
+  for (const char *word; *(word = next_word());) {
+    if (!parse_number(word, &numbers[lineup->numbers.size++])) return false;
+  }
+  return true;
+}
+
+static bool read_event(const char *command, rugby_Event *event) {
+  bool is_read = true;
+  if (is(command, "whistle")) {
+    event->kind = rugby_Event_whistle;
+  } else if (is(command, "next-period")) {
+    event->kind = rugby_Event_next_period;
+  } else if (is(command, "inbound")) {
+    event->kind = rugby_Event_inbound;
+    is_read = read_team(&event->inbound);
+  } else if (is(command, "possession")) {
+    event->kind = rugby_Event_possession;
+    is_read = read_team(&event->possession);
+  } else if (is(command, "goal")) {
+    event->kind = rugby_Event_goal;
+    is_read = read_team(&event->goal);
+  } else if (is(command, "timeout")) {
+    event->kind = rugby_Event_timeout;
+    is_read = read_team(&event->timeout.team) && parse_number(next_word(), &event->timeout.kind);
+  } else if (is(command, "penalty")) {
+    event->kind = rugby_Event_penalty;
+    rugby_Foul *foul = &event->penalty;
+    is_read = read_team(&foul->player.team) && parse_number(next_word(), &foul->player.number) &&
+              parse_number(next_word(), &foul->kind);
+  } else if (is(command, "lineup")) {
+    event->kind = rugby_Event_substitution;
+    is_read = read_lineup(&event->substitution);
+  } else {
+    is_read = false;
+  }
+  return is_read && !*next_word();
+}
+
+static bool read_edit(const char *command, rugby_Edit *edit) {
+  if (is(command, "strike")) {
+    edit->kind = rugby_Edit_strike;
+    return parse_number(next_word(), &edit->strike) && !*next_word();
+  }
+  if (is(command, "amend")) {
+    edit->kind = rugby_Edit_amend;
+    return parse_number(next_word(), &edit->amend.id) && parse_time(next_word(), &edit->amend.at) &&
+           read_event(next_word(), &edit->amend.event);
+  }
+  edit->kind = rugby_Edit_insert;
+  return parse_time(next_word(), &edit->insert.at) && read_event(next_word(), &edit->insert.event);
+}
+
+// ---- Displays: each of these frees what it's given ----
+
+static void show_players(const char *action, rugby_PlayerList players) {
+  for (size_t i = 0; i < players.size; i++) {
+    printf("    %s %s %" PRId64 "\n", action, team_names[players.data[i].team], players.data[i].number);
+  }
+}
+
+static void show_expiries(const char *action, rugby_ExpiryList expiries) {
+  for (size_t i = 0; i < expiries.size; i++) {
+    printf("    %s %s, due at %.1f\n", action, horn_names[expiries.data[i].horn], expiries.data[i].at / 1e3);
+  }
+}
+
+static void show_clock(rugby_Reading reading) {
+  printf("    %s", clock_names[reading.clock.kind]);
+  if (reading.clock.kind == rugby_ClockName_penalty) {
+    printf(" %s %" PRId64, team_names[reading.clock.penalty.team], reading.clock.penalty.number);
+  }
+  int64_t tenths = (reading.left_ms + 99) / 100;  // Rounded up, so that only a spent clock shows 0.
+  printf(" %" PRId64 ":%04.1f%s\n", tenths / 600, tenths % 600 / 10.0, reading.is_running ? " running" : "");
+}
+
+static void show_update(rugby_Update *update, bool with_clocks) {
+  show_expiries("HORN", update->horns);
+  show_expiries("no horn for", update->silenced);
+  show_players("RELEASE", update->released);
+  show_players("TO THE BOX", update->confined);
+  for (size_t i = 0; with_clocks && i < update->clocks.size; i++) show_clock(update->clocks.data[i]);
+  rugby_drop_Update(update);
+}
+
+static void show_refusal(rugby_Text reason) {
+  printf("    REFUSED: %.*s\n", (int)reason.size, reason.data);
+  rugby_drop_Text(&reason);
+}
+
+static void show_board(rugby_Board board) {
+  printf("    home %" PRId64 ", away %" PRId64 ", period %" PRId64 ", %s\n", board.home.score,
+         board.away.score, board.period, phase_names[board.phase]);
+  for (size_t i = 0; i < board.clocks.size; i++) show_clock(board.clocks.data[i]);
+  rugby_drop_Board(&board);
+}
+
+// ---- The table ----
+
+// Returns false if the command can't be read.
+static bool run_command(rugby_Game *game, const char *command) {
+  if (is(command, "board")) {
+    show_board(rugby_Game_board(game));
+  } else if (is(command, "strike") || is(command, "amend") || is(command, "insert")) {
+    rugby_Edit edit = {0};
+    if (!read_edit(command, &edit)) return false;
+    rugby_UpdateOrConflict result = rugby_Game_correct(game, (rugby_EditSlice){&edit, 1});
+    if (result.kind == rugby_UpdateOrConflict_ok) show_update(&result.ok, true);
+    else show_refusal(rugby_explain_conflict(&result.failed));
+  } else {
+    rugby_Event event = {0};
+    if (!read_event(command, &event)) return false;
+    rugby_UpdateOrRefusal result = rugby_Game_report(game, &event);
+    if (result.kind == rugby_UpdateOrRefusal_ok) show_update(&result.ok, true);
+    else show_refusal(rugby_explain_refusal(&result.failed));
+  }
+  return true;
+}
+
+// Returns false if the line can't be read, or its time is before the last line's.
+static bool run_line(rugby_Game *game, char *line) {
+  char echo[MAX_LINE];
+  line[strcspn(line, "#\r\n")] = 0;
+  strcpy(echo, line);
+  const char *time = strtok(line, " \t");
+  if (!time) return true;
+
+  int64_t now;
+  if (!parse_time(time, &now)) return false;
+  rugby_UpdateOrTimeWentBack tick = rugby_Game_advance(game, now);
+  if (tick.kind != rugby_UpdateOrTimeWentBack_ok) return false;
+  show_update(&tick.ok, false);  // A real display would redraw the clocks here too.
+
+  puts(echo);
+  return run_command(game, next_word());
+}
+
+int main(void) {
+  rugby_GameOrBadSetup made = rugby_Game_new(&circuit, roster, roster);
+  if (made.kind == rugby_GameOrBadSetup_failed) {
+    show_refusal(rugby_explain_setup(&made.failed));
+    return 1;
+  }
+
+  int status = 0;
+  char line[MAX_LINE];
+  for (long number = 1; fgets(line, sizeof line, stdin); number++) {
+    bool is_whole = strchr(line, '\n') || feof(stdin);
+    if (is_whole && run_line(&made.ok, line)) continue;
+    if (!is_whole) for (int c = 0; c != '\n' && c != EOF;) c = getchar();
+    fprintf(stderr, "line %ld isn't a command at a later time\n", number);
+    status = 1;
+  }
+
+  rugby_drop_Game(&made.ok);
+  return status;
+}

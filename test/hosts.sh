@@ -1,0 +1,22 @@
+#!/bin/sh
+set -e
+# Builds the library for C, and runs the C programs with checks for leaks and bad memory use.
+
+stet build --lib c rugby.stet -o dist/c
+
+build() {
+  cc -O1 -g -Wall -Wextra -Werror -fsanitize=address,undefined -fno-sanitize-recover=all \
+    -iquote dist/c "hosts/c/$1.c" dist/c/rugby_rt.c dist/c/librugby.a -pthread -o "dist/$1"
+}
+
+build scoreboard
+dist/scoreboard < hosts/c/sample_game.txt > dist/sample_game.out
+diff hosts/c/sample_game.expected dist/sample_game.out
+
+# Each bad line is reported, and the game goes on.
+status=0
+printf '5 goal hme\nsoon whistle\n4 whistle\n6 goal home 2\n%0300d whistle\n7 goal away\n8 board\n' 6 |
+  dist/scoreboard > dist/bad_lines.out 2> dist/bad_lines.err || status=$?
+[ "$status" = 1 ]
+[ "$(cut -d ' ' -f 2 dist/bad_lines.err | tr -d '\n')" = 12345 ]
+grep -q 'home 0, away 1' dist/bad_lines.out
