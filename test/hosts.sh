@@ -9,6 +9,9 @@ build() {
     -iquote dist/c "hosts/c/$1.c" dist/c/rugby_rt.c dist/c/librugby.a -pthread -o "dist/$1"
 }
 
+build tests
+dist/tests
+
 build scoreboard
 dist/scoreboard < hosts/c/sample_game.txt > dist/sample_game.out
 diff hosts/c/sample_game.expected dist/sample_game.out
