@@ -1,0 +1,178 @@
+// A slow, plain table official, which counts one millisecond at a time and keeps a queue of
+// penalties for each player. It shares the library's types, and none of its functions.
+import ../src/clocks { Horn, Phase }
+import ../src/events { Event }
+import ../src/rules { Athlete, Player, Rules, Team }
+
+pub data Term { order: Int, left: Int, ends_on_goal: Bool }
+
+pub data Side { lineup: List<Int> = [], score: Int = 0, timeouts: List<Int> }
+
+pub data Model {
+  rules: Rules,
+  roster: List<Athlete>,
+  sides: List<Side>,
+  game: Int,
+  shot: Int,
+  now: Int = 0,
+  period: Int = 1,
+  phase: Phase = :stopped,
+  pause: Int = 0,
+  possession: Team? = none,
+  box: Map<Player, List<Term>> = Map(),
+  fouls: Int = 0,
+  // The horns that have been heard since their clocks were last started.
+  spent: Set<Horn> = Set(),
+}
+
+pub fn Model.new(rules: Rules, roster: [Athlete]) -> Model {
+  side = Side { timeouts: rules.timeouts.map(rule => Int(rule.per_game)) }
+  Model { rules, roster, sides: [side, side], game: rules.period_ms, shot: rules.shot_clock_ms }
+}
+
+// Lets one millisecond pass, and returns the clock that ran out, if one did.
+pub fn Model.tick(edit self) -> Horn? {
+  @now += 1
+  if @pause > 0 {
+    @pause -= 1
+    if @pause > 0 { return none }
+    if @phase is :interval { return :interval }
+    @phase = :stopped
+    return :timeout
+  }
+
+  if @phase is not :live { return none }
+  for player in @box.keys() {
+    edit terms = @box.get(player) else panic("a key is in its map")
+    terms[0].left -= 1
+    if terms[0].left == 0 { @end_term(player) }
+  }
+
+  @game -= 1
+  is_violation = @shot == 1
+  if @shot > 0 { @shot -= 1 }
+  if @game > 0 {
+    return if is_violation { :shot } else { none }
+  }
+
+  @close_period()
+  :period
+}
+
+fn Model.end_term(edit self, player: Player) {
+  _ = @box.get_or_insert(player, []).remove(0)
+  @box.retain((_, terms) => not terms.is_empty())
+}
+
+fn Model.close_period(edit self) {
+  needs_overtime = @rules.overtime_ms > 0 and @sides[0].score == @sides[1].score
+  if @period >= @rules.periods and not needs_overtime {
+    (@phase, @pause) = (:over, 0)
+  } else if @phase is not :interval {
+    @phase = :interval
+    @pause = if @period * 2 == @rules.periods { @rules.halftime_ms } else { @rules.interval_ms }
+    _ = @spent.swap_remove(:interval)
+  }
+}
+
+fn Model.give_shot(edit self, length: Int) {
+  @shot = length
+  _ = @spent.swap_remove(:shot)
+}
+
+pub fn Model.allows(self, event: Event) -> Bool {
+  is_in_period = @game > 0
+  match event {
+    :whistle | :goal(_) => true
+    :next_period => @phase is :interval
+    :possession(_) => is_in_period
+    :inbound(_) => is_in_period and @phase is not :live and @sides.all(side => side.lineup.size > 0)
+    :timeout(timeout) => {
+      left = @sides[Int(timeout.team)].timeouts.get(timeout.kind) else return false
+      is_in_period and @phase is not :timeout and left > 0
+    }
+    :penalty(foul) => {
+      is_playing = @sides[Int(foul.player.team)].lineup.has(foul.player.number)
+      @phase is not :over and is_playing and 0 <= foul.kind < @rules.penalties.size
+    }
+    :substitution(lineup) => @phase is not :live | :over and @is_legal(lineup.team, lineup.numbers)
+  }
+}
+
+fn Model.is_legal(self, team: Team, numbers: [Int]) -> Bool {
+  var spare = Int(@rules.lineup.cap)
+  for number in numbers {
+    athlete = @roster.first_where(listed => listed.number == number) else return false
+    spare += Int(athlete.allowance) - Int(athlete.half_points)
+  }
+
+  spare >= 0
+    and Set.of(numbers).size == numbers.size
+    and @rules.lineup.min_players <= numbers.size <= @rules.lineup.max_players
+    and @box.all((player, _) => player.team != team or numbers.has(player.number))
+}
+
+pub fn Model.enter(edit self, event: Event) {
+  full = Int(@rules.shot_clock_ms)
+  if @phase is :live and event is :whistle | :goal(_) | :penalty(_) { @phase = :stopped }
+  match event {
+    :whistle => {}
+    :substitution(lineup) => @sides[Int(lineup.team)].lineup = lineup.numbers.sorted()
+    :possession(team) => {
+      @possession = team
+      @give_shot(full)
+    }
+    :inbound(team) => {
+      @give_shot(if @possession == team and @shot > 0 { @shot } else { full })
+      (@phase, @pause, @possession) = (:live, 0, team)
+      _ = @spent.swap_remove(:period)
+    }
+    :goal(team) => {
+      @sides[Int(team)].score += 1
+      @possession = none
+      @give_shot(full)
+      if @freed_by_goal(team) is some(player) { @end_term(player) }
+      if @game == 0 { @close_period() }
+    }
+    :penalty(foul) => {
+      rule = @rules.penalties[foul.kind]
+      @fouls += 1
+      term = Term { order: @fouls, left: rule.length_ms, ends_on_goal: rule.ends_on_goal }
+      @box.get_or_insert(foul.player, []).push(term)
+      is_defending = @possession is some(team) and team != foul.player.team
+      if is_defending and rule.resets_shot_clock { @give_shot(full) }
+    }
+    :timeout(timeout) => {
+      @sides[Int(timeout.team)].timeouts[timeout.kind] -= 1
+      @phase = :timeout
+      @pause = @rules.timeouts[timeout.kind].length_ms
+      _ = @spent.swap_remove(:timeout)
+      if @possession == timeout.team and @shot > 0 { @shot = max(@shot, Int(@rules.shot_floor_ms)) }
+    }
+    :next_period => {
+      @period += 1
+      (@phase, @pause, @possession) = (:stopped, 0, none)
+      @give_shot(full)
+      @game = if @period > @rules.periods { @rules.overtime_ms } else { @rules.period_ms }
+      if @period <= @rules.periods { return }
+      for edit side in @sides {
+        for kind, rule in @rules.timeouts { side.timeouts[kind] += Int(rule.per_overtime) }
+      }
+    }
+  }
+}
+
+fn Model.freed_by_goal(self, scorer: Team) -> Player? {
+  var ranked = List<(Int, Int, Player)>()
+  for player, terms in @box {
+    if player.team == scorer or not terms[0].ends_on_goal { continue }
+    match @rules.goal_releases {
+      :nobody => {}
+      :first_penalized => ranked.push((0, terms[0].order, player))
+      :least_time_left => ranked.push((terms[0].left, terms[0].order, player))
+    }
+  }
+
+  best = try ranked.min_by(rank => (rank.0, rank.1))
+  best.2
+}

@@ -1,0 +1,210 @@
+// Plays random games, full of mistakes and corrections, in both the library and the model. Their
+// clocks are a few milliseconds long, so that ties are common.
+import random
+import ../rugby { Game }
+import ../src/board { Board, ClockName, Reading, TeamBoard, Update }
+import ../src/clocks { Horn }
+import ../src/events { Event }
+import ../src/logbook { Edit, Entry }
+import ../src/rules { PenaltyRule, Player, ReleaseRule, Rules, Team, TimeoutRule }
+import ./helpers { amend, circuit, horns, insert, lineup, penalty, roster, silenced, timeout }
+import ./model { Model }
+
+fn random_rules(edit rng: random.Rng) -> Rules {
+  Rules {
+    ..circuit,
+    periods: u8(1 + rng.below(4)),
+    period_ms: u32(10 + rng.below(30)),
+    overtime_ms: u32(rng.below(3) * 6),
+    interval_ms: u32(rng.below(4)),
+    halftime_ms: u32(rng.below(7)),
+    shot_clock_ms: u32(3 + rng.below(4)),
+    shot_floor_ms: u32(rng.below(4)),
+    timeouts: [
+      TimeoutRule { length_ms: 2, per_game: 3, per_overtime: 1 },
+      TimeoutRule { length_ms: 5, per_game: 2 },
+    ],
+    penalties: [
+      PenaltyRule { length_ms: 7, ends_on_goal: true, resets_shot_clock: true },
+      PenaltyRule { length_ms: 6, ends_on_goal: false },
+      PenaltyRule { length_ms: 3, ends_on_goal: true },
+    ],
+    goal_releases: ReleaseRule.all[rng.below(3)],
+  }
+}
+
+fn random_event(edit rng: random.Rng) -> Event {
+  team = Team.all[rng.below(2)]
+  match rng.below(20) {
+    0..=5 => :inbound(team)
+    6 => :possession(team)
+    7 => :whistle
+    8..=9 => :goal(team)
+    10..=14 => penalty(Player { team, number: 1 + rng.below(4) }, rng.below(4))
+    15 => timeout(team, rng.below(3))
+    16..=17 => lineup(team, List.filled_by(2 + rng.below(4), _ => 1 + rng.below(9)))
+    else => :next_period
+  }
+}
+
+// Most edits are to recent entries, where they meet the clocks that are still running.
+fn random_edit(edit rng: random.Rng, entries: [Entry], now: Int) -> Edit {
+  reach = if rng.below(4) == 0 { entries.size } else { min(entries.size, 3) }
+  if reach == 0 { return :strike(1) }
+
+  entry = entries[entries.size - 1 - rng.below(reach)]
+  at = entry.at + rng.below(7) - 3
+  match rng.below(5) {
+    0 => :strike(entry.id)
+    1 => amend(entry.id, entry.at, random_event(edit rng))
+    2..=3 => amend(entry.id, at, entry.event)
+    else => insert(now - rng.below(6), random_event(edit rng))
+  }
+}
+
+// The model, with the paper score sheet and the horns that the hall has heard.
+type Table {
+  model: Model,
+  sheet: List<Entry> = [],
+  last_id: Int = 0,
+  heard: List<(Horn, Int)> = [],
+}
+
+fn Table.write(edit self, at: Int, event: Event) {
+  @last_id += 1
+  @sheet.push(Entry { id: @last_id, at, event })
+}
+
+// Returns none if the correction has to be refused.
+fn Table.corrected(self, edits: [Edit]) -> Table? {
+  var table = Table { ..self, model: Model(@model.rules, roster) }
+  for change in edits {
+    match change {
+      :strike(id) => _ = table.sheet.remove(try table.sheet.find_where(entry => entry.id == id))
+      :amend(new) => table.sheet[try table.sheet.find_where(entry => entry.id == new.id)] = new
+      :insert(missed) => table.write(missed.at, missed.event)
+    }
+
+    if not table.sheet.all(entry => 0 <= entry.at <= @model.now) { return none }
+  }
+
+  table.sheet.sort_by(entry => (entry.at, entry.id))
+  for now in 0..=@model.now {
+    if now > 0 { _ = table.model.tick() }
+    for (horn, at) in @heard {
+      if at == now { table.model.spent.add(horn) }
+    }
+
+    for entry in table.sheet {
+      if entry.at != now { continue }
+      if not table.model.allows(entry.event) { return none }
+      table.model.enter(entry.event)
+    }
+  }
+
+  table
+}
+
+fn check_advance(edit game: Game, edit table: Table, elapsed: Int) -> Update {
+  var loud = List<(Horn, Int)>(), quiet = List<(Horn, Int)>()
+  for _ in 0..elapsed {
+    horn = table.model.tick() else continue
+    due = (horn, table.model.now)
+    if table.model.spent.has(horn) { quiet.push(due) } else { loud.push(due) }
+    table.model.spent.add(horn)
+  }
+
+  table.heard += loud
+  update = game.advance(table.model.now)
+  expect horns(update) == loud and silenced(update) == quiet
+  update
+}
+
+fn check_report(edit game: Game, edit table: Table, event: Event) -> Update? {
+  is_allowed = table.model.allows(event)
+  update = game.report(event) catch _ {
+    expect not is_allowed
+    return none
+  }
+
+  expect is_allowed and update.horns == [] and update.silenced == []
+  table.model.enter(event)
+  table.write(table.model.now, event)
+  update
+}
+
+fn check_correction(edit game: Game, edit table: Table, edits: [Edit]) -> Update? {
+  expected = table.corrected(edits)
+  update = game.correct(edits) catch _ {
+    expect expected is none
+    return none
+  }
+
+  table = expected else panic("the model refuses this correction")
+  expect update.horns == []
+  update
+}
+
+fn model_clocks(model: Model) -> Set<Reading> {
+  is_live = model.phase is :live
+  var clocks: List<(ClockName, Int, Bool)> = [
+    (:game, model.game, is_live),
+    (:shot, model.shot, is_live),
+    (:timeout, if model.phase is :timeout { model.pause } else { 0 }, true),
+    (:interval, if model.phase is :interval { model.pause } else { 0 }, true),
+  ]
+
+  for player, terms in model.box {
+    clocks.push((:penalty(player), terms.sum(term => term.left), is_live))
+  }
+
+  Set.of(clocks.map(((clock, left_ms, runs)) => {
+    Reading { clock, left_ms, is_running: runs and left_ms > 0 }
+  }))
+}
+
+fn check_board(board: Board, model: Model) {
+  expect (board.period, board.phase, board.possession)
+    == (model.period, model.phase, model.possession)
+  expect Set.of(board.clocks) == model_clocks(model) and board.clocks.size == 4 + model.box.size
+  for at, team in [board.home, board.away] {
+    side = model.sides[at]
+    expect team
+      == TeamBoard { score: side.score, lineup: side.lineup, timeouts_left: side.timeouts }
+  }
+}
+
+fn check_update(update: Update, before: Model, after: Model) {
+  was_in_box = Set.of(before.box.keys())
+  is_in_box = Set.of(after.box.keys())
+  expect update.phase == after.phase
+  expect Set.of(update.clocks) == model_clocks(after).difference(model_clocks(before))
+  expect Set.of(update.released) == was_in_box.difference(is_in_box)
+  expect Set.of(update.confined) == is_in_box.difference(was_in_box)
+}
+
+test "the library agrees with the model" (seed: Int) {
+  var rng = random.new(seed)
+  rules = random_rules(edit rng)
+  var game = Game(rules, roster, roster), table = Table { model: Model(rules, roster) }
+  for team in Team.all {
+    _ = check_report(edit game, edit table, lineup(team, [1, 2, 3, 4]))
+  }
+
+  for _ in 0..300 {
+    before = table.model
+    update: Update? = match rng.below(10) {
+      0..=2 => check_advance(edit game, edit table, rng.below(4) + rng.below(8) / 7 * 12)
+      3..=7 => check_report(edit game, edit table, random_event(edit rng))
+      else => {
+        edits =
+          List.filled_by(1 + rng.below(2), _ => random_edit(edit rng, table.sheet, before.now))
+        check_correction(edit game, edit table, edits)
+      }
+    }
+
+    if update is some(changes) { check_update(changes, before, table.model) }
+    check_board(game.board(), table.model)
+    expect game.entries() == table.sheet
+  }
+}
