@@ -15,9 +15,18 @@ pub type Game {
   logbook: Logbook = Logbook(),
   horns: Horns = Horns(),
 }
+  // The rules and the rosters stay as they were supplied.
+  claim @play.has_setup_of(@start)
+  claim every method { identical(@start, old @start) }
 
 // Sets up a game. The library keeps its own copy of the rules and the rosters.
 export fn Game.new(rules: Rules, home: [Athlete], away: [Athlete]) -> Game fails BadSetup {
+  claim if succeeds {
+    result.play.rules == rules
+      and result.play.home.roster == home
+      and result.play.away.roster == away
+  }
+
   start = Play(rules, home, away)
   Game { start, play: start }
 }
@@ -28,6 +37,9 @@ pub data TimeWentBack { now: Int }
 // Tells the game the time, in milliseconds on any steady clock that isn't negative. Call it as
 // often as the displays need, and just before each report.
 export fn Game.advance(edit self, now: Int) -> Update fails TimeWentBack {
+  claim fails == (now < old @play.clocks.now)
+  claim if fails { identical(self, old self) }
+
   if now < @play.clocks.now { fail TimeWentBack { now: @play.clocks.now } }
 
   before = @play
@@ -42,6 +54,15 @@ export fn Game.advance(edit self, now: Int) -> Update fails TimeWentBack {
 
 // Enters an event, at the time that `advance` was last given.
 export fn Game.report(edit self, event: Event) -> Update fails Refusal {
+  claim if fails { identical(self, old self) }
+
+  // **Cap.** A lineup is accepted exactly when it's legal, and is then the one in the game.
+  claim if event is :substitution(lineup) {
+    succeeds == (old @play).can_substitute(lineup)
+      and (fails
+        or @play.squad(lineup.team).lineup == (old @play).squad(lineup.team).named(lineup.numbers))
+  }
+
   before = @play
   @play.apply(event)
   @logbook.record(@play.clocks.now, event)
@@ -51,6 +72,8 @@ export fn Game.report(edit self, event: Event) -> Update fails Refusal {
 // Makes all of the edits or none, and works the game out again as if the entries had been right.
 // The update takes the table from the mistaken game to the corrected one, and has no horns.
 export fn Game.correct(edit self, edits: [Edit]) -> Update fails Conflict {
+  claim if fails { identical(self, old self) }
+
   now = @play.clocks.now
   logbook = @logbook.edited(edits, now)
   (corrected, expiries) = logbook.replay(@start, now)

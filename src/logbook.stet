@@ -69,6 +69,8 @@ pub fn Logbook.edited(self, edits: [Edit], now: Millis) -> Logbook fails Conflic
 // Plays every entry from `start`, and then runs on to `now`. Also returns each clock that ran
 // out on the way.
 pub fn Logbook.replay(self, start: Play, now: Millis) -> (Play, List<Expiry>) fails Conflict {
+  claim if succeeds { result.0.has_setup_of(start) }
+
   var play = start, expiries = List<Expiry>()
   for entry in @entries {
     expiries += play.advance(entry.at)

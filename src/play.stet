@@ -3,7 +3,7 @@ import ./clocks { Clocks, Expiry, Millis, Phase }
 import ./events { Event, Foul, Lineup, Refusal, Timeout }
 import ./penalty_box { PenaltyBox }
 import ./rules { Athlete, BadSetup, Rules, Team, check_roster }
-import ./squad { Squad }
+import ./squad { Squad, is_within_cap }
 
 pub type Play {
   pub readonly rules: Rules,
@@ -15,6 +15,14 @@ pub type Play {
   // The team that the shot clock is counting for.
   pub readonly possession: Team? = none,
 }
+  // **Cap.** This holds in every game, whether it was reported or replayed.
+  claim is_within_cap(@home.lineup, @rules.lineup.cap)
+  claim is_within_cap(@away.lineup, @rules.lineup.cap)
+  claim every method { @has_setup_of(old self) }
+
+pub spec fn Play.has_setup_of(self, other: Play) -> Bool {
+  @rules == other.rules and @home.roster == other.home.roster and @away.roster == other.away.roster
+}
 
 pub fn Play.new(rules: Rules, home: [Athlete], away: [Athlete]) -> Play fails BadSetup {
   rules.check()
@@ -24,7 +32,7 @@ pub fn Play.new(rules: Rules, home: [Athlete], away: [Athlete]) -> Play fails Ba
   Play { rules, home: Squad(home), away: Squad(away), clocks }
 }
 
-pub fn Play.squad(self, team: Team) -> edit Squad {
+pub fn Play.squad(self, team: Team) -> read Squad {
   if team is :home { @home } else { @away }
 }
 
@@ -110,7 +118,7 @@ fn Play.stop_play(edit self) {
 
 fn Play.score_goal(edit self, team: Team) {
   @stop_play()
-  @squad(team).add_goal()
+  if team is :home { @home.add_goal() } else { @away.add_goal() }
   @box.concede_goal(team.opponent(), @rules.goal_releases)
   @reset_shot_clock(none)
 
@@ -136,12 +144,20 @@ fn Play.take_timeout(edit self, timeout: Timeout) fails Refusal {
   if @timeouts_left(team, kind) <= 0 { fail :no_timeouts_left }
 
   @clocks.enter(:timeout, @rules.timeouts[kind].length_ms)
-  @squad(team).use_timeout(kind)
+  if team is :home { @home.use_timeout(kind) } else { @away.use_timeout(kind) }
 
   // A timeout doesn't save a team whose shot clock has already run out.
   if @possession == team and 0 < @clocks.shot_left < @rules.shot_floor_ms {
     @clocks.set_shot(@rules.shot_floor_ms)
   }
+}
+
+pub spec fn Play.can_substitute(self, lineup: Lineup) -> Bool {
+  @clocks.phase is not :live | :over
+    and @squad(lineup.team).can_field(lineup.numbers, @rules.lineup)
+    and every penalty in @box.penalties {
+      if penalty.player.team == lineup.team { lineup.numbers.has(penalty.player.number) }
+    }
 }
 
 fn Play.substitute(edit self, lineup: Lineup) fails Refusal {
@@ -153,8 +169,8 @@ fn Play.substitute(edit self, lineup: Lineup) fails Refusal {
     }
   }
 
-  limits = @rules.lineup
-  @squad(lineup.team).field(lineup.numbers, limits)
+  edit squad = if lineup.team is :home { @home } else { @away }
+  squad.field(lineup.numbers, @rules.lineup)
 }
 
 fn Play.set_up_next_period(edit self) {

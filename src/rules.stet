@@ -116,7 +116,15 @@ pub fn check_roster(team: Team, roster: [Athlete]) fails BadSetup {
   }
 }
 
+pub spec fn are_distinct(numbers: [Int]) -> Bool {
+  every later in 0..numbers.size {
+    every earlier in 0..later { numbers[earlier] != numbers[later] }
+  }
+}
+
 pub fn find_repeat(numbers: [Int]) -> Int? {
+  claim (result is none) == are_distinct(numbers)
+
   for at, number in numbers {
     if numbers[..at].has(number) { return number }
   }

@@ -1,6 +1,6 @@
 // One team's side of the score sheet.
 import ./events { Excess, Refusal }
-import ./rules { Athlete, LineupRules, find_repeat }
+import ./rules { Athlete, LineupRules, are_distinct, find_repeat }
 
 pub type Squad {
   pub readonly roster: List<Athlete>,
@@ -11,12 +11,37 @@ pub type Squad {
   timeouts_taken: List<Int> = [],
 }
 
+pub spec fn is_within_cap(lineup: [Athlete], cap: Int) -> Bool {
+  lineup.sum(athlete => Int(athlete.half_points))
+    <= cap + lineup.sum(athlete => Int(athlete.allowance))
+}
+
+pub spec fn Squad.named(self, numbers: [Int]) -> [Athlete] {
+  @roster.filter(athlete => numbers.has(athlete.number))
+}
+
+pub spec fn Squad.can_field(self, numbers: [Int], limits: LineupRules) -> Bool {
+  limits.min_players <= numbers.size <= limits.max_players
+    and are_distinct(numbers)
+    and (every number in numbers {
+      any athlete in @roster { athlete.number == number }
+    })
+    and is_within_cap(@named(numbers), limits.cap)
+}
+
 pub fn Squad.new(roster: [Athlete]) -> Squad { Squad { roster } }
 
 pub fn Squad.numbers(self) -> List<Int> { @lineup.map(athlete => athlete.number) }
 
 // Replaces the whole lineup, so that swaps which only fit the cap together are judged together.
 pub fn Squad.field(edit self, numbers: [Int], limits: LineupRules) fails Refusal {
+  claim succeeds == (old self).can_field(numbers, limits)
+  claim if succeeds {
+    @lineup == (old self).named(numbers) and @roster == old @roster
+  }
+
+  claim if fails { identical(self, old self) }
+
   if not limits.min_players <= numbers.size <= limits.max_players { fail :wrong_lineup_size }
   if find_repeat(numbers) is some(number) { fail :named_twice(number) }
   for number in numbers {
