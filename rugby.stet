@@ -6,7 +6,7 @@ import ./src/events { Event, Refusal }
 import ./src/horns { Horns }
 import ./src/logbook { Conflict, Edit, Entry, Logbook }
 import ./src/play { Play }
-import ./src/rules { Athlete, BadSetup, Rules }
+import ./src/rules { Athlete, BadSetup, Player, Rules }
 
 pub type Game {
   // The game before any entry, which is where a correction starts from.
@@ -40,6 +40,26 @@ export fn Game.advance(edit self, now: Int) -> Update fails TimeWentBack {
   claim fails == (now < old @play.clocks.now)
   claim if fails { identical(self, old self) }
 
+  // **Penalty time.** Each player serves just the time that came off the game clock, which only
+  // runs while the ball is live. They're released when that completes their time, and no sooner.
+  spec clocks = (old @play).clocks
+  spec played = if clocks.phase is :live and now >= clocks.now {
+    min(now - clocks.now, clocks.game_left)
+  } else {
+    0
+  }
+
+  claim @play.clocks.game_left == clocks.game_left - played
+  claim every player: Player {
+    @play.box.time_left(player) == max((old @play).box.time_left(player) - played, 0)
+  }
+
+  claim if succeeds {
+    every player: Player {
+      result.released.has(player) == (0 < (old @play).box.time_left(player) <= played)
+    }
+  }
+
   if now < @play.clocks.now { fail TimeWentBack { now: @play.clocks.now } }
 
   before = @play
@@ -61,6 +81,33 @@ export fn Game.report(edit self, event: Event) -> Update fails Refusal {
     succeeds == (old @play).can_substitute(lineup)
       and (fails
         or @play.squad(lineup.team).lineup == (old @play).squad(lineup.team).named(lineup.numbers))
+  }
+
+  // **Release.** A goal shortens the time of the player that the rules name, and of nobody else.
+  claim if event is :goal(team) {
+    succeeds and @play.box.follows_goal(old @play.box, team.opponent(), @play.rules.goal_releases)
+  }
+
+  // No other event shortens anyone's time.
+  claim if event is not :goal(_) {
+    every player: Player {
+      @play.box.time_left(player) >= (old @play).box.time_left(player)
+    }
+  }
+
+  // The table is told of each player whose time has gone.
+  claim if succeeds {
+    every player: Player {
+      result.released.has(player)
+        == ((old @play).box.time_left(player) > 0 and @play.box.time_left(player) == 0)
+    }
+  }
+
+  // A goal never frees the scorer's own player, or two players at once.
+  claim if succeeds and event is :goal(team) {
+    every player in result.released {
+      player.team != team and every other in result.released { other == player }
+    }
   }
 
   before = @play

@@ -62,6 +62,10 @@ pub fn Board.of(play: Play) -> Board {
 
 // An update is the difference between two states, so it can't disagree with the board.
 pub fn Update.between(before: Play, after: Play) -> Update {
+  claim every player: Player {
+    result.released.has(player) == (before.box.holds(player) and not after.box.holds(player))
+  }
+
   shown = readings(before)
   Update {
     phase: after.clocks.phase,

@@ -9,14 +9,19 @@ pub data Penalty { player: Player, rule: PenaltyRule, left: Millis }
 
 // The penalties that haven't ended, in the order that they were given.
 pub type PenaltyBox { pub readonly penalties: List<Penalty> = [] }
+  claim every penalty in @penalties { penalty.left > 0 }
 
 pub fn PenaltyBox.new() -> PenaltyBox { PenaltyBox {} }
 
 pub fn PenaltyBox.holds(self, player: Player) -> Bool {
+  claim result == (@time_left(player) > 0)
+
   @penalties.any(penalty => penalty.player == player)
 }
 
 pub fn PenaltyBox.players(self) -> List<Player> {
+  claim every player: Player { result.has(player) == @holds(player) }
+
   var players = List<Player>()
   for penalty in @penalties { players.push_unique(penalty.player) }
   players
@@ -24,6 +29,13 @@ pub fn PenaltyBox.players(self) -> List<Player> {
 
 // The game time until the player's last penalty ends, or 0 if they have none.
 pub fn PenaltyBox.time_left(self, player: Player) -> Millis {
+  claim every penalty in @penalties {
+    if penalty.player == player { penalty.left <= result }
+  }
+
+  claim result == 0
+    or any penalty in @penalties { penalty.player == player and penalty.left == result }
+
   var longest: Millis = 0
   for penalty in @penalties {
     if penalty.player == player { longest = max(longest, penalty.left) }
@@ -33,17 +45,68 @@ pub fn PenaltyBox.time_left(self, player: Player) -> Millis {
 }
 
 pub fn PenaltyBox.add(edit self, player: Player, rule: PenaltyRule) {
+  proved require rule.length_ms > 0
+  claim every other: Player {
+    @time_left(other)
+      == (old self).time_left(other) + if other == player { Int(rule.length_ms) } else { 0 }
+  }
+
   @penalties.push(Penalty { player, rule, left: @time_left(player) + Int(rule.length_ms) })
 }
 
 // Counts game time toward every penalty.
 pub fn PenaltyBox.serve(edit self, played: Millis) {
+  claim every player: Player {
+    @time_left(player) == max((old self).time_left(player) - played, 0)
+  }
+
   @penalties = @penalties.filter_map(penalty => penalty.shortened(played))
+}
+
+// Whether the rule picks the penalty at `at` to end, when `team` concedes a goal.
+pub spec fn PenaltyBox.names(self, at: Int, team: Team, rule: ReleaseRule) -> Bool {
+  rule is not :nobody and @is_eligible(at, team) and every other in 0..@penalties.size {
+    if @is_eligible(other, team) {
+      if rule is :least_time_left and @penalties[at].left != @penalties[other].left {
+        @penalties[at].left < @penalties[other].left
+      } else {
+        at <= other
+      }
+    }
+  }
+}
+
+spec fn PenaltyBox.is_eligible(self, at: Int, team: Team) -> Bool {
+  penalty = @penalties.get(at) else return false
+  penalty.player.team == team
+    and penalty.rule.ends_on_goal
+    and penalty.left <= penalty.rule.length_ms
+}
+
+// The named player is let off the rest of that penalty, and nobody else is let off anything.
+pub spec fn PenaltyBox.follows_goal(
+  self,
+  before: PenaltyBox,
+  team: Team,
+  rule: ReleaseRule,
+) -> Bool {
+  (every at, penalty in before.penalties {
+    if before.names(at, team, rule) {
+      @time_left(penalty.player) == before.time_left(penalty.player) - penalty.left
+    }
+  })
+    and every player: Player {
+      @time_left(player) == before.time_left(player) or any at, penalty in before.penalties {
+        before.names(at, team, rule) and penalty.player == player
+      }
+    }
 }
 
 // Ends the one penalty that the rule names, if any, when `team` concedes a goal. If that player has
 // another, it begins now.
 pub fn PenaltyBox.concede_goal(edit self, team: Team, rule: ReleaseRule) {
+  claim @follows_goal(old self, team, rule)
+
   ended = @ended_by_goal(team, rule) else return
   @penalties = @penalties.filter_map(penalty => {
     if penalty.player == ended.player { penalty.shortened(ended.left) } else { penalty }
@@ -51,6 +114,14 @@ pub fn PenaltyBox.concede_goal(edit self, team: Team, rule: ReleaseRule) {
 }
 
 fn PenaltyBox.ended_by_goal(self, team: Team, rule: ReleaseRule) -> Penalty? {
+  claim every at, penalty in @penalties {
+    if @names(at, team, rule) { result == penalty }
+  }
+
+  claim if result is some(ended) {
+    any at, penalty in @penalties { @names(at, team, rule) and penalty == ended }
+  }
+
   candidates = @penalties.filter(penalty => penalty.can_end_by_goal_against(team))
   match rule {
     :nobody => none

@@ -18,6 +18,7 @@ pub type Play {
   // **Cap.** This holds in every game, whether it was reported or replayed.
   claim is_within_cap(@home.lineup, @rules.lineup.cap)
   claim is_within_cap(@away.lineup, @rules.lineup.cap)
+  claim every rule in @rules.penalties { rule.length_ms > 0 }
   claim every method { @has_setup_of(old self) }
 
 pub spec fn Play.has_setup_of(self, other: Play) -> Bool {
