@@ -1,7 +1,12 @@
 // The scoring table's logic for a game of wheelchair rugby. The scoreboard program keeps the
 // buttons, the displays and the real time, and this library tells it what to sound, release or
 // refuse.
+
+// A panic would take the scoreboard down in the middle of a game.
+must only panic explicitly
+
 import ./src/board { Board, Update }
+import ./src/clocks { Horn }
 import ./src/events { Event, Refusal }
 import ./src/horns { Horns }
 import ./src/logbook { Conflict, Edit, Entry, Logbook }
@@ -18,6 +23,13 @@ pub type Game {
   // The rules and the rosters stay as they were supplied.
   claim @play.has_setup_of(@start)
   claim every method { identical(@start, old @start) }
+  claim @start.clocks.now == 0 and @logbook.ends_by(@play.clocks.now)
+  // **Old horns.** No call, and so no correction, forgets that a horn has sounded.
+  claim every method {
+    every horn: Horn {
+      @horns.last_sounded(horn) >= (old self).horns.last_sounded(horn)
+    }
+  }
 
 // Sets up a game. The library keeps its own copy of the rules and the rosters.
 export fn Game.new(rules: Rules, home: [Athlete], away: [Athlete]) -> Game fails BadSetup {
@@ -60,6 +72,16 @@ export fn Game.advance(edit self, now: Int) -> Update fails TimeWentBack {
     }
   }
 
+  // **Old horns.** A horn only sounds for a clock that was started since it last did, and is then
+  // remembered as later than that start. So no run of a clock gets two.
+  claim if succeeds {
+    every expiry in result.horns {
+      (old self).horns.last_sounded(expiry.horn)
+        <= expiry.started_at
+        < @horns.last_sounded(expiry.horn)
+    }
+  }
+
   if now < @play.clocks.now { fail TimeWentBack { now: @play.clocks.now } }
 
   before = @play
@@ -74,7 +96,7 @@ export fn Game.advance(edit self, now: Int) -> Update fails TimeWentBack {
 
 // Enters an event, at the time that `advance` was last given.
 export fn Game.report(edit self, event: Event) -> Update fails Refusal {
-  claim if fails { identical(self, old self) }
+  claim if fails { identical(self, old self) } else { result.horns.is_empty() }
 
   // **Cap.** A lineup is accepted exactly when it's legal, and is then the one in the game.
   claim if event is :substitution(lineup) {
@@ -120,6 +142,9 @@ export fn Game.report(edit self, event: Event) -> Update fails Refusal {
 // The update takes the table from the mistaken game to the corrected one, and has no horns.
 export fn Game.correct(edit self, edits: [Edit]) -> Update fails Conflict {
   claim if fails { identical(self, old self) }
+
+  // **Old horns.**
+  claim if succeeds { result.horns.is_empty() }
 
   now = @play.clocks.now
   logbook = @logbook.edited(edits, now)

@@ -28,6 +28,7 @@ pub type Clocks {
   phase_started_at: Millis = 0,
   shot_set_at: Millis = 0,
 }
+  claim @phase_started_at <= @now and @shot_set_at <= @now
 
 pub fn Clocks.new(period: Millis, shot: Millis) -> Clocks {
   Clocks { game_left: period, shot_left: shot }
@@ -58,8 +59,17 @@ pub fn Clocks.set_shot(edit self, left: Millis) {
   @shot_set_at = @now
 }
 
+// Ends the game if there's no interval to come. An interval that has begun carries on.
+pub fn Clocks.end_period(edit self, interval: Millis?) {
+  if interval is some(length) {
+    if @phase is not :interval { @enter(:interval, length) }
+  } else {
+    @enter(:over)
+  }
+}
+
 // Runs live play up to `until`, or to the end of the period if that comes first.
-pub fn Clocks.run_play(edit self, until: Millis) -> List<Expiry> {
+pub fn Clocks.run_play(edit self, until: Millis, interval: Millis?) -> List<Expiry> {
   require @phase is :live, until >= @now
 
   played = min(until - @now, @game_left)
@@ -76,6 +86,7 @@ pub fn Clocks.run_play(edit self, until: Millis) -> List<Expiry> {
   @shot_left -= min(played, @shot_left)
   if @game_left == 0 {
     expiries.push(Expiry { horn: :period, started_at: @phase_started_at, at: @now })
+    @end_period(interval)
   }
 
   expiries

@@ -22,6 +22,12 @@ pub fn Horns.is_old(self, expiry: Expiry) -> Bool { expiry.started_at < @last_so
 
 // Sounds the horn unless it's old, and returns whether it did.
 pub fn Horns.sound(edit self, expiry: Expiry) -> Bool {
+  claim result == (expiry.started_at >= (old self).last_sounded(expiry.horn))
+  claim every horn: Horn {
+    @last_sounded(horn)
+      == if result and horn == expiry.horn { expiry.at } else { (old self).last_sounded(horn) }
+  }
+
   if @is_old(expiry) { return false }
 
   edit last = @last_sounded(expiry.horn)

@@ -36,40 +36,54 @@ Conflict is Shown {
   }
 }
 
-// The entries are in order of time, and then of id.
+// Entries at the same time are in order of id.
 pub type Logbook { pub readonly entries: List<Entry> = [], last_id: Int = 0 }
+  claim every later, entry in @entries {
+    every earlier in 0..later { @entries[earlier].at <= entry.at }
+  }
+
+pub spec fn Logbook.ends_by(self, now: Int) -> Bool {
+  every entry in @entries { 0 <= entry.at <= now }
+}
 
 pub fn Logbook.new() -> Logbook { Logbook {} }
 
-pub fn Logbook.record(edit self, at: Int, event: Event) {
+pub fn Logbook.record(edit self, now: Millis, event: Event) {
+  proved require @ends_by(now)
+
   @last_id += 1
-  @entries.push(Entry { id: @last_id, at, event })
+  @entries.push(Entry { id: @last_id, at: now, event })
 }
 
 pub fn Logbook.edited(self, edits: [Edit], now: Millis) -> Logbook fails Conflict {
-  var draft = self
+  proved require @ends_by(now)
+  claim if succeeds { result.ends_by(now) }
+
+  var entries = @entries, last_id = @last_id
   for change in edits {
     match change {
-      :strike(id) => _ = draft.entries.remove(draft.position(id))
+      :strike(id) => _ = entries.remove(position(entries, id))
       :amend(entry) => {
         check_time(entry.at, now)
-        draft.entries[draft.position(entry.id)] = entry
+        entries[position(entries, entry.id)] = entry
       }
       :insert(missed) => {
         check_time(missed.at, now)
-        draft.record(missed.at, missed.event)
+        last_id += 1
+        entries.push(Entry { id: last_id, at: missed.at, event: missed.event })
       }
     }
   }
 
-  draft.entries.sort_by(entry => (entry.at, entry.id))
-  draft
+  entries.sort_by(entry => (entry.at, entry.id))
+  Logbook { entries, last_id }
 }
 
 // Plays every entry from `start`, and then runs on to `now`. Also returns each clock that ran
 // out on the way.
 pub fn Logbook.replay(self, start: Play, now: Millis) -> (Play, List<Expiry>) fails Conflict {
-  claim if succeeds { result.0.has_setup_of(start) }
+  proved require start.clocks.now == 0 and @ends_by(now)
+  claim if succeeds { result.0.has_setup_of(start) and result.0.clocks.now == now }
 
   var play = start, expiries = List<Expiry>()
   for entry in @entries {
@@ -83,8 +97,8 @@ pub fn Logbook.replay(self, start: Play, now: Millis) -> (Play, List<Expiry>) fa
   (play, expiries)
 }
 
-fn Logbook.position(self, id: Int) -> Size fails Conflict {
-  @entries.find_where(entry => entry.id == id) else fail :no_such_entry(id)
+fn position(entries: [Entry], id: Int) -> Size fails Conflict {
+  entries.find_where(entry => entry.id == id) else fail :no_such_entry(id)
 }
 
 fn check_time(at: Int, now: Millis) fails Conflict {

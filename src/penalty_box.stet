@@ -51,7 +51,9 @@ pub fn PenaltyBox.add(edit self, player: Player, rule: PenaltyRule) {
       == (old self).time_left(other) + if other == player { Int(rule.length_ms) } else { 0 }
   }
 
-  @penalties.push(Penalty { player, rule, left: @time_left(player) + Int(rule.length_ms) })
+  left =
+    @time_left(player).checked_add(rule.length_ms) else panic("a player has billions of penalties")
+  @penalties.push(Penalty { player, rule, left })
 }
 
 // Counts game time toward every penalty.

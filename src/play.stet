@@ -11,15 +11,18 @@ pub type Play {
   pub readonly away: Squad,
   pub readonly clocks: Clocks,
   pub readonly box: PenaltyBox = PenaltyBox(),
-  pub readonly period: Int = 1,
+  pub readonly period: Size = 1,
   // The team that the shot clock is counting for.
   pub readonly possession: Team? = none,
 }
   // **Cap.** This holds in every game, whether it was reported or replayed.
   claim is_within_cap(@home.lineup, @rules.lineup.cap)
   claim is_within_cap(@away.lineup, @rules.lineup.cap)
-  claim every rule in @rules.penalties { rule.length_ms > 0 }
   claim every method { @has_setup_of(old self) }
+  // No penalty or period begins with its time already gone.
+  claim @rules.period_ms > 0 and every rule in @rules.penalties { rule.length_ms > 0 }
+  claim if @clocks.phase is not :interval | :over { @clocks.game_left > 0 }
+  claim if @clocks.phase is :interval { @period < @rules.periods or @rules.overtime_ms > 0 }
 
 pub spec fn Play.has_setup_of(self, other: Play) -> Bool {
   @rules == other.rules and @home.roster == other.home.roster and @away.roster == other.away.roster
@@ -42,7 +45,9 @@ pub fn Play.timeouts_left(self, team: Team, kind: Size) -> Int {
 
   rule = @rules.timeouts[kind]
   overtimes = max(@period - Int(@rules.periods), 0)
-  Int(rule.per_game) + Int(rule.per_overtime) * overtimes - @squad(team).timeouts_used(kind)
+  granted = Size.of(i128(rule.per_game) + i128(rule.per_overtime) * overtimes)
+    else panic("a game has trillions of overtimes")
+  granted - @squad(team).timeouts_used(kind)
 }
 
 // Lets time pass, and returns the clocks that ran out, earliest first.
@@ -52,22 +57,18 @@ pub fn Play.advance(edit self, now: Millis) -> List<Expiry> {
   var expiries = List<Expiry>()
   if @clocks.phase is :live {
     game_left = @clocks.game_left
-    expiries = @clocks.run_play(now)
+    expiries = @clocks.run_play(now, @interval_to_come())
     @box.serve(game_left - @clocks.game_left)
-    if @clocks.game_left == 0 { @end_period() }
   }
 
   if @clocks.wait(now) is some(expiry) { expiries.push(expiry) }
   expiries
 }
 
-// Begins the interval or ends the game, unless the right one of those has been done already.
-fn Play.end_period(edit self) {
-  if @rules.ends_after(@period, is_level: @home.score == @away.score) {
-    @clocks.enter(:over)
-  } else if @clocks.phase is not :interval {
-    @clocks.enter(:interval, @rules.interval_after(@period))
-  }
+// The interval after this period, or none if the game would end with the score as it is.
+fn Play.interval_to_come(self) -> Millis? {
+  if @rules.ends_after(@period, is_level: @home.score == @away.score) { return none }
+  Int(@rules.interval_after(@period))
 }
 
 // Says why an event makes no sense in a phase, if it doesn't. A whistle or a goal is taken at any
@@ -101,6 +102,8 @@ pub fn Play.apply(edit self, event: Event) fails Refusal {
 }
 
 fn Play.inbound(edit self, team: Team) fails Refusal {
+  proved require @clocks.game_left > 0
+
   if @home.lineup.is_empty() { fail :no_lineup(:home) }
   if @away.lineup.is_empty() { fail :no_lineup(:away) }
 
@@ -124,7 +127,7 @@ fn Play.score_goal(edit self, team: Team) {
   @reset_shot_clock(none)
 
   // A goal that's entered after the horn may decide the game, or level it.
-  if @clocks.game_left == 0 { @end_period() }
+  if @clocks.game_left == 0 { @clocks.end_period(@interval_to_come()) }
 }
 
 fn Play.penalize(edit self, foul: Foul) fails Refusal {
@@ -140,6 +143,8 @@ fn Play.penalize(edit self, foul: Foul) fails Refusal {
 }
 
 fn Play.take_timeout(edit self, timeout: Timeout) fails Refusal {
+  proved require @clocks.game_left > 0
+
   Timeout { team, kind } = timeout
   if not 0 <= kind < @rules.timeouts.size { fail :unknown_kind(kind) }
   if @timeouts_left(team, kind) <= 0 { fail :no_timeouts_left }
@@ -175,6 +180,8 @@ fn Play.substitute(edit self, lineup: Lineup) fails Refusal {
 }
 
 fn Play.set_up_next_period(edit self) {
+  proved require @clocks.phase is :interval
+
   @period += 1
   @clocks.set_up_period(@rules.length_of(@period))
   @reset_shot_clock(none)

@@ -10,6 +10,7 @@ pub type Squad {
   // The kind of each timeout that the team has taken.
   timeouts_taken: List<Int> = [],
 }
+  claim every athlete in @lineup { @roster.has(athlete) }
 
 pub spec fn is_within_cap(lineup: [Athlete], cap: Int) -> Bool {
   lineup.sum(athlete => Int(athlete.half_points))
