@@ -20,3 +20,26 @@
 5. After a correction, the game stands as if the right entries had been made in the first place.
 6. Whatever is refused changes nothing.
 7. No horn or release is lost or moved because the scoreboard reported the time late.
+
+## Other rules
+- A goal, a penalty or a timeout stops the clocks without a separate whistle. The shot horn doesn't
+  stop the game clock, which waits for the referee.
+- The shot clock is reset by a goal, a new period, a `possession`, and an inbound by the other team
+  or after it has run out.
+- If the shot and game clocks run out together, only the period's horn sounds.
+- A clock that runs out at the very time of an entry does so before that entry.
+- A whistle or a goal is accepted at any time. A goal after the horn counts for the period that has
+  just ended, so it can decide the game or bring on overtime.
+- The next period waits for `next_period`, even after the interval's horn. That way, a correction
+  can't move play from one period into another unnoticed.
+- A timeout or an interval that's cut short has no horn.
+- Play needs a lineup from each team. Substitutions are refused while the ball is live.
+- A lineup may be short, down to the rules' `min_players`.
+- A player in the box stays in the lineup, counts toward the cap and can't be replaced. Ejections
+  aren't tracked, so if a substitute is to serve a penalty, enter the substitution first.
+- Penalties carry over into the next period. Different players serve theirs at the same time.
+- One player's penalties are served in turn. A goal can end only the one being served, and the
+  player stays in the box for any others.
+- Unused timeouts carry over into overtime. None can be taken during another, or in an interval.
+- A correction that moves the start of a clock to after its old horn makes that a new run, which
+  gets a horn.

@@ -1,3 +1,88 @@
 # Wheelchair Rugby Table Official
 A library for a C scoreboard program. It coordinates the game, shot and penalty clocks with
 substitutions and lineup limits, and tells the scoring table what to sound, release or refuse.
+Buttons, displays and real time stay with the caller.
+
+## Try it
+```sh
+stet release rugby.stet --lib c -o out
+cc -O2 -iquote out hosts/c/scoreboard.c out/librugby.a -o out/scoreboard
+out/scoreboard < hosts/c/sample_game.txt
+```
+That builds out/rugby.h and out/librugby.a, and plays a few minutes of a game through a small text
+scoreboard. Each line of its input is a time in seconds, and then one of these:
+
+- An event: `lineup TEAM NUMBER…`, `inbound TEAM`, `possession TEAM`, `whistle`, `goal TEAM`,
+  `penalty TEAM NUMBER KIND`, `timeout TEAM KIND` or `next-period`. A team is `home` or `away`.
+- A correction: `strike ID`, `amend ID SECONDS EVENT` or `insert SECONDS EVENT`.
+- `board`, which shows the score and the clocks.
+
+## Calling it
+[hosts/c/circuit.h](hosts/c/circuit.h) has a set of rules and a roster to start from, and rugby.h
+describes every field. Times are in milliseconds, and points are in halves, so a cap of 8.0 is 16.
+```c
+#include <stdio.h>
+#include "circuit.h"
+
+int main(void) {
+  rugby_GameOrBadSetup made = rugby_Game_new(&circuit, roster, roster);
+  if (made.kind == rugby_GameOrBadSetup_failed) return 1;
+
+  int64_t numbers[] = {1, 3, 6, 7};
+  rugby_Event event = {
+    .kind = rugby_Event_substitution,
+    .substitution = {.team = rugby_Team_home, .numbers = {.data = numbers, .size = 4}},
+  };
+
+  rugby_UpdateOrRefusal result = rugby_Game_report(&made.ok, &event);
+  if (result.kind == rugby_UpdateOrRefusal_ok) {
+    rugby_drop_Update(&result.ok);
+  } else {
+    rugby_Text why = rugby_explain_refusal(&result.failed);
+    printf("%.*s\n", (int)why.size, why.data);  // the lineup has 8.5 points, and its cap is 8.0
+    rugby_drop_Text(&why);
+  }
+
+  rugby_drop_Game(&made.ok);
+}
+```
+
+| Call | What it does |
+|-|-|
+| `rugby_Game_new` | Takes the circuit's rules and both rosters. |
+| `rugby_Game_advance` | Takes the time. Call it for each redraw, and **just before each report or correction**, since those happen at the last time that it was given. |
+| `rugby_Game_report` | Enters an event, or refuses it and says why. |
+| `rugby_Game_correct` | Strikes, amends or inserts entries, all or none, and works the game out again. If an entry would then be refused, so is the correction, which names that entry. Mend both in one call. |
+| `rugby_Game_entries` | Lists the entries, with the ids that a correction needs. |
+| `rugby_Game_board` | Gives the score, period, clocks, lineups and timeouts left. |
+
+`advance`, `report` and `correct` each return an Update, which has the `clocks` that changed, the
+`horns` to sound, the players who are `released` from the box or `confined` to it, and any clocks
+that ran out but were `silenced` because of a correction. To put time back on the clocks, move the
+whistle earlier. [NOTES.md](NOTES.md) has the finer rules of play.
+
+Free each result with its `rugby_drop_…` function, leave `capacity` 0 in your own lists, and use a
+game from one thread at a time. A number that's out of place is refused, but a `kind` or a team
+that isn't one of the header's constants aborts the process, as does running out of memory.
+
+## What's proved
+- No lineup in a game is ever over its cap plus its allowances, even after a correction. A
+  substitution is accepted exactly when it's legal.
+- As time passes, each penalized player serves just the time that comes off the game clock, which
+  runs only while the ball is live. They're released exactly when their time is up.
+- A reported goal shortens the time of the player that the rules name, and nobody else's. It never
+  releases two players, or one of the scorer's. No other report shortens anyone's time.
+- A correction returns no horn, and never makes the game forget one. A horn only sounds for a clock
+  that was started since that horn was last due and sounded. When a clock counts as started is only
+  tested.
+- A refused report, correction or time changes nothing.
+- No index or sum can go wrong, except that a count of billions is checked at run time.
+
+## What's only tested
+That horns sound when they're due, that a corrected game is the one that the right entries would
+have given, and that a late tick loses nothing. Also which events start and stop play, the shot
+clock, timeouts, periods, the score, and what the board shows. The tests have examples of each, and
+compare random games with a plain model that counts one millisecond at a time.
+
+test/hosts.sh runs the C programs with checks for leaks and bad memory use. They include a game of
+100,000 entries, some 200 times a real one, which an optimized build corrects in about 15 ms.
