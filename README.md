@@ -62,8 +62,9 @@ that ran out but were `silenced` because of a correction. To put time back on th
 whistle earlier. [NOTES.md](NOTES.md) has the finer rules of play.
 
 Free each result with its `rugby_drop_…` function, leave `capacity` 0 in your own lists, and use a
-game from one thread at a time. A number that's out of place is refused, but a `kind` or a team
-that isn't one of the header's constants aborts the process, as does running out of memory.
+game from one thread at a time. A wrong shirt number, time, id, or kind of penalty or timeout is
+refused. But a union's tag or a team that isn't one of the header's constants aborts the process,
+as does running out of memory.
 
 ## What's proved
 - No lineup in a game is ever over its cap plus its allowances, even after a correction. A
