@@ -7,7 +7,9 @@
   the athletes would otherwise not hear the period end. One cost: if a missed turnover is inserted
   before a shot horn that sounded, and play never stops, that possession also runs out silently.
 - **Should a correction sound a horn that it shows to be overdue?** Taken as no, because a late
-  horn could stop good play. The table is told that the clock ran out.
+  horn could stop good play. The table is told that the clock ran out, even if it has been reset
+  since. It isn't told if that horn has sounded since the clock was started, or if the clock ran out
+  at the same time before the correction.
 - **Does a player who was released by mistake owe the time spent back on court?** Taken as no.
   The corrected game counts that time as served.
 
@@ -41,5 +43,5 @@
 - One player's penalties are served in turn. A goal can end only the one being served, and the
   player stays in the box for any others.
 - Unused timeouts carry over into overtime. None can be taken during another, or in an interval.
-- A correction that moves the start of a clock to after its old horn makes that a new run, which
-  gets a horn.
+- A correction that moves the start of a clock to the time of its old horn, or later, makes that a
+  new run, which gets a horn.

@@ -6,7 +6,7 @@
 must only panic explicitly
 
 import ./src/board { Board, Update }
-import ./src/clocks { Horn }
+import ./src/clocks { Expiry, Horn }
 import ./src/events { Event, Refusal }
 import ./src/horns { Horns }
 import ./src/logbook { Conflict, Edit, Entry, Logbook }
@@ -18,6 +18,8 @@ pub type Game {
   start: Play,
   play: Play,
   logbook: Logbook = Logbook(),
+  // Each clock that has run out in the game as it now stands, with or without a horn.
+  expiries: List<Expiry> = [],
   horns: Horns = Horns(),
 }
   // The rules and the rosters stay as they were supplied.
@@ -91,6 +93,7 @@ export fn Game.advance(edit self, now: Int) -> Update fails TimeWentBack {
     if @horns.sound(expiry) { update.horns.push(expiry) } else { update.silenced.push(expiry) }
   }
 
+  @expiries += expiries
   update
 }
 
@@ -152,13 +155,14 @@ export fn Game.correct(edit self, edits: [Edit]) -> Update fails Conflict {
 
   // A horn that turns out to be overdue could stop good play, so the table is only told of it.
   silenced = expiries.filter(expiry => {
-    had_time = @play.clocks.left_until(expiry.horn) > 0
-    had_time and corrected.clocks.left_until(expiry.horn) == 0 and not @horns.is_old(expiry)
+    not @horns.is_old(expiry)
+      and not @expiries.any(known => known.horn == expiry.horn and known.at == expiry.at)
   })
 
   update = Update { ..Update.between(@play, corrected), silenced }
   @logbook = logbook
   @play = corrected
+  @expiries = expiries
   update
 }
 

@@ -70,3 +70,29 @@ test "a timeout that's struck didn't run out" {
   _ = enter(edit game, 35_000, timeout(:away))
   expect silenced(game.correct([:strike(5)])) == []
 }
+
+test "an overdue horn isn't shown again by a correction that has nothing to do with it" {
+  var game = live_game()
+  _ = enter(edit game, 1000, :whistle)
+  _ = game.advance(35_000)
+  expect silenced(game.correct([amend(4, 20_000, timeout(:home))])) == []
+  expect silenced(game.correct([amend(4, 1000, timeout(:home))])) == [(:timeout, 31_000)]
+
+  _ = game.report(timeout(:away))
+  expect silenced(game.correct([:strike(5)])) == []
+}
+
+test "an overdue horn is shown even if its clock has been reset since" {
+  var game = live_game()
+  _ = enter(edit game, 30_000, :possession(:away))
+  _ = enter(edit game, 45_000, :goal(:home))
+  expect silenced(game.correct([:strike(4)])) == [(:shot, 40_000)]
+}
+
+test "an interval that's moved to begin at the very time of its old horn is a new one" {
+  var game = live_game()
+  _ = game.advance(600_000)
+  delay = each(119_999, 120_000)
+  _ = game.correct([amend(3, delay, :inbound(:home))])
+  expect horns(game.advance(720_000)) == if delay == 120_000 { [(:interval, 720_000)] } else { [] }
+}

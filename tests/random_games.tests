@@ -68,6 +68,8 @@ type Table {
   sheet: List<Entry> = [],
   last_id: Int = 0,
   heard: List<(Horn, Int)> = [],
+  // Each clock that has run out according to the sheet.
+  ran_out: List<(Horn, Int)> = [],
 }
 
 fn Table.write(edit self, at: Int, event: Event) {
@@ -75,9 +77,10 @@ fn Table.write(edit self, at: Int, event: Event) {
   @sheet.push(Entry { id: @last_id, at, event })
 }
 
-// Returns none if the correction has to be refused.
-fn Table.corrected(self, edits: [Edit]) -> Table? {
-  var table = Table { ..self, model: Model(@model.rules, roster) }
+// Returns the table after a correction and the horns that turn out to be overdue, or none if the
+// correction has to be refused.
+fn Table.corrected(self, edits: [Edit]) -> (Table, List<(Horn, Int)>)? {
+  var table = Table { ..self, model: Model(@model.rules, roster), ran_out: [] }
   for change in edits {
     match change {
       :strike(id) => _ = table.sheet.remove(try table.sheet.find_where(entry => entry.id == id))
@@ -89,10 +92,19 @@ fn Table.corrected(self, edits: [Edit]) -> Table? {
   }
 
   table.sheet.sort_by(entry => (entry.at, entry.id))
+  var overdue = List<(Horn, Int)>()
   for now in 0..=@model.now {
-    if now > 0 { _ = table.model.tick() }
+    // A horn comes before whatever starts at the same time, including an interval.
     for (horn, at) in @heard {
-      if at == now { table.model.spent.add(horn) }
+      if at != now { continue }
+      table.model.spent.add(horn)
+      overdue.retain(due => due.0 != horn)
+    }
+
+    if now > 0 and table.model.tick() is some(horn) {
+      due = (horn, now)
+      table.ran_out.push(due)
+      if not table.model.spent.has(horn) and not @ran_out.has(due) { overdue.push(due) }
     }
 
     for entry in table.sheet {
@@ -102,7 +114,7 @@ fn Table.corrected(self, edits: [Edit]) -> Table? {
     }
   }
 
-  table
+  (table, overdue)
 }
 
 fn check_advance(edit game: Game, edit table: Table, elapsed: Int) -> Update {
@@ -110,6 +122,7 @@ fn check_advance(edit game: Game, edit table: Table, elapsed: Int) -> Update {
   for _ in 0..elapsed {
     horn = table.model.tick() else continue
     due = (horn, table.model.now)
+    table.ran_out.push(due)
     if table.model.spent.has(horn) { quiet.push(due) } else { loud.push(due) }
     table.model.spent.add(horn)
   }
@@ -140,8 +153,9 @@ fn check_correction(edit game: Game, edit table: Table, edits: [Edit]) -> Update
     return none
   }
 
-  table = expected else panic("the model refuses this correction")
-  expect update.horns == []
+  (corrected, overdue) = expected else panic("the model refuses this correction")
+  table = corrected
+  expect update.horns == [] and silenced(update) == overdue
   update
 }
 
