@@ -6,7 +6,7 @@
 must only panic explicitly
 
 import ./src/board { Board, Update }
-import ./src/clocks { Expiry, Horn }
+import ./src/clocks { Expiry, Horn, is_in_turn }
 import ./src/events { Event, Refusal }
 import ./src/horns { Horns }
 import ./src/logbook { Conflict, Edit, Entry, Logbook }
@@ -74,6 +74,19 @@ export fn Game.advance(edit self, now: Int) -> Update fails TimeWentBack {
     }
   }
 
+  // **Horns.** Each clock that has run out is listed once, with the time that it did. It gets its
+  // horn, unless that has sounded since the clock was started.
+  claim if succeeds {
+    every expiry: Expiry {
+      is_due = (old @play).is_due(expiry, now)
+      has_sounded = (old self).horns.last_sounded(expiry.horn) > expiry.started_at
+      result.horns.has(expiry) == (is_due and not has_sounded)
+        and result.silenced.has(expiry) == (is_due and has_sounded)
+    }
+  }
+
+  claim if succeeds { is_in_turn(result.horns) and is_in_turn(result.silenced) }
+
   // **Old horns.** A horn only sounds for a clock that was started since it last did, and is then
   // remembered as later than that start. So no run of a clock gets two.
   claim if succeeds {
@@ -88,13 +101,10 @@ export fn Game.advance(edit self, now: Int) -> Update fails TimeWentBack {
 
   before = @play
   expiries = @play.advance(now)
-  var update = Update.between(before, @play)
-  for expiry in expiries {
-    if @horns.sound(expiry) { update.horns.push(expiry) } else { update.silenced.push(expiry) }
-  }
-
+  silenced = expiries.filter(expiry => @horns.is_old(expiry))
+  horns = @horns.sound(expiries)
   @expiries += expiries
-  update
+  Update { ..Update.between(before, @play), horns, silenced }
 }
 
 // Enters an event, at the time that `advance` was last given.

@@ -29,6 +29,44 @@ pub type Clocks {
   shot_set_at: Millis = 0,
 }
   claim @phase_started_at <= @now and @shot_set_at <= @now
+  claim if @phase is not :timeout | :interval { @pause_left == 0 }
+
+pub spec fn Clocks.is_running(self, horn: Horn) -> Bool {
+  match horn {
+    :period => @phase is :live and @game_left > 0
+    :shot => @phase is :live and @shot_left > 0
+    :timeout => @phase is :timeout and @pause_left > 0
+    :interval => @phase is :interval and @pause_left > 0
+  }
+}
+
+// When a clock that's running was last started or set.
+pub spec fn Clocks.started_at(self, horn: Horn) -> Int {
+  if horn is :shot { max(@phase_started_at, @shot_set_at) } else { @phase_started_at }
+}
+
+// Whether a clock will run out as `expiry` says, if nothing is entered first. `interval` is the
+// length of the one that follows this period, or 0.
+pub spec fn Clocks.awaits(self, expiry: Expiry, interval: Int) -> Bool {
+  Expiry { horn, started_at, at } = expiry
+  if horn is :interval and @phase is :live {
+    return interval > 0 and started_at == @now + @game_left and at == started_at + interval
+  }
+
+  @is_running(horn)
+    and started_at == @started_at(horn)
+    and at == @now + @left_until(horn)
+    and (horn is not :shot or @shot_left < @game_left)
+}
+
+// Each clock runs out at most once, and they're listed earliest first.
+pub spec fn is_in_turn(expiries: [Expiry]) -> Bool {
+  every later, expiry in expiries {
+    every earlier in 0..later {
+      expiries[earlier].at < expiry.at and expiries[earlier].horn != expiry.horn
+    }
+  }
+}
 
 pub fn Clocks.new(period: Millis, shot: Millis) -> Clocks {
   Clocks { game_left: period, shot_left: shot }
@@ -44,6 +82,8 @@ pub fn Clocks.left_until(self, horn: Horn) -> Millis {
 }
 
 pub fn Clocks.enter(edit self, phase: Phase, pause: Millis = 0) {
+  proved require pause == 0 or phase is :timeout | :interval
+
   @phase = phase
   @pause_left = pause
   @phase_started_at = @now

@@ -1,5 +1,5 @@
 // The state of a game at one moment, and what time and each event do to it.
-import ./clocks { Clocks, Expiry, Millis, Phase }
+import ./clocks { Clocks, Expiry, Millis, Phase, is_in_turn }
 import ./events { Event, Foul, Lineup, Refusal, Timeout }
 import ./penalty_box { PenaltyBox }
 import ./rules { Athlete, BadSetup, Rules, Team, check_roster }
@@ -50,9 +50,16 @@ pub fn Play.timeouts_left(self, team: Team, kind: Size) -> Int {
   granted - @squad(team).timeouts_used(kind)
 }
 
+// Whether a clock will have run out by `now` as `expiry` says, if nothing is entered first.
+pub spec fn Play.is_due(self, expiry: Expiry, now: Int) -> Bool {
+  expiry.at <= now and @clocks.awaits(expiry, @interval_to_come() else 0)
+}
+
 // Lets time pass, and returns the clocks that ran out, earliest first.
 pub fn Play.advance(edit self, now: Millis) -> List<Expiry> {
   require now >= @clocks.now
+  claim every expiry: Expiry { result.has(expiry) == (old self).is_due(expiry, now) }
+  claim is_in_turn(result)
 
   var expiries = List<Expiry>()
   if @clocks.phase is :live {
