@@ -26,12 +26,20 @@ pub type Game {
   claim @play.has_setup_of(@start)
   claim every method { identical(@start, old @start) }
   claim @start.clocks.now == 0 and @logbook.ends_by(@play.clocks.now)
+  claim every horn: Horn { @horns.last_sounded(horn) <= @play.clocks.now }
   // **Old horns.** No call, and so no correction, forgets that a horn has sounded.
   claim every method {
     every horn: Horn {
       @horns.last_sounded(horn) >= (old self).horns.last_sounded(horn)
     }
   }
+
+// Whether a clock that's running will get no horn, because that has sounded since it was started.
+spec fn Game.has_silent_clock(self) -> Bool {
+  any horn: Horn {
+    @play.clocks.is_running(horn) and @horns.last_sounded(horn) > @play.clocks.started_at(horn)
+  }
+}
 
 // Sets up a game. The library keeps its own copy of the rules and the rosters.
 export fn Game.new(rules: Rules, home: [Athlete], away: [Athlete]) -> Game fails BadSetup {
@@ -40,6 +48,8 @@ export fn Game.new(rules: Rules, home: [Athlete], away: [Athlete]) -> Game fails
       and result.play.home.roster == home
       and result.play.away.roster == away
   }
+
+  claim if succeeds { not result.has_silent_clock() }
 
   start = Play(rules, home, away)
   Game { start, play: start }
@@ -87,6 +97,11 @@ export fn Game.advance(edit self, now: Int) -> Update fails TimeWentBack {
 
   claim if succeeds { is_in_turn(result.horns) and is_in_turn(result.silenced) }
 
+  // Only a correction can leave a clock without its horn.
+  claim if succeeds and not (old self).has_silent_clock() {
+    result.silenced.is_empty() and not @has_silent_clock()
+  }
+
   // **Old horns.** A horn only sounds for a clock that was started since it last did, and is then
   // remembered as later than that start. So no run of a clock gets two.
   claim if succeeds {
@@ -110,6 +125,22 @@ export fn Game.advance(edit self, now: Int) -> Update fails TimeWentBack {
 // Enters an event, at the time that `advance` was last given.
 export fn Game.report(edit self, event: Event) -> Update fails Refusal {
   claim if fails { identical(self, old self) } else { result.horns.is_empty() }
+
+  // **Old horns.** A clock counts as started when an event starts or sets it, and at no other time.
+  claim if succeeds {
+    every horn: Horn {
+      if @play.clocks.is_running(horn) {
+        if (old @play).is_restarted_by(event, horn) {
+          @play.clocks.started_at(horn) == old @play.clocks.now
+        } else {
+          @play.clocks.carries_on(old @play.clocks, horn)
+        }
+      }
+    }
+  }
+
+  // No event leaves a clock without its horn.
+  claim if @has_silent_clock() { (old self).has_silent_clock() }
 
   // **Cap.** A lineup is accepted exactly when it's legal, and is then the one in the game.
   claim if event is :substitution(lineup) {

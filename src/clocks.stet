@@ -45,6 +45,14 @@ pub spec fn Clocks.started_at(self, horn: Horn) -> Int {
   if horn is :shot { max(@phase_started_at, @shot_set_at) } else { @phase_started_at }
 }
 
+// Whether a clock is still on the run that it was on `before`, and has lost no more or less than
+// the time since then.
+pub spec fn Clocks.carries_on(self, before: Clocks, horn: Horn) -> Bool {
+  before.is_running(horn)
+    and @started_at(horn) == before.started_at(horn)
+    and @now + @left_until(horn) == before.now + before.left_until(horn)
+}
+
 // Whether a clock will run out as `expiry` says, if nothing is entered first. `interval` is the
 // length of the one that follows this period, or 0.
 pub spec fn Clocks.awaits(self, expiry: Expiry, interval: Int) -> Bool {

@@ -1,5 +1,5 @@
 // The state of a game at one moment, and what time and each event do to it.
-import ./clocks { Clocks, Expiry, Millis, Phase, is_in_turn }
+import ./clocks { Clocks, Expiry, Horn, Millis, Phase, is_in_turn }
 import ./events { Event, Foul, Lineup, Refusal, Timeout }
 import ./penalty_box { PenaltyBox }
 import ./rules { Athlete, BadSetup, Rules, Team, check_roster }
@@ -61,6 +61,18 @@ pub fn Play.advance(edit self, now: Millis) -> List<Expiry> {
   claim every expiry: Expiry { result.has(expiry) == (old self).is_due(expiry, now) }
   claim is_in_turn(result)
 
+  // Time alone starts no clock but the interval's, at the end of the period.
+  spec before = old @clocks
+  claim every horn: Horn {
+    if @clocks.is_running(horn) {
+      if horn is :interval and before.phase is :live {
+        @clocks.started_at(horn) == before.now + before.game_left
+      } else {
+        @clocks.carries_on(before, horn)
+      }
+    }
+  }
+
   var expiries = List<Expiry>()
   if @clocks.phase is :live {
     game_left = @clocks.game_left
@@ -90,6 +102,22 @@ table phase_refusal(event: Event, phase: Phase) -> Refusal? {
   :timeout(_)                     | :interval => :period_is_over
   :timeout(_)                     | :timeout  => :timeout_is_running
   _                               | _         => none
+}
+
+// Whether an event may start or set a clock that's then running.
+pub spec fn can_start(event: Event, horn: Horn) -> Bool {
+  match horn {
+    :period => event is :inbound(_)
+    :shot => event is :inbound(_) | :possession(_)
+    :timeout => event is :timeout(_)
+    // A goal can level a game that had ended.
+    :interval => event is :goal(_)
+  }
+}
+
+// Whether an event that's accepted begins a new run of a clock.
+pub spec fn Play.is_restarted_by(self, event: Event, horn: Horn) -> Bool {
+  can_start(event, horn) and (horn is not :interval or @clocks.phase is :over)
 }
 
 // Each event is checked before it changes anything.
