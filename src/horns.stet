@@ -20,15 +20,26 @@ pub fn Horns.last_sounded(self, horn: Horn) -> edit Millis {
 // not by entries, so it's the same whether a mistake was amended, or struck and inserted again.
 pub fn Horns.is_old(self, expiry: Expiry) -> Bool { expiry.started_at < @last_sounded(expiry.horn) }
 
+pub spec fn Horns.old_ones(self, expiries: [Expiry]) -> [Expiry] {
+  expiries.filter(expiry => @is_old(expiry))
+}
+
+pub spec fn Horns.fresh_ones(self, expiries: [Expiry]) -> [Expiry] {
+  expiries.filter(expiry => not @is_old(expiry))
+}
+
+// Each horn that wasn't old is remembered, and the others stay as they were.
+pub spec fn Horns.follows(self, before: Horns, expiries: [Expiry]) -> Bool {
+  sounded = before.fresh_ones(expiries)
+  (every expiry in sounded { @last_sounded(expiry.horn) == expiry.at }) and every horn: Horn {
+    @last_sounded(horn) == before.last_sounded(horn) or sounded.any(expiry => expiry.horn == horn)
+  }
+}
+
 // Returns the horns to sound, which are those that aren't old, and remembers them.
 pub fn Horns.sound(edit self, expiries: [Expiry]) -> List<Expiry> {
   proved require is_in_turn(expiries)
-  claim result == expiries.filter(expiry => not (old self).is_old(expiry))
-  claim every expiry in result { @last_sounded(expiry.horn) == expiry.at }
-  claim every horn: Horn {
-    @last_sounded(horn) == (old self).last_sounded(horn)
-      or result.any(expiry => expiry.horn == horn)
-  }
+  claim result == (old self).fresh_ones(expiries) and @follows(old self, expiries)
 
   fresh = expiries.filter(expiry => not @is_old(expiry))
   for expiry in fresh {

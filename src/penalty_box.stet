@@ -62,7 +62,18 @@ pub fn PenaltyBox.serve(edit self, played: Millis) {
     @time_left(player) == max((old self).time_left(player) - played, 0)
   }
 
+  claim @penalties == served(old @penalties, played)
+
   @penalties = @penalties.filter_map(penalty => penalty.shortened(played))
+}
+
+pub spec fn served(penalties: [Penalty], played: Millis) -> [Penalty] {
+  penalties.filter_map(penalty => penalty.shortened(played))
+}
+
+pub proof fn serves_in_steps(penalties: [Penalty], first: Millis, total: Millis) {
+  require first <= total
+  claim served(served(penalties, first), total - first) == served(penalties, total)
 }
 
 // Whether the rule picks the penalty at `at` to end, when `team` concedes a goal.

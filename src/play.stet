@@ -1,7 +1,7 @@
 // The state of a game at one moment, and what time and each event do to it.
 import ./clocks { Clocks, Expiry, Horn, Millis, Phase, is_in_turn }
 import ./events { Event, Foul, Lineup, Refusal, Timeout }
-import ./penalty_box { PenaltyBox }
+import ./penalty_box { PenaltyBox, serves_in_steps }
 import ./rules { Athlete, BadSetup, Rules, Team, check_roster }
 import ./squad { Squad, is_within_cap }
 
@@ -82,6 +82,31 @@ pub fn Play.advance(edit self, now: Millis) -> List<Expiry> {
 
   if @clocks.wait(now) is some(expiry) { expiries.push(expiry) }
   expiries
+}
+
+// What `advance` leaves and returns, for claims to name.
+pub fn Play.advanced(self, now: Int) -> (Play, List<Expiry>)? {
+  if now < @clocks.now { return none }
+
+  var play = self
+  expiries = play.advance(now)
+  (play, expiries)
+}
+
+// **Late ticks.** It makes no difference whether time passes in one step or in two.
+pub proof fn Play.advances_in_steps(self, early: Int, late: Int) {
+  require @clocks.now <= early <= late
+  claim @advanced(early) is some((halfway, first))
+    and halfway.advanced(late) is some((stepped, second))
+    and @advanced(late) is some((direct, all))
+    and identical(stepped, direct)
+    and first + second == all
+
+  serves_in_steps(
+    @box.penalties,
+    min(early - @clocks.now, @clocks.game_left),
+    min(late - @clocks.now, @clocks.game_left),
+  )
 }
 
 // The interval after this period, or none if the game would end with the score as it is.

@@ -1,0 +1,64 @@
+// **Late ticks.** It makes no difference how often the scoreboard reports the time.
+part of rugby
+
+// What `advance` leaves and returns, for claims to name.
+fn Game.advanced(self, now: Int) -> (Game, Update)? {
+  var game = self
+  update = game.advance(now) catch _ { return none }
+  (game, update)
+}
+
+// Skipping the tick at `early` leaves the same game, and the one at `late` then returns what the
+// two would have. So the same goes for any number of ticks in a row.
+pub proof fn late_tick_loses_nothing(game: Game, early: Int, late: Int) {
+  require game.play.clocks.now <= early <= late
+  claim game.advanced(early) is some((halfway, first))
+    and halfway.advanced(late) is some((stepped, second))
+    and game.advanced(late) is some((direct, both))
+    and identical(direct, stepped)
+    and both.horns == first.horns + second.horns
+    and both.silenced == first.silenced + second.silenced
+    and every player: Player {
+      both.released.has(player) == (first.released.has(player) or second.released.has(player))
+    }
+
+  game.play.advances_in_steps(early, late)
+  (play, earlier) = game.play.advanced(early) else return
+  (_, later) = play.advanced(late) else return
+  (halfway, _) = game.advanced(early) else return
+  (stepped, _) = halfway.advanced(late) else return
+  (direct, _) = game.advanced(late) else return
+  sounds_in_steps(game.horns, halfway.horns, stepped.horns, direct.horns, earlier, later)
+}
+
+proof fn sounds_in_steps(
+  start: Horns,
+  halfway: Horns,
+  stepped: Horns,
+  direct: Horns,
+  earlier: [Expiry],
+  later: [Expiry],
+) {
+  require is_in_turn(earlier + later)
+  require halfway.follows(start, earlier) and stepped.follows(halfway, later)
+  require direct.follows(start, earlier + later)
+  claim direct == stepped
+  claim start.fresh_ones(earlier + later) == start.fresh_ones(earlier) + halfway.fresh_ones(later)
+  claim start.old_ones(earlier + later) == start.old_ones(earlier) + halfway.old_ones(later)
+
+  prove every expiry in later {
+    every other in earlier { other.horn != expiry.horn }
+  }
+
+  prove every expiry in later {
+    halfway.last_sounded(expiry.horn) == start.last_sounded(expiry.horn)
+  }
+
+  prove halfway.fresh_ones(later) == start.fresh_ones(later)
+  prove halfway.old_ones(later) == start.old_ones(later)
+  prove start.fresh_ones(earlier + later) == start.fresh_ones(earlier) + start.fresh_ones(later)
+  prove direct.last_sounded(:period) == stepped.last_sounded(:period)
+  prove direct.last_sounded(:shot) == stepped.last_sounded(:shot)
+  prove direct.last_sounded(:timeout) == stepped.last_sounded(:timeout)
+  prove direct.last_sounded(:interval) == stepped.last_sounded(:interval)
+}
