@@ -51,7 +51,9 @@ export fn Game.new(rules: Rules, home: [Athlete], away: [Athlete]) -> Game fails
       and result.play.away.roster == away
   }
 
-  claim if succeeds { not result.has_silent_clock() }
+  claim if succeeds {
+    result.logbook.entries.is_empty() and not result.has_silent_clock()
+  }
 
   start = Play(rules, home, away)
   Game { start, play: start }
@@ -64,7 +66,8 @@ pub data TimeWentBack { now: Int }
 // often as the displays need, and just before each report.
 export fn Game.advance(edit self, now: Int) -> Update fails TimeWentBack {
   claim fails == (now < old @play.clocks.now)
-  claim if fails { identical(self, old self) }
+  claim if fails { identical(self, old self) } else { @play.clocks.now == now }
+  claim identical(@logbook, old @logbook)
 
   // **Penalty time.** Each player serves just the time that came off the game clock, which only
   // runs while the ball is live. They're released when that completes their time, and no sooner.
@@ -128,6 +131,13 @@ export fn Game.advance(edit self, now: Int) -> Update fails TimeWentBack {
 export fn Game.report(edit self, event: Event) -> Update fails Refusal {
   claim if fails { identical(self, old self) } else { result.horns.is_empty() }
 
+  // **Corrections.** The event is entered as it was given, at the game's time and under a new id.
+  claim @play.clocks.now == old @play.clocks.now
+  claim if succeeds {
+    entry = Entry { id: @logbook.last_id, at: @play.clocks.now, event }
+    @logbook.entries == old @logbook.entries + [entry] and entry.id == old @logbook.last_id + 1
+  }
+
   // **Old horns.** A clock counts as started when an event starts or sets it, and at no other time.
   claim if succeeds {
     every horn: Horn {
@@ -188,6 +198,12 @@ export fn Game.report(edit self, event: Event) -> Update fails Refusal {
 // The update takes the table from the mistaken game to the corrected one, and has no horns.
 export fn Game.correct(edit self, edits: [Edit]) -> Update fails Conflict {
   claim if fails { identical(self, old self) }
+
+  // **Corrections.** The entries are the old ones with just these edits made.
+  claim if succeeds {
+    (old @logbook).can_make(edits, old @play.clocks.now)
+      and @logbook.follows_edits(old @logbook, edits)
+  }
 
   // **Old horns.**
   claim if succeeds { result.horns.is_empty() }

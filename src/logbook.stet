@@ -36,11 +36,60 @@ Conflict is Shown {
   }
 }
 
-// Entries at the same time are in order of id.
-pub type Logbook { pub readonly entries: List<Entry> = [], last_id: Int = 0 }
+pub type Logbook { pub readonly entries: List<Entry> = [], pub readonly last_id: Int = 0 }
+  // Entries are in order of time, and those at the same time are in order of id.
   claim every later, entry in @entries {
-    every earlier in 0..later { @entries[earlier].at <= entry.at }
+    every earlier in @entries[..later] {
+      earlier.at < entry.at or (earlier.at == entry.at and earlier.id < entry.id)
+    }
   }
+  claim @last_id >= 0 and have_own_ids(@entries, @last_id)
+
+spec fn have_own_ids(entries: [Entry], last_id: Int) -> Bool {
+  every later, entry in entries {
+    1 <= entry.id <= last_id and every earlier in 0..later { entries[earlier].id != entry.id }
+  }
+}
+
+// The id of the newest entry, once the edits have been made.
+pub spec fn Logbook.last_id_after(self, edits: [Edit]) -> Int {
+  @last_id + edits.count(change => change is :insert(_))
+}
+
+// Whether `entry` is in the book once the edits have been made. The last edit to its id decides.
+pub spec fn Logbook.has_after(self, edits: [Edit], entry: Entry) -> Bool {
+  last = edits.last() else return @entries.has(entry)
+  match last {
+    :strike(id) if id == entry.id => false
+    :amend(amended) if amended.id == entry.id => entry == amended
+    :insert(missed) if @last_id_after(edits) == entry.id =>
+      entry.at == missed.at and entry.event == missed.event
+    else => @has_after(edits[..edits.size - 1], entry)
+  }
+}
+
+// Whether there's an entry with this id once the edits have been made.
+pub spec fn Logbook.has_id_after(self, edits: [Edit], id: Int) -> Bool {
+  (@entries.any(entry => entry.id == id) or @last_id < id <= @last_id_after(edits))
+    and not edits.any(change => change is :strike(struck) and struck == id)
+}
+
+// Each edit names an entry that's still there, and a time that has come.
+pub spec fn Logbook.can_make(self, edits: [Edit], now: Int) -> Bool {
+  every done, change in edits {
+    match change {
+      :strike(id) => @has_id_after(edits[..done], id)
+      :amend(entry) => @has_id_after(edits[..done], entry.id) and 0 <= entry.at <= now
+      :insert(missed) => 0 <= missed.at <= now
+    }
+  }
+}
+
+// The book is `before` with just those edits made. The type's claims fix the order of its entries.
+pub spec fn Logbook.follows_edits(self, before: Logbook, edits: [Edit]) -> Bool {
+  @last_id == before.last_id_after(edits)
+    and every entry: Entry { @entries.has(entry) == before.has_after(edits, entry) }
+}
 
 pub spec fn Logbook.ends_by(self, now: Int) -> Bool {
   every entry in @entries { 0 <= entry.at <= now }
@@ -57,10 +106,18 @@ pub fn Logbook.record(edit self, now: Millis, event: Event) {
 
 pub fn Logbook.edited(self, edits: [Edit], now: Millis) -> Logbook fails Conflict {
   proved require @ends_by(now)
-  claim if succeeds { result.ends_by(now) }
+  claim succeeds == @can_make(edits, now)
+  claim if succeeds { result.ends_by(now) and result.follows_edits(self, edits) }
 
   var entries = @entries, last_id = @last_id
-  for change in edits {
+  for done, change in edits {
+    invariant last_id == @last_id_after(edits[..done]) and have_own_ids(entries, last_id)
+    invariant @can_make(edits[..done], now)
+    invariant every entry: Entry { entries.has(entry) == @has_after(edits[..done], entry) }
+    invariant every id: Int {
+      entries.any(entry => entry.id == id) == @has_id_after(edits[..done], id)
+    }
+
     match change {
       :strike(id) => _ = entries.remove(position(entries, id))
       :amend(entry) => {
