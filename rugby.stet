@@ -28,6 +28,9 @@ pub type Game {
   claim @play.has_setup_of(@start)
   claim every method { identical(@start, old @start) }
   claim @start.clocks.now == 0 and @logbook.ends_by(@play.clocks.now)
+  // **Corrections.** The game always stands as if its entries, as they now are, had been reported
+  // at their times in the first place.
+  claim @logbook.leads_to(@start, @play, @expiries)
   claim every horn: Horn { @horns.last_sounded(horn) <= @play.clocks.now }
   // **Old horns.** No call, and so no correction, forgets that a horn has sounded.
   claim every method {
@@ -119,6 +122,7 @@ export fn Game.advance(edit self, now: Int) -> Update fails TimeWentBack {
 
   if now < @play.clocks.now { fail TimeWentBack { now: @play.clocks.now } }
 
+  proof @logbook.leads_past_tick(@start, @play, @expiries, now)
   before = @play
   expiries = @play.advance(now)
   silenced = expiries.filter(expiry => @horns.is_old(expiry))
@@ -191,6 +195,7 @@ export fn Game.report(edit self, event: Event) -> Update fails Refusal {
   before = @play
   @play.apply(event)
   @logbook.record(@play.clocks.now, event)
+  proof @logbook.leads_past_entry(old @logbook, @start, before, @expiries, event)
   Update.between(before, @play)
 }
 

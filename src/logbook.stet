@@ -136,14 +136,75 @@ pub fn Logbook.edited(self, edits: [Edit], now: Millis) -> Logbook fails Conflic
   Logbook { entries, last_id }
 }
 
+// A game at some moment, with each clock that has run out so far.
+pub spec data History { play: Play, expiries: [Expiry] }
+
+pub spec fn History.until(self, now: Int) -> History? {
+  (play, expiries) = try @play.advanced(now)
+  History { play, expiries: @expiries + expiries }
+}
+
+// The game just after the last entry, had each been reported at its time. It's none if one of them
+// would have been refused.
+pub spec fn reported(start: Play, entries: [Entry]) -> History? {
+  last = entries.last() else return History { play: start, expiries: [] }
+  earlier = try reported(start, entries[..entries.size - 1])
+  before = try earlier.until(last.at)
+  History { play: try before.play.applied(last.event), expiries: before.expiries }
+}
+
+// Whether reporting the entries, and then waiting, leads to this game and these expiries.
+pub spec fn Logbook.leads_to(self, start: Play, play: Play, expiries: [Expiry]) -> Bool {
+  opaque
+  reported(start, @entries) is some(entered)
+    and entered.until(play.clocks.now) is some(history)
+    and identical(history.play, play)
+    and history.expiries == expiries
+}
+
+// A game that's ticked along stays the same as one that only moves from entry to entry.
+pub proof fn Logbook.leads_past_tick(self, start: Play, play: Play, expiries: [Expiry], now: Int) {
+  require @leads_to(start, play, expiries) and now >= play.clocks.now
+  claim play.advanced(now) is some((later, more)) and @leads_to(start, later, expiries + more)
+
+  entered = reported(start, @entries) else return
+  entered.play.advances_in_steps(play.clocks.now, now)
+}
+
+// So it does when the book gains an entry that was applied to the game.
+pub proof fn Logbook.leads_past_entry(
+  self,
+  before: Logbook,
+  start: Play,
+  play: Play,
+  expiries: [Expiry],
+  event: Event,
+) {
+  require before.leads_to(start, play, expiries)
+  require @entries == before.entries + [Entry { id: @last_id, at: play.clocks.now, event }]
+  claim if play.applied(event) is some(after) { @leads_to(start, after, expiries) }
+
+  prove @entries[..@entries.size - 1] == before.entries
+
+  after = play.applied(event) else return
+  prove after.clocks.now == play.clocks.now
+  after.stands_still()
+}
+
 // Plays every entry from `start`, and then runs on to `now`. Also returns each clock that ran
 // out on the way.
 pub fn Logbook.replay(self, start: Play, now: Millis) -> (Play, List<Expiry>) fails Conflict {
   proved require start.clocks.now == 0 and @ends_by(now)
   claim if succeeds { result.0.has_setup_of(start) and result.0.clocks.now == now }
+  claim if succeeds { @leads_to(start, result.0, result.1) }
+  claim succeeds == (reported(start, @entries) is not none)
 
   var play = start, expiries = List<Expiry>()
-  for entry in @entries {
+  for done, entry in @entries {
+    invariant reported(start, @entries[..done]) is some(history)
+      and identical(history.play, play)
+      and history.expiries == expiries
+
     expiries += play.advance(entry.at)
     play.apply(entry.event) catch refusal {
       fail :clash(Clash { id: entry.id, at: entry.at, refusal })

@@ -109,6 +109,12 @@ pub proof fn Play.advances_in_steps(self, early: Int, late: Int) {
   )
 }
 
+pub proof fn Play.stands_still(self) {
+  claim @advanced(@clocks.now) is some((same, expiries))
+    and identical(same, self)
+    and expiries == []
+}
+
 // The interval after this period, or none if the game would end with the score as it is.
 fn Play.interval_to_come(self) -> Millis? {
   if @rules.ends_after(@period, is_level: @home.score == @away.score) { return none }
@@ -159,6 +165,13 @@ pub fn Play.apply(edit self, event: Event) fails Refusal {
     :substitution(lineup) => @substitute(lineup)
     :next_period => @set_up_next_period()
   }
+}
+
+// What `apply` leaves, or none if it refuses the event, for claims to name.
+pub fn Play.applied(self, event: Event) -> Play? {
+  var play = self
+  play.apply(event) catch _ { return none }
+  play
 }
 
 fn Play.inbound(edit self, team: Team) fails Refusal {
