@@ -11,7 +11,7 @@ import ./src/board { Board, Update }
 import ./src/clocks { Expiry, Horn, is_in_turn }
 import ./src/events { Event, Refusal }
 import ./src/horns { Horns }
-import ./src/logbook { Conflict, Edit, Entry, Logbook }
+import ./src/logbook { Conflict, Edit, Entry, Logbook, reported }
 import ./src/play { Play }
 import ./src/rules { Athlete, BadSetup, Player, Rules }
 
@@ -91,6 +91,8 @@ export fn Game.advance(edit self, now: Int) -> Update fails TimeWentBack {
       result.released.has(player) == (0 < (old @play).box.time_left(player) <= played)
     }
   }
+
+  claim if succeeds { result.confined.is_empty() }
 
   // **Horns.** Each clock that has run out is listed once, with the time that it did. It gets its
   // horn, unless that has sounded since the clock was started.
@@ -177,13 +179,8 @@ export fn Game.report(edit self, event: Event) -> Update fails Refusal {
     }
   }
 
-  // The table is told of each player whose time has gone.
-  claim if succeeds {
-    every player: Player {
-      result.released.has(player)
-        == ((old @play).box.time_left(player) > 0 and @play.box.time_left(player) == 0)
-    }
-  }
+  // The table is told of each player whose time has gone, or who has some and had none.
+  claim if succeeds { result.moves_players(old @play.box, @play.box) }
 
   // A goal never frees the scorer's own player, or two players at once.
   claim if succeeds and event is :goal(team) {
@@ -210,8 +207,31 @@ export fn Game.correct(edit self, edits: [Edit]) -> Update fails Conflict {
       and @logbook.follows_edits(old @logbook, edits)
   }
 
-  // **Old horns.**
-  claim if succeeds { result.horns.is_empty() }
+  // Edits that can be made are only refused for the first entry that would then have been.
+  claim if (old @logbook).edited(edits, old @play.clocks.now) returns corrected {
+    succeeds == (reported(@start, corrected.entries) is not none)
+      and if fails conflict {
+        conflict is :clash(clash) and corrected.first_refuses(@start, clash)
+      }
+  }
+
+  // No time passes, and the table is told of each player who is wrongly in the box or out of it.
+  claim @play.clocks.now == old @play.clocks.now
+  claim if succeeds { result.moves_players(old @play.box, @play.box) }
+
+  // **Old horns.** No horn sounds, and none is forgotten.
+  claim if succeeds { result.horns.is_empty() and @horns == old @horns }
+
+  // The table is told of each clock that now turns out to have run out, unless that horn has
+  // sounded since the clock was started.
+  claim if succeeds {
+    every expiry: Expiry {
+      result.silenced.has(expiry)
+        == (@expiries.has(expiry)
+          and @horns.last_sounded(expiry.horn) <= expiry.started_at
+          and every known in old @expiries { known.horn != expiry.horn or known.at != expiry.at })
+    }
+  }
 
   now = @play.clocks.now
   logbook = @logbook.edited(edits, now)

@@ -1,5 +1,6 @@
 // What the library tells the scoreboard.
 import ./clocks { Expiry, Millis, Phase }
+import ./penalty_box { PenaltyBox }
 import ./play { Play }
 import ./rules { Player, Team }
 
@@ -49,6 +50,16 @@ pub data Update {
   confined: List<Player>,
 }
 
+// The update releases just the players whose time has gone, and confines just those who have some
+// and had none.
+pub spec fn Update.moves_players(self, before: PenaltyBox, after: PenaltyBox) -> Bool {
+  every player: Player {
+    (had, has) = (before.time_left(player), after.time_left(player))
+    @released.has(player) == (had > 0 and has == 0)
+      and @confined.has(player) == (had == 0 and has > 0)
+  }
+}
+
 pub fn Board.of(play: Play) -> Board {
   Board {
     period: play.period,
@@ -62,9 +73,7 @@ pub fn Board.of(play: Play) -> Board {
 
 // An update is the difference between two states, so it can't disagree with the board.
 pub fn Update.between(before: Play, after: Play) -> Update {
-  claim every player: Player {
-    result.released.has(player) == (before.box.holds(player) and not after.box.holds(player))
-  }
+  claim result.moves_players(before.box, after.box)
 
   shown = readings(before)
   Update {

@@ -162,6 +162,16 @@ pub spec fn Logbook.leads_to(self, start: Play, play: Play, expiries: [Expiry]) 
     and history.expiries == expiries
 }
 
+// Whether `clash` names the first entry that would have been refused.
+pub spec fn Logbook.first_refuses(self, start: Play, clash: Clash) -> Bool {
+  any done, entry in @entries {
+    entry.id == clash.id
+      and entry.at == clash.at
+      and reported(start, @entries[..done]) is not none
+      and reported(start, @entries[..done + 1]) is none
+  }
+}
+
 // A game that's ticked along stays the same as one that only moves from entry to entry.
 pub proof fn Logbook.leads_past_tick(self, start: Play, play: Play, expiries: [Expiry], now: Int) {
   require @leads_to(start, play, expiries) and now >= play.clocks.now
@@ -198,6 +208,7 @@ pub fn Logbook.replay(self, start: Play, now: Millis) -> (Play, List<Expiry>) fa
   claim if succeeds { result.0.has_setup_of(start) and result.0.clocks.now == now }
   claim if succeeds { @leads_to(start, result.0, result.1) }
   claim succeeds == (reported(start, @entries) is not none)
+  claim if fails conflict { conflict is :clash(clash) and @first_refuses(start, clash) }
 
   var play = start, expiries = List<Expiry>()
   for done, entry in @entries {
