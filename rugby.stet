@@ -23,19 +23,24 @@ pub type Game {
   // Each clock that has run out in the game as it now stands, with or without a horn.
   expiries: List<Expiry> = [],
   horns: Horns = Horns(),
+  // Every horn that a call has returned. Only claims read this, so it takes no memory.
+  heard: ProofOnly<List<Expiry>> = proof_only([]),
 }
   // The rules and the rosters stay as they were supplied.
   claim @play.has_setup_of(@start)
-  claim every method { identical(@start, old @start) }
+  claim identical(@start, Play(@start.rules, @start.home.roster, @start.away.roster))
   claim @start.clocks.now == 0 and @logbook.ends_by(@play.clocks.now)
   // **Corrections.** The game always stands as if its entries, as they now are, had been reported
   // at their times in the first place.
   claim @logbook.leads_to(@start, @play, @expiries)
   claim every horn: Horn { @horns.last_sounded(horn) <= @play.clocks.now }
-  // **Old horns.** No call, and so no correction, forgets that a horn has sounded.
-  claim every method {
-    every horn: Horn {
-      @horns.last_sounded(horn) >= (old self).horns.last_sounded(horn)
+  // **Old horns.** The game remembers the last of each horn that it has returned, whatever has been
+  // corrected since.
+  claim @horns.remembers(@heard)
+  // In a whole game, a horn only sounds again for a clock that was started since it last did.
+  claim every later, expiry in @heard {
+    every earlier in @heard[..later] {
+      if earlier.horn == expiry.horn { earlier.at <= expiry.started_at }
     }
   }
 
@@ -55,7 +60,7 @@ export fn Game.new(rules: Rules, home: [Athlete], away: [Athlete]) -> Game fails
   }
 
   claim if succeeds {
-    result.logbook.entries.is_empty() and not result.has_silent_clock()
+    result.logbook.entries.is_empty() and result.heard.is_empty() and not result.has_silent_clock()
   }
 
   start = Play(rules, home, away)
@@ -70,7 +75,8 @@ pub data TimeWentBack { now: Int }
 export fn Game.advance(edit self, now: Int) -> Update fails TimeWentBack {
   claim fails == (now < old @play.clocks.now)
   claim if fails { identical(self, old self) } else { @play.clocks.now == now }
-  claim identical(@logbook, old @logbook)
+  claim identical(@start, old @start) and identical(@logbook, old @logbook)
+  claim if succeeds { @heard == old @heard + result.horns }
 
   // **Penalty time.** Each player serves just the time that came off the game clock, which only
   // runs while the ball is live. They're released when that completes their time, and no sooner.
@@ -129,6 +135,7 @@ export fn Game.advance(edit self, now: Int) -> Update fails TimeWentBack {
   expiries = @play.advance(now)
   silenced = expiries.filter(expiry => @horns.is_old(expiry))
   horns = @horns.sound(expiries)
+  @heard = proof_only(@heard + horns)
   @expiries += expiries
   Update { ..Update.between(before, @play), horns, silenced }
 }
@@ -136,6 +143,7 @@ export fn Game.advance(edit self, now: Int) -> Update fails TimeWentBack {
 // Enters an event, at the time that `advance` was last given.
 export fn Game.report(edit self, event: Event) -> Update fails Refusal {
   claim if fails { identical(self, old self) } else { result.horns.is_empty() }
+  claim identical(@start, old @start) and @horns == old @horns and @heard == old @heard
 
   // **Corrections.** The event is entered as it was given, at the game's time and under a new id.
   claim @play.clocks.now == old @play.clocks.now
@@ -200,6 +208,7 @@ export fn Game.report(edit self, event: Event) -> Update fails Refusal {
 // The update takes the table from the mistaken game to the corrected one, and has no horns.
 export fn Game.correct(edit self, edits: [Edit]) -> Update fails Conflict {
   claim if fails { identical(self, old self) }
+  claim identical(@start, old @start)
 
   // **Corrections.** The entries are the old ones with just these edits made.
   claim if succeeds {
@@ -220,7 +229,8 @@ export fn Game.correct(edit self, edits: [Edit]) -> Update fails Conflict {
   claim if succeeds { result.moves_players(old @play.box, @play.box) }
 
   // **Old horns.** No horn sounds, and none is forgotten.
-  claim if succeeds { result.horns.is_empty() and @horns == old @horns }
+  claim if succeeds { result.horns.is_empty() }
+  claim @horns == old @horns and @heard == old @heard
 
   // The table is told of each clock that now turns out to have run out, unless that horn has
   // sounded since the clock was started.

@@ -16,6 +16,14 @@ pub fn Horns.last_sounded(self, horn: Horn) -> edit Millis {
   }
 }
 
+// Each time is that of the latest of those horns in `heard`.
+pub spec fn Horns.remembers(self, heard: [Expiry]) -> Bool {
+  (every expiry in heard { expiry.at <= @last_sounded(expiry.horn) }) and every horn: Horn {
+    @last_sounded(horn) == 0
+      or any expiry in heard { expiry.horn == horn and expiry.at == @last_sounded(horn) }
+  }
+}
+
 // A horn is old if it has sounded since its clock was last started or set. That goes by times and
 // not by entries, so it's the same whether a mistake was amended, or struck and inserted again.
 pub fn Horns.is_old(self, expiry: Expiry) -> Bool { expiry.started_at < @last_sounded(expiry.horn) }
