@@ -11,7 +11,7 @@ import ./src/board { Board, Update }
 import ./src/clocks { Expiry, Horn, is_in_turn }
 import ./src/events { Event, Refusal }
 import ./src/horns { Horns }
-import ./src/logbook { Conflict, Edit, Entry, Logbook, reported }
+import ./src/logbook { Conflict, Edit, Entry, Logbook, has_start, reported }
 import ./src/play { Play }
 import ./src/rules { Athlete, BadSetup, Player, Rules }
 
@@ -128,9 +128,17 @@ export fn Game.advance(edit self, now: Int) -> Update fails TimeWentBack {
     }
   }
 
+  // That start is never made up, or left over from an entry that a correction has moved or struck.
+  claim if succeeds {
+    every expiry in result.horns {
+      has_start(@logbook.entries, @expiries, expiry.horn, expiry.started_at)
+    }
+  }
+
   if now < @play.clocks.now { fail TimeWentBack { now: @play.clocks.now } }
 
   proof @logbook.leads_past_tick(@start, @play, @expiries, now)
+  proof @logbook.explains_starts(@start, @play, @expiries, now)
   before = @play
   expiries = @play.advance(now)
   silenced = expiries.filter(expiry => @horns.is_old(expiry))

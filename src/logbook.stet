@@ -1,7 +1,7 @@
 // The record of what was entered, from which a corrected game is worked out again.
-import ./clocks { Expiry, Millis }
+import ./clocks { Expiry, Horn, Millis }
 import ./events { Event, Refusal }
-import ./play { Play }
+import ./play { Play, can_start }
 
 // Ids count from 1 in the order that entries were made, and are never used again.
 pub data Entry { id: Int, at: Int, event: Event }
@@ -170,6 +170,51 @@ pub spec fn Logbook.first_refuses(self, start: Play, clash: Clash) -> Bool {
       and reported(start, @entries[..done]) is not none
       and reported(start, @entries[..done + 1]) is none
   }
+}
+
+// Whether something happened at `at` that starts this clock: an entry, or for an interval, the end
+// of a period.
+pub spec fn has_start(entries: [Entry], expiries: [Expiry], horn: Horn, at: Int) -> Bool {
+  (any entry in entries { entry.at == at and can_start(entry.event, horn) })
+    or (horn is :interval and any expiry in expiries { expiry.horn is :period and expiry.at == at })
+}
+
+pub spec fn History.has_starts_in(self, entries: [Entry]) -> Bool {
+  every horn: Horn {
+    if @play.clocks.is_running(horn) {
+      has_start(entries, @expiries, horn, @play.clocks.started_at(horn))
+    }
+  }
+}
+
+proof fn History.waits_with_starts(self, entries: [Entry], now: Int) {
+  require @has_starts_in(entries)
+  claim if @until(now) is some(later) { later.has_starts_in(entries) }
+}
+
+proof fn reported_with_starts(start: Play, entries: [Entry]) {
+  require start.clocks.phase is :stopped
+  claim if reported(start, entries) is some(history) { history.has_starts_in(entries) }
+
+  last = entries.last() else return
+  earlier = entries[..entries.size - 1]
+  reported_with_starts(start, earlier)
+  history = reported(start, earlier) else return
+  history.waits_with_starts(earlier, last.at)
+}
+
+// Each clock that runs out was started by something that's in the game as it now stands.
+pub proof fn Logbook.explains_starts(self, start: Play, play: Play, expiries: [Expiry], now: Int) {
+  require start.clocks.phase is :stopped and @leads_to(start, play, expiries)
+  claim if play.advanced(now) is some((_, more)) {
+    every expiry in more {
+      has_start(@entries, expiries + more, expiry.horn, expiry.started_at)
+    }
+  }
+
+  reported_with_starts(start, @entries)
+  history = reported(start, @entries) else return
+  history.waits_with_starts(@entries, play.clocks.now)
 }
 
 // A game that's ticked along stays the same as one that only moves from entry to entry.
