@@ -13,7 +13,7 @@ import ./src/events { Event, Refusal }
 import ./src/horns { Horns }
 import ./src/logbook { Conflict, Edit, Entry, Logbook, has_start, reported }
 import ./src/play { Play }
-import ./src/rules { Athlete, BadSetup, Player, Rules }
+import ./src/rules { Athlete, BadSetup, Player, Rules, Team }
 
 pub type Game {
   // The game before any entry, which is where a correction starts from.
@@ -183,17 +183,32 @@ export fn Game.report(edit self, event: Event) -> Update fails Refusal {
         or @play.squad(lineup.team).lineup == (old @play).squad(lineup.team).named(lineup.numbers))
   }
 
+  // No lineup changes in any other way.
+  claim every team: Team {
+    @play.squad(team).lineup == (old @play).squad(team).lineup
+      or (event is :substitution(lineup) and lineup.team == team)
+  }
+
   // **Release.** A goal shortens the time of the player that the rules name, and of nobody else.
   claim if event is :goal(team) {
     succeeds and @play.box.follows_goal(old @play.box, team.opponent(), @play.rules.goal_releases)
   }
 
-  // No other event shortens anyone's time.
-  claim if event is not :goal(_) {
+  // **Penalty time.** A penalty adds its length to that player's time, and no other event changes
+  // anyone's. None but the next period changes the game clock's.
+  claim if succeeds and event is not :goal(_) {
     every player: Player {
-      @play.box.time_left(player) >= (old @play).box.time_left(player)
+      added = if event is :penalty(foul) and foul.player == player {
+        Int(@play.rules.penalties[foul.kind].length_ms)
+      } else {
+        0
+      }
+
+      @play.box.time_left(player) == (old @play).box.time_left(player) + added
     }
   }
+
+  claim event is :next_period or @play.clocks.game_left == old @play.clocks.game_left
 
   // The table is told of each player whose time has gone, or who has some and had none.
   claim if succeeds { result.moves_players(old @play.box, @play.box) }

@@ -3,6 +3,8 @@
 pub type Team = home | away
 
 pub fn Team.opponent(self) -> Team {
+  claim result != self
+
   if self is :home { :away } else { :home }
 }
 

@@ -195,6 +195,10 @@ fn check_update(update: Update, before: Model, after: Model) {
   expect Set.of(update.clocks) == model_clocks(after).difference(model_clocks(before))
   expect Set.of(update.released) == was_in_box.difference(is_in_box)
   expect Set.of(update.confined) == is_in_box.difference(was_in_box)
+
+  // Nothing is listed twice.
+  players = update.released + update.confined
+  expect Set.of(players).size == players.size and Set.of(update.clocks).size == update.clocks.size
 }
 
 test "the library agrees with the model" (seed: Int) {
