@@ -5,7 +5,7 @@
 // A panic would take the scoreboard down in the middle of a game.
 must only panic explicitly
 
-part proofs/late_ticks
+part src/proofs/late_ticks
 
 import ./src/board { Board, Update }
 import ./src/clocks { Expiry, Horn, is_in_turn }

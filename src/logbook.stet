@@ -1,4 +1,7 @@
 // The record of what was entered, from which a corrected game is worked out again.
+
+part proofs/replay
+
 import ./clocks { Expiry, Horn, Millis }
 import ./events { Event, Refusal }
 import ./play { Play, can_start }
@@ -177,73 +180,6 @@ pub spec fn Logbook.first_refuses(self, start: Play, clash: Clash) -> Bool {
 pub spec fn has_start(entries: [Entry], expiries: [Expiry], horn: Horn, at: Int) -> Bool {
   (any entry in entries { entry.at == at and can_start(entry.event, horn) })
     or (horn is :interval and any expiry in expiries { expiry.horn is :period and expiry.at == at })
-}
-
-pub spec fn History.has_starts_in(self, entries: [Entry]) -> Bool {
-  every horn: Horn {
-    if @play.clocks.is_running(horn) {
-      has_start(entries, @expiries, horn, @play.clocks.started_at(horn))
-    }
-  }
-}
-
-proof fn History.waits_with_starts(self, entries: [Entry], now: Int) {
-  require @has_starts_in(entries)
-  claim if @until(now) is some(later) { later.has_starts_in(entries) }
-}
-
-proof fn reported_with_starts(start: Play, entries: [Entry]) {
-  require start.clocks.phase is :stopped
-  claim if reported(start, entries) is some(history) { history.has_starts_in(entries) }
-
-  last = entries.last() else return
-  earlier = entries[..entries.size - 1]
-  reported_with_starts(start, earlier)
-  history = reported(start, earlier) else return
-  history.waits_with_starts(earlier, last.at)
-}
-
-// Each clock that runs out was started by something that's in the game as it now stands.
-pub proof fn Logbook.explains_starts(self, start: Play, play: Play, expiries: [Expiry], now: Int) {
-  require start.clocks.phase is :stopped and @leads_to(start, play, expiries)
-  claim if play.advanced(now) is some((_, more)) {
-    every expiry in more {
-      has_start(@entries, expiries + more, expiry.horn, expiry.started_at)
-    }
-  }
-
-  reported_with_starts(start, @entries)
-  history = reported(start, @entries) else return
-  history.waits_with_starts(@entries, play.clocks.now)
-}
-
-// A game that's ticked along stays the same as one that only moves from entry to entry.
-pub proof fn Logbook.leads_past_tick(self, start: Play, play: Play, expiries: [Expiry], now: Int) {
-  require @leads_to(start, play, expiries) and now >= play.clocks.now
-  claim play.advanced(now) is some((later, more)) and @leads_to(start, later, expiries + more)
-
-  entered = reported(start, @entries) else return
-  entered.play.advances_in_steps(play.clocks.now, now)
-}
-
-// So it does when the book gains an entry that was applied to the game.
-pub proof fn Logbook.leads_past_entry(
-  self,
-  before: Logbook,
-  start: Play,
-  play: Play,
-  expiries: [Expiry],
-  event: Event,
-) {
-  require before.leads_to(start, play, expiries)
-  require @entries == before.entries + [Entry { id: @last_id, at: play.clocks.now, event }]
-  claim if play.applied(event) is some(after) { @leads_to(start, after, expiries) }
-
-  prove @entries[..@entries.size - 1] == before.entries
-
-  after = play.applied(event) else return
-  prove after.clocks.now == play.clocks.now
-  after.stands_still()
 }
 
 // Plays every entry from `start`, and then runs on to `now`. Also returns each clock that ran
