@@ -116,6 +116,8 @@ pub fn Logbook.edited(self, edits: [Edit], now: Millis) -> Logbook fails Conflic
   for done, change in edits {
     invariant last_id == @last_id_after(edits[..done]) and have_own_ids(entries, last_id)
     invariant @can_make(edits[..done], now)
+
+    // The entries so far are those that the edits so far should leave.
     invariant every entry: Entry { entries.has(entry) == @has_after(edits[..done], entry) }
     invariant every id: Int {
       entries.any(entry => entry.id == id) == @has_id_after(edits[..done], id)

@@ -47,18 +47,9 @@ proof fn sounds_in_steps(
   claim start.old_ones(earlier + later) == start.old_ones(earlier) + halfway.old_ones(later)
 
   prove every expiry in later {
-    every other in earlier { other.horn != expiry.horn }
-  }
-
-  prove every expiry in later {
     halfway.last_sounded(expiry.horn) == start.last_sounded(expiry.horn)
   }
 
   prove halfway.fresh_ones(later) == start.fresh_ones(later)
   prove halfway.old_ones(later) == start.old_ones(later)
-  prove start.fresh_ones(earlier + later) == start.fresh_ones(earlier) + start.fresh_ones(later)
-  prove direct.last_sounded(:period) == stepped.last_sounded(:period)
-  prove direct.last_sounded(:shot) == stepped.last_sounded(:shot)
-  prove direct.last_sounded(:timeout) == stepped.last_sounded(:timeout)
-  prove direct.last_sounded(:interval) == stepped.last_sounded(:interval)
 }

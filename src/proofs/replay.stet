@@ -23,10 +23,7 @@ pub proof fn Logbook.leads_past_entry(
   require @entries == before.entries + [Entry { id: @last_id, at: play.clocks.now, event }]
   claim if play.applied(event) is some(after) { @leads_to(start, after, expiries) }
 
-  prove @entries[..@entries.size - 1] == before.entries
-
   after = play.applied(event) else return
-  prove after.clocks.now == play.clocks.now
   after.stands_still()
 }
 
