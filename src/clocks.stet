@@ -119,6 +119,10 @@ pub fn Clocks.end_period(edit self, interval: Millis?) {
 // Runs live play up to `until`, or to the end of the period if that comes first.
 pub fn Clocks.run_play(edit self, until: Millis, interval: Millis?) -> List<Expiry> {
   require @phase is :live, until >= @now
+  proved require @game_left > 0
+  claim every expiry: Expiry {
+    result.has(expiry) == (expiry.at <= until and (old self).awaits(expiry, interval: 0))
+  }
 
   played = min(until - @now, @game_left)
   var expiries = List<Expiry>()
@@ -143,6 +147,10 @@ pub fn Clocks.run_play(edit self, until: Millis, interval: Millis?) -> List<Expi
 // Lets time pass while the ball is dead.
 pub fn Clocks.wait(edit self, until: Millis) -> Expiry? {
   require until >= @now
+  claim every expiry: Expiry {
+    (result == expiry)
+      == (old @phase is not :live and expiry.at <= until and (old self).awaits(expiry, interval: 0))
+  }
 
   waited = min(until - @now, @pause_left)
   horn = if @phase is :timeout { Horn.timeout } else { Horn.interval }
