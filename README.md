@@ -67,23 +67,47 @@ refused. But a union's tag or a team that isn't one of the header's constants ab
 as does running out of memory.
 
 ## What's proved
-- No lineup in a game is ever over its cap plus its allowances, even after a correction. A
-  substitution is accepted exactly when it's legal.
-- As time passes, each penalized player serves just the time that comes off the game clock, which
-  runs only while the ball is live. They're released exactly when their time is up.
-- A reported goal shortens the time of the player that the rules name, and nobody else's. It never
-  releases two players, or one of the scorer's. No other report shortens anyone's time.
-- A correction returns no horn, and never makes the game forget one. A horn only sounds for a clock
-  that was started since that horn was last due and sounded. When a clock counts as started is only
-  tested.
-- A refused report, correction or time changes nothing.
+The header from `stet release` lists these claims beside each call. `stet build` proves nothing, so
+its header lists them all as not proved.
+
+- **Lineups.** No lineup in a game is ever over its cap plus its allowances, even after a
+  correction. A substitution is accepted exactly when it's legal.
+- **Penalty time.** As time passes, each penalized player serves just the time that comes off the
+  game clock, which runs only while the ball is live. They're released exactly when their time is
+  up. A penalty adds just its length to that player's time.
+- **Goals.** A reported goal shortens the time of the player that the rules name, and nobody else's.
+  It never releases two players, or one of the scorer's. No other report shortens anyone's time.
+- **Horns.** `advance` lists each clock that has run out, once, with the time that it did. It gets
+  its horn unless that has sounded since the clock was started, which only a correction can bring
+  about. A shot clock that runs out with the period isn't listed.
+- **Old horns.** A report or a correction returns no horn, and never makes the game forget one. A
+  horn only sounds again for a clock that was started at or after the time that it last did. That
+  start is an entry in the corrected log, of a kind that can start that clock, or for an interval,
+  the end of a period.
+- **Corrections.** A correction leaves the old entries with just its edits made, and the game then
+  stands as if those had been reported at their times in the first place. It's refused exactly when
+  an edit has a bad id or time, or an entry would then have been refused, and a clash names the
+  first such entry. It returns just the players who are wrongly in the box or out of it, and just
+  the overdue horns that NOTES.md describes.
+- **Late ticks.** One late `advance` leaves the same game as several in a row, and returns the same
+  horns, silenced clocks and releases. An event is still entered at the time of the last `advance`,
+  so calling that first is up to you.
+- **Refusals.** A refused report, correction or time changes nothing.
 - No index or sum can go wrong, except that a count of billions is checked at run time.
 
+The proofs are about the Stet source, and calls that return. The code that copies values to and
+from C is trusted.
+
 ## What's only tested
-That horns sound when they're due, that a corrected game is the one that the right entries would
-have given, and that a late tick loses nothing. Also which events start and stop play, the shot
-clock, timeouts, periods, the score, and what the board shows. The tests have examples of each, and
-compare random games with a plain model that counts one millisecond at a time.
+The rest of what an event does, and when it's refused: which events start and stop play, how much
+time the shot clock is given, timeouts, the lengths of periods and intervals, the score, and when
+the game ends. The proof about corrections says that a replay does the same as reporting, so it
+relies on these tests too. Also the reason that's given for a refusal, what the board shows, an
+update's `phase` and `clocks`, and that no player is listed twice.
+
+The tests have examples of these, and compare random games and corrections with a plain model that
+counts one millisecond at a time. Few of the `explain_…` messages have a test.
 
 test/hosts.sh runs the C programs with checks for leaks and bad memory use. They include a game of
 100,000 entries, some 200 times a real one, which an optimized build corrects in about 15 ms.
+test/release.sh follows the steps under "Try it", and fails if the header calls a claim unproved.
