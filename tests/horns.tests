@@ -89,6 +89,17 @@ test "an overdue horn is shown even if its clock has been reset since" {
   expect silenced(game.correct([:strike(4)])) == [(:shot, 40_000)]
 }
 
+test "an overdue horn is shown even if a later possession has had a horn of its own" {
+  var game = live_game()
+  _ = enter(edit game, 30_000, :possession(:away))
+  _ = enter(edit game, 45_000, :goal(:home))
+  _ = enter(edit game, 50_000, :inbound(:away))
+  expect horns(game.advance(95_000)) == [(:shot, 90_000)]
+
+  // Without the turnover, home's shot clock ran out five seconds before its goal.
+  expect silenced(game.correct([:strike(4)])) == [(:shot, 40_000)]
+}
+
 test "an interval that's moved to begin at the very time of its old horn is a new one" {
   var game = live_game()
   _ = game.advance(600_000)
