@@ -255,13 +255,13 @@ export fn Game.correct(edit self, edits: [Edit]) -> Update fails Conflict {
   claim if succeeds { result.horns.is_empty() }
   claim @horns == old @horns and @heard == old @heard
 
-  // The table is told of each clock that now turns out to have run out, unless that horn has
-  // sounded since the clock was started.
+  // The table is told of each clock that now turns out to have run out, unless the hall has heard
+  // the horn for some of that same run.
   claim if succeeds {
     every expiry: Expiry {
       result.silenced.has(expiry)
         == (@expiries.has(expiry)
-          and @horns.last_sounded(expiry.horn) <= expiry.started_at
+          and (every heard in @heard { not heard.overlaps(expiry) })
           and every known in old @expiries { known.horn != expiry.horn or known.at != expiry.at })
     }
   }

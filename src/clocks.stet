@@ -18,6 +18,11 @@ pub type Horn = period | shot | timeout | interval
 // A clock ran out at `at`, having last been started or set at `started_at`.
 pub data Expiry { horn: Horn, started_at: Millis, at: Millis }
 
+// Whether both are of the same clock, and it was running for both at some moment.
+pub fn Expiry.overlaps(self, other: Expiry) -> Bool {
+  @horn == other.horn and @started_at < other.at and other.started_at < @at
+}
+
 pub type Clocks {
   pub readonly now: Millis = 0,
   pub readonly phase: Phase = :stopped,

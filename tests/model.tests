@@ -23,6 +23,8 @@ pub data Model {
   fouls: Int = 0,
   // The horns that have been heard since their clocks were last started.
   spent: Set<Horn> = Set(),
+  // When each clock was last started or set.
+  started: Map<Horn, Int> = Map(),
 }
 
 pub fn Model.new(rules: Rules, roster: [Athlete]) -> Model {
@@ -71,13 +73,18 @@ fn Model.close_period(edit self) {
   } else if @phase is not :interval {
     @phase = :interval
     @pause = if @period * 2 == @rules.periods { @rules.halftime_ms } else { @rules.interval_ms }
-    _ = @spent.swap_remove(:interval)
+    @restart(:interval)
   }
+}
+
+fn Model.restart(edit self, horn: Horn) {
+  _ = @spent.swap_remove(horn)
+  @started[horn] = @now
 }
 
 fn Model.give_shot(edit self, length: Int) {
   @shot = length
-  _ = @spent.swap_remove(:shot)
+  @restart(:shot)
 }
 
 pub fn Model.allows(self, event: Event) -> Bool {
@@ -125,7 +132,7 @@ pub fn Model.enter(edit self, event: Event) {
     :inbound(team) => {
       @give_shot(if @possession == team and @shot > 0 { @shot } else { full })
       (@phase, @pause, @possession) = (:live, 0, team)
-      _ = @spent.swap_remove(:period)
+      @restart(:period)
     }
     :goal(team) => {
       @sides[Int(team)].score += 1
@@ -146,7 +153,7 @@ pub fn Model.enter(edit self, event: Event) {
       @sides[Int(timeout.team)].timeouts[timeout.kind] -= 1
       @phase = :timeout
       @pause = @rules.timeouts[timeout.kind].length_ms
-      _ = @spent.swap_remove(:timeout)
+      @restart(:timeout)
       if @possession == timeout.team and @shot > 0 { @shot = max(@shot, Int(@rules.shot_floor_ms)) }
     }
     :next_period => {

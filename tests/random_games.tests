@@ -62,12 +62,14 @@ fn random_edit(edit rng: random.Rng, entries: [Entry], now: Int) -> Edit {
   }
 }
 
+data Heard { horn: Horn, started_at: Int, at: Int }
+
 // The model, with the paper score sheet and the horns that the hall has heard.
 type Table {
   model: Model,
   sheet: List<Entry> = [],
   last_id: Int = 0,
-  heard: List<(Horn, Int)> = [],
+  heard: List<Heard> = [],
   // Each clock that has run out according to the sheet.
   ran_out: List<(Horn, Int)> = [],
 }
@@ -95,10 +97,10 @@ fn Table.corrected(self, edits: [Edit]) -> (Table, List<(Horn, Int)>)? {
   var overdue = List<(Horn, Int)>()
   for now in 0..=@model.now {
     // A horn comes before whatever starts at the same time, including an interval.
-    for (horn, at) in @heard {
-      if at != now { continue }
-      table.model.spent.add(horn)
-      overdue.retain(due => due.0 != horn)
+    for heard in @heard {
+      if heard.at != now { continue }
+      table.model.spent.add(heard.horn)
+      overdue.retain(due => due.0 != heard.horn or due.1 <= heard.started_at)
     }
 
     if now > 0 and table.model.tick() is some(horn) {
@@ -123,11 +125,17 @@ fn check_advance(edit game: Game, edit table: Table, elapsed: Int) -> Update {
     horn = table.model.tick() else continue
     due = (horn, table.model.now)
     table.ran_out.push(due)
-    if table.model.spent.has(horn) { quiet.push(due) } else { loud.push(due) }
+    if table.model.spent.has(horn) {
+      quiet.push(due)
+    } else {
+      loud.push(due)
+      started_at = table.model.started.get(horn) else panic("a clock that runs out was started")
+      table.heard.push(Heard { horn, started_at, at: table.model.now })
+    }
+
     table.model.spent.add(horn)
   }
 
-  table.heard += loud
   update = game.advance(table.model.now)
   expect horns(update) == loud and silenced(update) == quiet
   update
