@@ -8,8 +8,8 @@
   before a shot horn that sounded, and play never stops, that possession also runs out silently.
 - **Should a correction sound a horn that it shows to be overdue?** Taken as no, because a late
   horn could stop good play. The table is told that the clock ran out, even if it has been reset
-  since. It isn't told if that horn has sounded since the clock was started, or if the clock ran out
-  at the same time before the correction.
+  since. It isn't told if the horn has sounded for some of that same run, or if the clock ran out at
+  the same time before the correction.
 - **Does a player who was released by mistake owe the time spent back on court?** Taken as no.
   The corrected game counts that time as served.
 

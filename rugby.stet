@@ -23,8 +23,6 @@ pub type Game {
   // Each clock that has run out in the game as it now stands, with or without a horn.
   expiries: List<Expiry> = [],
   horns: Horns = Horns(),
-  // Every horn that a call has returned. Only claims read this, so it takes no memory.
-  heard: ProofOnly<List<Expiry>> = proof_only([]),
 }
   // The rules and the rosters stay as they were supplied.
   claim @play.has_setup_of(@start)
@@ -33,13 +31,11 @@ pub type Game {
   // **Corrections.** The game always stands as if its entries, as they now are, had been reported
   // at their times in the first place.
   claim @logbook.leads_to(@start, @play, @expiries)
-  claim every horn: Horn { @horns.last_sounded(horn) <= @play.clocks.now }
-  // **Old horns.** The game remembers the last of each horn that it has returned, whatever has been
-  // corrected since.
-  claim @horns.remembers(@heard)
-  // In a whole game, a horn only sounds again for a clock that was started since it last did.
-  claim every later, expiry in @heard {
-    every earlier in @heard[..later] {
+  claim every heard in @horns.heard { heard.started_at < heard.at <= @play.clocks.now }
+  // **Old horns.** In a whole game, a horn only sounds again for a clock that was started since it
+  // last did.
+  claim every later, expiry in @horns.heard {
+    every earlier in @horns.heard[..later] {
       if earlier.horn == expiry.horn { earlier.at <= expiry.started_at }
     }
   }
@@ -47,7 +43,7 @@ pub type Game {
 // Whether a clock that's running will get no horn, because that has sounded since it was started.
 spec fn Game.has_silent_clock(self) -> Bool {
   any horn: Horn {
-    @play.clocks.is_running(horn) and @horns.last_sounded(horn) > @play.clocks.started_at(horn)
+    @play.clocks.is_running(horn) and @horns.has_sounded_since(horn, @play.clocks.started_at(horn))
   }
 }
 
@@ -60,7 +56,9 @@ export fn Game.new(rules: Rules, home: [Athlete], away: [Athlete]) -> Game fails
   }
 
   claim if succeeds {
-    result.logbook.entries.is_empty() and result.heard.is_empty() and not result.has_silent_clock()
+    result.logbook.entries.is_empty()
+      and result.horns.heard.is_empty()
+      and not result.has_silent_clock()
   }
 
   start = Play(rules, home, away)
@@ -76,7 +74,7 @@ export fn Game.advance(edit self, now: Int) -> Update fails TimeWentBack {
   claim fails == (now < old @play.clocks.now)
   claim if fails { identical(self, old self) } else { @play.clocks.now == now }
   claim identical(@start, old @start) and identical(@logbook, old @logbook)
-  claim if succeeds { @heard == old @heard + result.horns }
+  claim if succeeds { @horns.heard == old @horns.heard + result.horns }
 
   // **Penalty time.** Each player serves just the time that came off the game clock, which only
   // runs while the ball is live. They're released when that completes their time, and no sooner.
@@ -105,7 +103,7 @@ export fn Game.advance(edit self, now: Int) -> Update fails TimeWentBack {
   claim if succeeds {
     every expiry: Expiry {
       is_due = (old @play).is_due(expiry, now)
-      has_sounded = (old self).horns.last_sounded(expiry.horn) > expiry.started_at
+      has_sounded = (old @horns).has_sounded_since(expiry.horn, expiry.started_at)
       result.horns.has(expiry) == (is_due and not has_sounded)
         and result.silenced.has(expiry) == (is_due and has_sounded)
     }
@@ -122,9 +120,8 @@ export fn Game.advance(edit self, now: Int) -> Update fails TimeWentBack {
   // remembered as later than that start. So no run of a clock gets two.
   claim if succeeds {
     every expiry in result.horns {
-      (old self).horns.last_sounded(expiry.horn)
-        <= expiry.started_at
-        < @horns.last_sounded(expiry.horn)
+      not (old @horns).has_sounded_since(expiry.horn, expiry.started_at)
+        and @horns.has_sounded_since(expiry.horn, expiry.started_at)
     }
   }
 
@@ -143,7 +140,6 @@ export fn Game.advance(edit self, now: Int) -> Update fails TimeWentBack {
   expiries = @play.advance(now)
   silenced = expiries.filter(expiry => @horns.is_old(expiry))
   horns = @horns.sound(expiries)
-  @heard = proof_only(@heard + horns)
   @expiries += expiries
   Update { ..Update.between(before, @play), horns, silenced }
 }
@@ -151,7 +147,7 @@ export fn Game.advance(edit self, now: Int) -> Update fails TimeWentBack {
 // Enters an event, at the time that `advance` was last given.
 export fn Game.report(edit self, event: Event) -> Update fails Refusal {
   claim if fails { identical(self, old self) } else { result.horns.is_empty() }
-  claim identical(@start, old @start) and @horns == old @horns and @heard == old @heard
+  claim identical(@start, old @start) and @horns == old @horns
 
   // **Corrections.** The event is entered as it was given, at the game's time and under a new id.
   claim @play.clocks.now == old @play.clocks.now
@@ -253,7 +249,7 @@ export fn Game.correct(edit self, edits: [Edit]) -> Update fails Conflict {
 
   // **Old horns.** No horn sounds, and none is forgotten.
   claim if succeeds { result.horns.is_empty() }
-  claim @horns == old @horns and @heard == old @heard
+  claim @horns == old @horns
 
   // The table is told of each clock that now turns out to have run out, unless the hall has heard
   // the horn for some of that same run.
@@ -261,8 +257,8 @@ export fn Game.correct(edit self, edits: [Edit]) -> Update fails Conflict {
     every expiry: Expiry {
       result.silenced.has(expiry)
         == (@expiries.has(expiry)
-          and (every heard in @heard { not heard.overlaps(expiry) })
-          and every known in old @expiries { known.horn != expiry.horn or known.at != expiry.at })
+          and (every heard in @horns.heard { not heard.overlaps(expiry) })
+          and every past in old @expiries { past.horn != expiry.horn or past.at != expiry.at })
     }
   }
 
@@ -271,9 +267,9 @@ export fn Game.correct(edit self, edits: [Edit]) -> Update fails Conflict {
   (corrected, expiries) = logbook.replay(@start, now)
 
   // A horn that turns out to be overdue could stop good play, so the table is only told of it.
+  known = Set.of(@expiries.map(expiry => (expiry.horn, expiry.at)))
   silenced = expiries.filter(expiry => {
-    not @horns.is_old(expiry)
-      and not @expiries.any(known => known.horn == expiry.horn and known.at == expiry.at)
+    not known.has((expiry.horn, expiry.at)) and not @horns.is_old(expiry)
   })
 
   update = Update { ..Update.between(@play, corrected), silenced }

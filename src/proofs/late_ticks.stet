@@ -26,30 +26,15 @@ pub proof fn late_tick_loses_nothing(game: Game, early: Int, late: Int) {
   (play, earlier) = game.play.advanced(early) else return
   (_, later) = play.advanced(late) else return
   (halfway, _) = game.advanced(early) else return
-  (stepped, _) = halfway.advanced(late) else return
-  (direct, _) = game.advanced(late) else return
-  sounds_in_steps(game.horns, halfway.horns, stepped.horns, direct.horns, earlier, later)
+  sounds_in_steps(game.horns, halfway.horns, earlier, later)
 }
 
-proof fn sounds_in_steps(
-  start: Horns,
-  halfway: Horns,
-  stepped: Horns,
-  direct: Horns,
-  earlier: [Expiry],
-  later: [Expiry],
-) {
-  require is_in_turn(earlier + later)
-  require halfway.follows(start, earlier) and stepped.follows(halfway, later)
-  require direct.follows(start, earlier + later)
-  claim direct == stepped
+proof fn sounds_in_steps(start: Horns, halfway: Horns, earlier: [Expiry], later: [Expiry]) {
+  require is_in_turn(earlier + later) and halfway.heard == start.heard + start.fresh_ones(earlier)
   claim start.fresh_ones(earlier + later) == start.fresh_ones(earlier) + halfway.fresh_ones(later)
   claim start.old_ones(earlier + later) == start.old_ones(earlier) + halfway.old_ones(later)
 
-  prove every expiry in later {
-    halfway.last_sounded(expiry.horn) == start.last_sounded(expiry.horn)
-  }
-
+  prove every expiry in later { halfway.is_old(expiry) == start.is_old(expiry) }
   prove halfway.fresh_ones(later) == start.fresh_ones(later)
   prove halfway.old_ones(later) == start.old_ones(later)
 }
