@@ -18,6 +18,42 @@ test "a horn that a correction moves into the future stays silent, however it wa
   expect horns(game.advance(83_000)) == [(:shot, 83_000)]
 }
 
+test "after a false horn, the team that really had the ball still gets its own" {
+  var game = live_game()
+  expect horns(game.advance(41_000)) == [(:shot, 40_000)]
+
+  _ = match each(0..3) {
+    0 => game.correct([insert(35_000, :possession(:away))])
+    1 => game.correct([insert(30_000, :goal(:home)), insert(35_000, :inbound(:away))])
+    else => game.correct([insert(20_000, :possession(:away)), insert(35_000, :possession(:home))])
+  }
+
+  expect horns(game.advance(80_000)) == [(:shot, 75_000)]
+}
+
+test "an inbound that's given to the right team gets a horn of its own" {
+  var game = live_game()
+  _ = enter(edit game, 30_000, :whistle)
+  _ = enter(edit game, 35_000, :inbound(:home))
+  expect horns(game.advance(46_000)) == [(:shot, 45_000)]
+  _ = game.correct([amend(5, 35_000, :inbound(:away))])
+  expect horns(game.advance(80_000)) == [(:shot, 75_000)]
+}
+
+test "a missed timeout gets its horn, though the one before it was thought to have run out" {
+  var game = live_game()
+  _ = game.report(timeout(:home, 1))
+  expect horns(game.advance(61_000)) == [(:timeout, 60_000)]
+  _ = game.correct([insert(20_000, :inbound(:home)), insert(40_000, timeout(:away))])
+  expect horns(game.advance(80_000)) == [(:timeout, 70_000)]
+}
+
+test "a missed possession that has already run out is shown" {
+  var game = live_game()
+  _ = game.advance(75_000)
+  expect silenced(game.correct([insert(30_000, :possession(:away))])) == [(:shot, 70_000)]
+}
+
 test "replaying past horns neither sounds them nor mentions them" {
   var game = live_game()
   _ = game.advance(700_000)
