@@ -7,7 +7,9 @@ import ../src/clocks { Horn }
 import ../src/events { Event }
 import ../src/logbook { Edit, Entry }
 import ../src/rules { PenaltyRule, Player, ReleaseRule, Rules, Team, TimeoutRule }
-import ./helpers { amend, circuit, horns, insert, lineup, penalty, roster, silenced, timeout }
+import ./helpers {
+  amend, circuit, enter, horns, insert, lineup, penalty, ready_game, roster, silenced, timeout,
+}
 import ./model { Model }
 
 fn random_rules(edit rng: random.Rng) -> Rules {
@@ -232,5 +234,42 @@ test "the library agrees with the model" (seed: Int) {
     if update is some(changes) { check_update(changes, before, table.model) }
     check_board(game.board(), table.model)
     expect game.entries() == table.sheet
+  }
+}
+
+// The horns of any possession, timeout or period that an event brought to an end.
+fn ended_by(event: Event, before: Board, after: Board) -> List<Horn> {
+  var ended = List<Horn>()
+  if after.possession != before.possession { ended.push(:shot) }
+  if event is :timeout(_) { ended.push(:timeout) }
+  if after.period != before.period { ended.extend([Horn.period, Horn.interval]) }
+  ended
+}
+
+// This doesn't use the model, or the library's idea of an old horn. One table enters everything,
+// and another misses a stretch of play, sounds some false horns, and then inserts what it missed.
+test "a table that catches up sounds each horn that it hasn't already" (seed: Int) {
+  var rng = random.new(seed)
+  var attentive = ready_game(random_rules(edit rng)), now = 0
+  for _ in 0..100 {
+    now += rng.below(3)
+    _ = enter(edit attentive, now, random_event(edit rng)) catch _ { continue }
+
+    var truth = copy attentive, distracted = copy attentive, later = now
+    var missed = List<Edit>(), ended = Set<Horn>()
+    for _ in 0..rng.below(6) {
+      later += 1 + rng.below(2)
+      event = random_event(edit rng)
+      before = truth.board()
+      _ = enter(edit truth, later, event) catch _ { continue }
+      missed.push(insert(later, event))
+      ended.extend(ended_by(event, before, truth.board()))
+    }
+
+    heard = distracted.advance(later).horns.filter(early => not ended.has(early.horn))
+    _ = distracted.correct(missed)
+    expect distracted.advance(later + 99).horns == truth.advance(later + 99).horns.filter(due => {
+      not heard.any(early => early.horn == due.horn and early.at > due.started_at)
+    })
   }
 }
