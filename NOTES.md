@@ -4,12 +4,17 @@
 - **What is an "old" horn once a correction has put time back?** Taken to be a horn for a run of
   a clock during which that same horn has already sounded. If the clock just keeps running, it
   runs out silently, and the table is told so. If play is restarted, it gets a horn as usual, since
-  the athletes would otherwise not hear the period end. One cost: if a missed turnover is inserted
-  before a shot horn that sounded, and play never stops, that possession also runs out silently.
+  the athletes would otherwise not hear the period end. So does a later possession, timeout or
+  period, such as the one after a missed turnover. In doubt, the horn is withheld:
+  - if the same team keeps the ball, even when a missed foul gives it a full shot clock
+  - if the entries that set the sounded clock have been corrected too, since that could be the same
+    possession, moved
+
+  The alternative is a horn for each full shot clock, which would sometimes sound twice in a row.
 - **Should a correction sound a horn that it shows to be overdue?** Taken as no, because a late
-  horn could stop good play. The table is told that the clock ran out, even if it has been reset
-  since. It isn't told if the horn has sounded for some of that same run, or if the clock ran out at
-  the same time before the correction.
+  horn could stop good play. That goes for the period's horn too. The table is told that the clock
+  ran out, even if it has been reset since. It isn't told if that's an old horn, which has sounded
+  for some of the same run, or if the clock ran out at the same time before the correction.
 - **Does a player who was released by mistake owe the time spent back on court?** Taken as no.
   The corrected game counts that time as served.
 

@@ -78,12 +78,13 @@ its header lists them all as not proved.
 - **Goals.** A reported goal shortens the time of the player that the rules name, and nobody else's.
   It never releases two players, or one of the scorer's. No other report shortens anyone's time.
 - **Horns.** `advance` lists each clock that has run out, once, with the time that it did. It gets
-  its horn unless that has sounded since the clock was started, which only a correction can bring
-  about. A shot clock that runs out with the period isn't listed.
+  its horn unless that's old, as NOTES.md defines it, which only a correction can bring about. A shot
+  clock that runs out with the period isn't listed.
 - **Old horns.** A report or a correction returns no horn, and never makes the game forget one. A
-  horn only sounds again for a clock that was started at or after the time that it last did. That
-  start is an entry in the corrected log, of a kind that can start that clock, or for an interval,
-  the end of a period.
+  horn only sounds again in two cases. One is for a clock that was started at or after the time that
+  it last did. That start is an entry in the corrected log, of a kind that can start that clock, or
+  for an interval, the end of a period. The other is for a possession, timeout or period that began
+  after the earlier horn's clock was set, while the entries that set it still stand.
 - **Corrections.** A correction leaves the old entries with just its edits made, and the game then
   stands as if those had been reported at their times in the first place. It's refused exactly when
   an edit has a bad id or time, or an entry would then have been refused, and a clash names the
@@ -100,10 +101,11 @@ from C is trusted.
 
 ## What's only tested
 The rest of what an event does, and when it's refused: which events start and stop play, how much
-time the shot clock is given, timeouts, the lengths of periods and intervals, the score, and when
-the game ends. The proof about corrections says that a replay does the same as reporting, so it
-relies on these tests too. Also the reason that's given for a refusal, what the board shows, an
-update's `phase` and `clocks`, and that no player is listed twice.
+time the shot clock is given and when, who has the ball, timeouts, the lengths of periods and
+intervals, the score, and when the game ends. The proof about corrections says that a replay does
+the same as reporting, so it relies on these tests too, as does the second case under "Old horns".
+Also the reason that's given for a refusal, what the board shows, an update's `phase` and `clocks`,
+and that no player is listed twice.
 
 The tests have examples of these, and compare random games and corrections with a plain model that
 counts one millisecond at a time. Few of the `explain_…` messages have a test.

@@ -31,16 +31,21 @@ pub type Game {
   // **Corrections.** The game always stands as if its entries, as they now are, had been reported
   // at their times in the first place.
   claim @logbook.leads_to(@start, @play, @expiries)
-  claim every heard in @horns.heard { heard.started_at < heard.at <= @play.clocks.now }
+  claim every heard in @horns.heard {
+    heard.expiry.started_at < heard.expiry.at <= @play.clocks.now
+  }
   // **Old horns.** In a whole game, a horn only sounds again for a clock that was started since it
-  // last did.
-  claim every later, expiry in @horns.heard {
+  // last did, or for a spell that began after the last one's clock was set.
+  claim every later, again in @horns.heard {
     every earlier in @horns.heard[..later] {
-      if earlier.horn == expiry.horn { earlier.at <= expiry.started_at }
+      if earlier.expiry.horn == again.expiry.horn {
+        earlier.expiry.at <= again.expiry.started_at
+          or earlier.expiry.set_at < again.expiry.spell_began_at
+      }
     }
   }
 
-// Whether a clock that's running will get no horn, because that has sounded since it was started.
+// Whether a clock that's running may get no horn, because that has sounded since it was started.
 spec fn Game.has_silent_clock(self) -> Bool {
   any horn: Horn {
     @play.clocks.is_running(horn) and @horns.has_sounded_since(horn, @play.clocks.started_at(horn))
@@ -74,7 +79,7 @@ export fn Game.advance(edit self, now: Int) -> Update fails TimeWentBack {
   claim fails == (now < old @play.clocks.now)
   claim if fails { identical(self, old self) } else { @play.clocks.now == now }
   claim identical(@start, old @start) and identical(@logbook, old @logbook)
-  claim if succeeds { @horns.heard == old @horns.heard + result.horns }
+  claim if succeeds { @horns.follows(old @horns, result.horns, @logbook) }
 
   // **Penalty time.** Each player serves just the time that came off the game clock, which only
   // runs while the ball is live. They're released when that completes their time, and no sooner.
@@ -99,11 +104,16 @@ export fn Game.advance(edit self, now: Int) -> Update fails TimeWentBack {
   claim if succeeds { result.confined.is_empty() }
 
   // **Horns.** Each clock that has run out is listed once, with the time that it did. It gets its
-  // horn, unless that has sounded since the clock was started.
+  // horn, unless that has sounded since the clock was started, and not for an earlier spell.
   claim if succeeds {
     every expiry: Expiry {
       is_due = (old @play).is_due(expiry, now)
-      has_sounded = (old @horns).has_sounded_since(expiry.horn, expiry.started_at)
+      has_sounded = any heard in (old @horns).heard {
+        heard.expiry.horn == expiry.horn
+          and heard.expiry.at > expiry.started_at
+          and not heard.has_given_way(expiry, @logbook)
+      }
+
       result.horns.has(expiry) == (is_due and not has_sounded)
         and result.silenced.has(expiry) == (is_due and has_sounded)
     }
@@ -116,16 +126,19 @@ export fn Game.advance(edit self, now: Int) -> Update fails TimeWentBack {
     result.silenced.is_empty() and not @has_silent_clock()
   }
 
-  // **Old horns.** A horn only sounds for a clock that was started since it last did, and is then
-  // remembered as later than that start. So no run of a clock gets two.
+  // **Old horns.** Once a horn has sounded, the same run of its clock can't get another.
   claim if succeeds {
-    every expiry in result.horns {
-      not (old @horns).has_sounded_since(expiry.horn, expiry.started_at)
-        and @horns.has_sounded_since(expiry.horn, expiry.started_at)
-    }
+    every expiry in result.horns { @horns.is_old(expiry, @logbook) }
   }
 
-  // That start is never made up, or left over from an entry that a correction has moved or struck.
+  // Time alone sets no shot clock, and begins no possession or period.
+  claim every horn in [Horn.shot, Horn.period] {
+    @play.clocks.set_at(horn) == clocks.set_at(horn)
+      and @play.clocks.spell_began_at(horn) == clocks.spell_began_at(horn)
+  }
+
+  // A horn's start is never made up, or left over from an entry that a correction has moved or
+  // struck.
   claim if succeeds {
     every expiry in result.horns {
       has_start(@logbook.entries, @expiries, expiry.horn, expiry.started_at)
@@ -138,8 +151,8 @@ export fn Game.advance(edit self, now: Int) -> Update fails TimeWentBack {
   proof @logbook.explains_starts(@start, @play, @expiries, now)
   before = @play
   expiries = @play.advance(now)
-  silenced = expiries.filter(expiry => @horns.is_old(expiry))
-  horns = @horns.sound(expiries)
+  silenced = expiries.filter(expiry => @horns.is_old(expiry, @logbook))
+  horns = @horns.sound(expiries, @logbook)
   @expiries += expiries
   Update { ..Update.between(before, @play), horns, silenced }
 }
@@ -168,6 +181,23 @@ export fn Game.report(edit self, event: Event) -> Update fails Refusal {
       }
     }
   }
+
+  // A possession begins just when the ball changes hands, and a period when it's set up.
+  spec clocks = (old @play).clocks
+  claim @play.clocks.spell_began_at(:shot)
+    == if @play.possession != old @play.possession {
+      clocks.now
+    } else {
+      clocks.spell_began_at(:shot)
+    }
+
+  claim @play.clocks.spell_began_at(:period)
+    == if succeeds and event is :next_period { clocks.now } else { clocks.spell_began_at(:period) }
+
+  // The shot clock counts as set whenever an event changes its time.
+  claim @play.clocks.set_at(:shot) == clocks.now
+    or (@play.clocks.set_at(:shot) == clocks.set_at(:shot)
+      and @play.clocks.shot_left == clocks.shot_left)
 
   // No event leaves a clock without its horn.
   claim if @has_silent_clock() { (old self).has_silent_clock() }
@@ -252,12 +282,14 @@ export fn Game.correct(edit self, edits: [Edit]) -> Update fails Conflict {
   claim @horns == old @horns
 
   // The table is told of each clock that now turns out to have run out, unless the hall has heard
-  // the horn for some of that same run.
+  // the horn for some of that same run, and not for an earlier spell.
   claim if succeeds {
     every expiry: Expiry {
       result.silenced.has(expiry)
         == (@expiries.has(expiry)
-          and (every heard in @horns.heard { not heard.overlaps(expiry) })
+          and (every heard in @horns.heard {
+            not heard.expiry.overlaps(expiry) or heard.has_given_way(expiry, @logbook)
+          })
           and every past in old @expiries { past.horn != expiry.horn or past.at != expiry.at })
     }
   }
@@ -269,7 +301,7 @@ export fn Game.correct(edit self, edits: [Edit]) -> Update fails Conflict {
   // A horn that turns out to be overdue could stop good play, so the table is only told of it.
   known = Set.of(@expiries.map(expiry => (expiry.horn, expiry.at)))
   silenced = expiries.filter(expiry => {
-    not known.has((expiry.horn, expiry.at)) and not @horns.is_old(expiry)
+    not known.has((expiry.horn, expiry.at)) and not @horns.is_old(expiry, logbook)
   })
 
   update = Update { ..Update.between(@play, corrected), silenced }

@@ -16,7 +16,16 @@ pub type Phase =
 pub type Horn = period | shot | timeout | interval
 
 // A clock ran out at `at`, having last been started or set at `started_at`.
-pub data Expiry { horn: Horn, started_at: Millis, at: Millis }
+pub data Expiry {
+  horn: Horn,
+  started_at: Millis,
+  at: Millis,
+  // A spell is what a horn is for: a team's possession, a timeout, or a period with its interval.
+  // The first period counts as beginning at 0.
+  spell_began_at: Millis,
+  // When the shot clock was last given its time. For the others, it's when the spell began.
+  set_at: Millis,
+}
 
 // Whether both are of the same clock, and it was running for both at some moment.
 pub fn Expiry.overlaps(self, other: Expiry) -> Bool {
@@ -32,8 +41,10 @@ pub type Clocks {
   pub readonly pause_left: Millis = 0,
   phase_started_at: Millis = 0,
   shot_set_at: Millis = 0,
+  possession_began_at: Millis = 0,
+  period_began_at: Millis = 0,
 }
-  claim @phase_started_at <= @now and @shot_set_at <= @now
+  claim @phase_started_at <= @now and @possession_began_at <= @shot_set_at <= @now
   claim if @phase is not :timeout | :interval { @pause_left == 0 }
 
 pub spec fn Clocks.is_running(self, horn: Horn) -> Bool {
@@ -61,7 +72,8 @@ pub spec fn Clocks.carries_on(self, before: Clocks, horn: Horn) -> Bool {
 // Whether a clock will run out as `expiry` says, if nothing is entered first. `interval` is the
 // length of the one that follows this period, or 0.
 pub spec fn Clocks.awaits(self, expiry: Expiry, interval: Int) -> Bool {
-  Expiry { horn, started_at, at } = expiry
+  Expiry { horn, started_at, at, spell_began_at, set_at } = expiry
+  if spell_began_at != @spell_began_at(horn) or set_at != @set_at(horn) { return false }
   if horn is :interval and @phase is :live {
     return interval > 0 and started_at == @now + @game_left and at == started_at + interval
   }
@@ -94,6 +106,22 @@ pub fn Clocks.left_until(self, horn: Horn) -> Millis {
   }
 }
 
+pub fn Clocks.spell_began_at(self, horn: Horn) -> Millis {
+  match horn {
+    :period | :interval => @period_began_at
+    :shot => @possession_began_at
+    :timeout => @phase_started_at
+  }
+}
+
+pub fn Clocks.set_at(self, horn: Horn) -> Millis {
+  if horn is :shot { @shot_set_at } else { @spell_began_at(horn) }
+}
+
+fn Clocks.expiry(self, horn: Horn, started_at: Millis, at: Millis) -> Expiry {
+  Expiry { horn, started_at, at, spell_began_at: @spell_began_at(horn), set_at: @set_at(horn) }
+}
+
 pub fn Clocks.enter(edit self, phase: Phase, pause: Millis = 0) {
   proved require pause == 0 or phase is :timeout | :interval
 
@@ -104,7 +132,13 @@ pub fn Clocks.enter(edit self, phase: Phase, pause: Millis = 0) {
 
 pub fn Clocks.set_up_period(edit self, length: Millis) {
   @game_left = length
+  @period_began_at = @now
   @enter(:stopped)
+}
+
+pub fn Clocks.begin_possession(edit self, left: Millis) {
+  @set_shot(left)
+  @possession_began_at = @now
 }
 
 pub fn Clocks.set_shot(edit self, left: Millis) {
@@ -135,14 +169,14 @@ pub fn Clocks.run_play(edit self, until: Millis, interval: Millis?) -> List<Expi
   // If both clocks run out together, the period is over and there was no violation.
   if 0 < @shot_left <= played and @shot_left < @game_left {
     started_at = max(@phase_started_at, @shot_set_at)
-    expiries.push(Expiry { horn: :shot, started_at, at: @now + @shot_left })
+    expiries.push(@expiry(:shot, started_at, at: @now + @shot_left))
   }
 
   @now += played
   @game_left -= played
   @shot_left -= min(played, @shot_left)
   if @game_left == 0 {
-    expiries.push(Expiry { horn: :period, started_at: @phase_started_at, at: @now })
+    expiries.push(@expiry(:period, started_at: @phase_started_at, at: @now))
     @end_period(interval)
   }
 
@@ -159,7 +193,7 @@ pub fn Clocks.wait(edit self, until: Millis) -> Expiry? {
 
   waited = min(until - @now, @pause_left)
   horn = if @phase is :timeout { Horn.timeout } else { Horn.interval }
-  expiry = Expiry { horn, started_at: @phase_started_at, at: @now + waited }
+  expiry = @expiry(horn, started_at: @phase_started_at, at: @now + waited)
   @pause_left -= waited
   @now = until
   if waited == 0 or @pause_left > 0 { return none }

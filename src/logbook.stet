@@ -100,6 +100,16 @@ pub spec fn Logbook.ends_by(self, now: Int) -> Bool {
 
 pub fn Logbook.new() -> Logbook { Logbook {} }
 
+pub fn Logbook.entries_at(self, at: Int) -> List<Entry> {
+  claim every entry: Entry {
+    result.has(entry) == (@entries.has(entry) and entry.at == at)
+  }
+
+  first = @entries.partition_point(entry => entry.at < at)
+  end = @entries.partition_point(entry => entry.at <= at)
+  @entries[first..end]
+}
+
 pub fn Logbook.record(edit self, now: Millis, event: Event) {
   proved require @ends_by(now)
 

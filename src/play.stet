@@ -180,13 +180,16 @@ fn Play.inbound(edit self, team: Team) fails Refusal {
   if @home.lineup.is_empty() { fail :no_lineup(:home) }
   if @away.lineup.is_empty() { fail :no_lineup(:away) }
 
-  if @possession != team or @clocks.shot_left == 0 { @reset_shot_clock(team) }
+  // A shot clock that's still full counts as set by the inbound that starts it.
+  carries_on = @possession == team and 0 < @clocks.shot_left < @rules.shot_clock_ms
+  if not carries_on { @reset_shot_clock(team) }
   @clocks.enter(:live)
 }
 
 fn Play.reset_shot_clock(edit self, team: Team?) {
+  full = @rules.shot_clock_ms
+  if team == @possession { @clocks.set_shot(full) } else { @clocks.begin_possession(full) }
   @possession = team
-  @clocks.set_shot(@rules.shot_clock_ms)
 }
 
 fn Play.stop_play(edit self) {

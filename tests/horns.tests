@@ -1,4 +1,4 @@
-import ./helpers { amend, enter, horns, insert, left, live_game, silenced, timeout }
+import ./helpers { amend, enter, horns, insert, left, live_game, ready_game, silenced, timeout }
 
 test "a horn that a correction moves into the future stays silent, however it was moved" {
   var game = live_game()
@@ -52,6 +52,38 @@ test "a missed possession that has already run out is shown" {
   var game = live_game()
   _ = game.advance(75_000)
   expect silenced(game.correct([insert(30_000, :possession(:away))])) == [(:shot, 70_000)]
+}
+
+test "a missed period gets its horn, though the one before it had a late one" {
+  var game = ready_game()
+  _ = enter(edit game, 300_000, :inbound(:home))
+  expect horns(game.advance(781_000)).has((:period, 780_000))
+  _ = game.correct([
+    amend(3, 0, :inbound(:home)),
+    insert(600_000, :next_period),
+    insert(610_000, :inbound(:away)),
+  ])
+
+  expect horns(game.advance(1_100_000)) == [(:period, 1_090_000)]
+}
+
+test "a possession that's only moved, or given to the other team, keeps its old horn" {
+  var game = live_game()
+  _ = enter(edit game, 10_000, :possession(:away))
+  expect horns(game.advance(51_000)) == [(:shot, 50_000)]
+
+  _ = match each(0..4) {
+    0 => game.correct([amend(4, 12_000, :possession(:away))])
+    1 => game.correct([amend(4, 12_000, :possession(:home)), amend(3, 0, :inbound(:away))])
+    2 => game.correct([insert(12_000, :possession(:away))])
+    else => {
+      _ = game.correct([insert(12_000, :possession(:home))])
+      game.correct([:strike(4), amend(5, 12_000, :possession(:away))])
+    }
+  }
+
+  update = game.advance(60_000)
+  expect horns(update) == [] and silenced(update) == [(:shot, 52_000)]
 }
 
 test "replaying past horns neither sounds them nor mentions them" {

@@ -21,10 +21,11 @@ pub data Model {
   possession: Team? = none,
   box: Map<Player, List<Term>> = Map(),
   fouls: Int = 0,
-  // The horns that have been heard since their clocks were last started.
-  spent: Set<Horn> = Set(),
-  // When each clock was last started or set.
+  // When each clock was last started or set, and when its possession, timeout or period began.
   started: Map<Horn, Int> = Map(),
+  began: Map<Horn, Int> = Map.of_pairs([(Horn.period, 0), (Horn.interval, 0)]),
+  // When the shot clock was last raised, or began to count down from full.
+  shot_set_at: Int = 0,
 }
 
 pub fn Model.new(rules: Rules, roster: [Athlete]) -> Model {
@@ -44,6 +45,7 @@ pub fn Model.tick(edit self) -> Horn? {
   }
 
   if @phase is not :live { return none }
+  if @shot == @rules.shot_clock_ms { @shot_set_at = @now - 1 }
   for player in @box.keys() {
     edit terms = @box.get(player) else panic("a key is in its map")
     terms[0].left -= 1
@@ -77,10 +79,7 @@ fn Model.close_period(edit self) {
   }
 }
 
-fn Model.restart(edit self, horn: Horn) {
-  _ = @spent.swap_remove(horn)
-  @started[horn] = @now
-}
+fn Model.restart(edit self, horn: Horn) { @started[horn] = @now }
 
 fn Model.give_shot(edit self, length: Int) {
   @shot = length
@@ -122,6 +121,7 @@ fn Model.is_legal(self, team: Team, numbers: [Int]) -> Bool {
 pub fn Model.enter(edit self, event: Event) {
   full = Int(@rules.shot_clock_ms)
   if @phase is :live and event is :whistle | :goal(_) | :penalty(_) { @phase = :stopped }
+  if event is :inbound(team) | :possession(team) and @possession != team { @began[:shot] = @now }
   match event {
     :whistle => {}
     :substitution(lineup) => @sides[Int(lineup.team)].lineup = lineup.numbers.sorted()
@@ -154,10 +154,14 @@ pub fn Model.enter(edit self, event: Event) {
       @phase = :timeout
       @pause = @rules.timeouts[timeout.kind].length_ms
       @restart(:timeout)
-      if @possession == timeout.team and @shot > 0 { @shot = max(@shot, Int(@rules.shot_floor_ms)) }
+      @began[:timeout] = @now
+      if @possession == timeout.team and 0 < @shot < @rules.shot_floor_ms {
+        (@shot, @shot_set_at) = (@rules.shot_floor_ms, @now)
+      }
     }
     :next_period => {
       @period += 1
+      for horn in [Horn.period, Horn.interval] { @began[horn] = @now }
       (@phase, @pause, @possession) = (:stopped, 0, none)
       @give_shot(full)
       @game = if @period > @rules.periods { @rules.overtime_ms } else { @rules.period_ms }

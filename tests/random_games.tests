@@ -8,7 +8,8 @@ import ../src/events { Event }
 import ../src/logbook { Edit, Entry }
 import ../src/rules { PenaltyRule, Player, ReleaseRule, Rules, Team, TimeoutRule }
 import ./helpers {
-  amend, circuit, enter, horns, insert, lineup, penalty, ready_game, roster, silenced, timeout,
+  amend, circuit, enter, horns, insert, left, lineup, penalty, ready_game, roster, silenced,
+  timeout,
 }
 import ./model { Model }
 
@@ -64,14 +65,15 @@ fn random_edit(edit rng: random.Rng, entries: [Entry], now: Int) -> Edit {
   }
 }
 
-data Heard { horn: Horn, started_at: Int, at: Int }
+// One run of a clock that has just run out, with the score sheet as it then was.
+data Run { horn: Horn, began_at: Int, set_at: Int, started_at: Int, at: Int, sheet: List<Entry> }
 
 // The model, with the paper score sheet and the horns that the hall has heard.
 type Table {
   model: Model,
   sheet: List<Entry> = [],
   last_id: Int = 0,
-  heard: List<Heard> = [],
+  heard: List<Run> = [],
   // Each clock that has run out according to the sheet.
   ran_out: List<(Horn, Int)> = [],
 }
@@ -79,6 +81,21 @@ type Table {
 fn Table.write(edit self, at: Int, event: Event) {
   @last_id += 1
   @sheet.push(Entry { id: @last_id, at, event })
+}
+
+fn Table.run_of(self, horn: Horn) -> Run {
+  began_at = @model.began.get(horn) else panic("a clock that runs out is for something")
+  started_at = @model.started.get(horn) else panic("a clock that runs out was started")
+  set_at = if horn is :shot { @model.shot_set_at } else { began_at }
+  Run { horn, began_at, set_at, started_at, at: @model.now, sheet: @sheet }
+}
+
+fn Table.has_heard(self, run: Run) -> Bool {
+  @heard.any(heard => {
+    is_shared = max(heard.started_at, run.started_at) < min(heard.at, run.at)
+    is_moved = heard.sheet.any(entry => entry.at == heard.set_at and not @sheet.has(entry))
+    heard.horn == run.horn and is_shared and (run.began_at <= heard.set_at or is_moved)
+  })
 }
 
 // Returns the table after a correction and the horns that turn out to be overdue, or none if the
@@ -98,17 +115,10 @@ fn Table.corrected(self, edits: [Edit]) -> (Table, List<(Horn, Int)>)? {
   table.sheet.sort_by(entry => (entry.at, entry.id))
   var overdue = List<(Horn, Int)>()
   for now in 0..=@model.now {
-    // A horn comes before whatever starts at the same time, including an interval.
-    for heard in @heard {
-      if heard.at != now { continue }
-      table.model.spent.add(heard.horn)
-      overdue.retain(due => due.0 != heard.horn or due.1 <= heard.started_at)
-    }
-
     if now > 0 and table.model.tick() is some(horn) {
       due = (horn, now)
       table.ran_out.push(due)
-      if not table.model.spent.has(horn) and not @ran_out.has(due) { overdue.push(due) }
+      if not table.has_heard(table.run_of(horn)) and not @ran_out.has(due) { overdue.push(due) }
     }
 
     for entry in table.sheet {
@@ -127,15 +137,13 @@ fn check_advance(edit game: Game, edit table: Table, elapsed: Int) -> Update {
     horn = table.model.tick() else continue
     due = (horn, table.model.now)
     table.ran_out.push(due)
-    if table.model.spent.has(horn) {
+    run = table.run_of(horn)
+    if table.has_heard(run) {
       quiet.push(due)
     } else {
       loud.push(due)
-      started_at = table.model.started.get(horn) else panic("a clock that runs out was started")
-      table.heard.push(Heard { horn, started_at, at: table.model.now })
+      table.heard.push(run)
     }
-
-    table.model.spent.add(horn)
   }
 
   update = game.advance(table.model.now)
@@ -272,4 +280,36 @@ test "a table that catches up sounds each horn that it hasn't already" (seed: In
       not heard.any(early => early.horn == due.horn and early.at > due.started_at)
     })
   }
+}
+
+// A missed turnover that leaves the shot clock as it was doesn't make its horn a new one.
+test "time that's put back repeats no shot horn, whatever turnover is inserted" (seed: Int) {
+  var rng = random.new(seed)
+  var game = ready_game(Rules { ..random_rules(edit rng), period_ms: 999 })
+  for now in 1..300 {
+    _ = game.advance(now)
+    if game.board().phase is :live and left(game, :shot) == 1 {
+      turnover = insert(now - rng.below(min(now, 12)), :possession(Team.all[rng.below(2)]))
+      check_put_back(game, now, turnover)
+    }
+
+    if rng.below(2) == 0 {
+      _ = game.report(random_event(edit rng)) catch _ { continue }
+    }
+  }
+}
+
+// The shot clock has 1 ms left at `now`.
+fn check_put_back(game: Game, now: Int, turnover: Edit) {
+  var early = copy game, late = copy game
+  _ = early.correct([turnover])
+  if left(early, :shot) != 1 { return }
+
+  team = early.board().possession else panic("a live ball is someone's")
+  expect horns(late.advance(now + 1)) == [(:shot, now + 1)]
+  _ = late.correct([turnover, insert(now - 1, :whistle), insert(now, :inbound(team))]) catch _ {
+    return
+  }
+
+  expect late.advance(now + 2).horns == []
 }

@@ -26,15 +26,24 @@ pub proof fn late_tick_loses_nothing(game: Game, early: Int, late: Int) {
   (play, earlier) = game.play.advanced(early) else return
   (_, later) = play.advanced(late) else return
   (halfway, _) = game.advanced(early) else return
-  sounds_in_steps(game.horns, halfway.horns, earlier, later)
+  sounds_in_steps(game.horns, halfway.horns, game.logbook, earlier, later)
 }
 
-proof fn sounds_in_steps(start: Horns, halfway: Horns, earlier: [Expiry], later: [Expiry]) {
-  require is_in_turn(earlier + later) and halfway.heard == start.heard + start.fresh_ones(earlier)
-  claim start.fresh_ones(earlier + later) == start.fresh_ones(earlier) + halfway.fresh_ones(later)
-  claim start.old_ones(earlier + later) == start.old_ones(earlier) + halfway.old_ones(later)
+proof fn sounds_in_steps(
+  start: Horns,
+  halfway: Horns,
+  book: Logbook,
+  earlier: [Expiry],
+  later: [Expiry],
+) {
+  require is_in_turn(earlier + later)
+  require halfway.follows(start, start.fresh_ones(earlier, book), book)
+  claim start.fresh_ones(earlier + later, book)
+    == start.fresh_ones(earlier, book) + halfway.fresh_ones(later, book)
+  claim start.old_ones(earlier + later, book)
+    == start.old_ones(earlier, book) + halfway.old_ones(later, book)
 
-  prove every expiry in later { halfway.is_old(expiry) == start.is_old(expiry) }
-  prove halfway.fresh_ones(later) == start.fresh_ones(later)
-  prove halfway.old_ones(later) == start.old_ones(later)
+  prove every expiry in later { halfway.is_old(expiry, book) == start.is_old(expiry, book) }
+  prove halfway.fresh_ones(later, book) == start.fresh_ones(later, book)
+  prove halfway.old_ones(later, book) == start.old_ones(later, book)
 }
