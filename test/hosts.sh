@@ -23,3 +23,11 @@ printf '5 goal hme\nsoon whistle\n4 whistle\n6 goal home 2\n%0300d whistle\n7 go
 [ "$status" = 1 ]
 [ "$(cut -d ' ' -f 2 dist/bad_lines.err | tr -d '\n')" = 12345 ]
 grep -q 'home 0, away 1' dist/bad_lines.out
+
+# A line with a zero byte in it is bad, and the next one still counts.
+status=0
+printf '1 goal away\000\n2 goal home\n3 board\n' |
+  dist/scoreboard > dist/zero_byte.out 2> dist/zero_byte.err || status=$?
+[ "$status" = 1 ]
+[ "$(cut -d ' ' -f 2 dist/zero_byte.err)" = 1 ]
+grep -q 'home 1, away 0' dist/zero_byte.out
