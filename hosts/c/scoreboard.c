@@ -190,15 +190,17 @@ int main(void) {
   }
 
   int status = 0;
-  char line[MAX_LINE];
-  for (long number = 1; fgets(line, sizeof line, stdin); number++) {
-    bool is_whole = strchr(line, '\n') || feof(stdin);
-    if (is_whole && run_line(&made.ok, line)) continue;
-    if (!is_whole) for (int c = 0; c != '\n' && c != EOF;) c = getchar();
+  char *line = NULL;
+  size_t capacity = 0;
+  ssize_t size;
+  for (long number = 1; (size = getline(&line, &capacity, stdin)) > 0; number++) {
+    bool is_short_text = size < MAX_LINE && strlen(line) == (size_t)size;
+    if (is_short_text && run_line(&made.ok, line)) continue;
     fprintf(stderr, "line %ld isn't a command at a later time\n", number);
     status = 1;
   }
 
+  free(line);
   rugby_drop_Game(&made.ok);
   return status;
 }
