@@ -31,3 +31,14 @@ printf '1 goal away\000\n2 goal home\n3 board\n' |
 [ "$status" = 1 ]
 [ "$(cut -d ' ' -f 2 dist/zero_byte.err)" = 1 ]
 grep -q 'home 1, away 0' dist/zero_byte.out
+
+# A horn reaches the display at once, and not when the input ends.
+rm -f dist/live.out
+{
+  printf '0 timeout home 0\n31 board\n'
+  for _ in $(seq 300); do
+    if grep -qs 'HORN timeout' dist/live.out; then echo '32 whistle'; break; fi
+    sleep 0.1
+  done
+} | dist/scoreboard > dist/live.out
+grep -q '32 whistle' dist/live.out
