@@ -183,6 +183,8 @@ static bool run_line(rugby_Game *game, char *line) {
 }
 
 int main(void) {
+  setvbuf(stdout, NULL, _IOLBF, BUFSIZ);  // A horn can't wait for a pipe's buffer to fill.
+
   rugby_GameOrBadSetup made = rugby_Game_new(&circuit, roster, roster);
   if (made.kind == rugby_GameOrBadSetup_failed) {
     show_refusal(rugby_explain_setup(&made.failed));
