@@ -42,3 +42,14 @@ rm -f dist/live.out
   done
 } | dist/scoreboard > dist/live.out
 grep -q '32 whistle' dist/live.out
+
+# Input that can't be read, or output that can't be written, isn't a success.
+status=0
+dist/scoreboard < hosts 2> dist/no_input.err || status=$?
+[ "$status" = 1 ]
+grep -q "can't read" dist/no_input.err
+
+status=0
+dist/scoreboard < hosts/c/sample_game.txt >&- 2> dist/no_output.err || status=$?
+[ "$status" = 1 ]
+grep -q "can't write" dist/no_output.err
