@@ -202,6 +202,11 @@ int main(void) {
     status = 1;
   }
 
+  if (!feof(stdin) || ferror(stdout)) {
+    fprintf(stderr, "can't %s\n", ferror(stdout) ? "write the output" : "read the input");
+    status = 1;
+  }
+
   free(line);
   rugby_drop_Game(&made.ok);
   return status;
