@@ -12,6 +12,7 @@ import ./src/clocks { Expiry, Horn, is_in_turn }
 import ./src/events { Event, Refusal }
 import ./src/horns { Horns }
 import ./src/logbook { Conflict, Edit, Entry, Logbook, has_start, reported }
+import ./src/penalty_box { served }
 import ./src/play { Play }
 import ./src/rules { Athlete, BadSetup, Player, Rules, Team }
 
@@ -102,6 +103,9 @@ export fn Game.advance(edit self, now: Int) -> Update fails TimeWentBack {
   }
 
   claim if succeeds { result.confined.is_empty() }
+
+  // **Release.** The penalties keep their order and their kinds, which a goal goes by.
+  claim @play.box.penalties == served(old @play.box.penalties, played)
 
   // **Horns.** Each clock that has run out is listed once, with the time that it did. It gets its
   // horn, unless that has sounded since the clock was started, and not for an earlier spell.
@@ -218,6 +222,21 @@ export fn Game.report(edit self, event: Event) -> Update fails Refusal {
   // **Release.** A goal shortens the time of the player that the rules name, and of nobody else.
   claim if event is :goal(team) {
     succeeds and @play.box.follows_goal(old @play.box, team.opponent(), @play.rules.goal_releases)
+  }
+
+  // The box has each penalty as the rules describe its kind, in the order that they were given.
+  claim if succeeds {
+    (given, held) = (old @play.box.penalties, @play.box.penalties)
+    match event {
+      :goal(team) =>
+        @play.box.keeps_the_rest(old @play.box, team.opponent(), @play.rules.goal_releases)
+      :penalty(foul) => held.last() is some(last)
+        and held == given + [last]
+        and last.player == foul.player
+        and last.rule == @play.rules.penalties[foul.kind]
+        and last.left == @play.box.time_left(foul.player)
+      else => held == given
+    }
   }
 
   // **Penalty time.** A penalty adds its length to that player's time, and no other event changes

@@ -115,10 +115,23 @@ pub spec fn PenaltyBox.follows_goal(
     }
 }
 
+// The penalties that outlast a goal keep their order and their kinds, which the next goal goes by.
+pub spec fn PenaltyBox.keeps_the_rest(
+  self,
+  before: PenaltyBox,
+  team: Team,
+  rule: ReleaseRule,
+) -> Bool {
+  ended = before.ended_by_goal(team, rule) else return @penalties == before.penalties
+  @penalties == before.penalties.filter_map(penalty => {
+    if penalty.player == ended.player { penalty.shortened(ended.left) } else { penalty }
+  })
+}
+
 // Ends the one penalty that the rule names, if any, when `team` concedes a goal. If that player has
 // another, it begins now.
 pub fn PenaltyBox.concede_goal(edit self, team: Team, rule: ReleaseRule) {
-  claim @follows_goal(old self, team, rule)
+  claim @follows_goal(old self, team, rule) and @keeps_the_rest(old self, team, rule)
 
   ended = @ended_by_goal(team, rule) else return
   @penalties = @penalties.filter_map(penalty => {
@@ -149,5 +162,10 @@ fn Penalty.can_end_by_goal_against(self, team: Team) -> Bool {
 
 // Returns none if that ends it.
 fn Penalty.shortened(self, time: Millis) -> Penalty? {
+  claim (result is none) == (@left <= time)
+  claim if result is some(rest) {
+    rest.player == @player and rest.rule == @rule and rest.left == @left - time
+  }
+
   if @left > time { Penalty { ..self, left: @left - time } } else { none }
 }

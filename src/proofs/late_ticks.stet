@@ -27,6 +27,11 @@ pub proof fn late_tick_loses_nothing(game: Game, early: Int, late: Int) {
   (_, later) = play.advanced(late) else return
   (halfway, _) = game.advanced(early) else return
   sounds_in_steps(game.horns, halfway.horns, game.logbook, earlier, later)
+
+  // Both ways remember the same horns, which is the slow part of showing that the games are equal.
+  (stepped, _) = halfway.advanced(late) else return
+  (direct, _) = game.advanced(late) else return
+  prove direct.horns == stepped.horns
 }
 
 proof fn sounds_in_steps(
