@@ -70,6 +70,9 @@ as does running out of memory.
 The header from `stet release` lists these claims beside each call. `stet build` proves nothing, so
 its header lists them all as not proved.
 
+- **Setup.** A game is refused exactly when two teammates share a number, or the rules have no
+  period, a period, shot clock, timeout or penalty of no length, an impossible lineup size, or a
+  floor above the shot clock.
 - **Lineups.** No lineup in a game is ever over its cap plus its allowances, even after a
   correction. A substitution is accepted exactly when it's legal.
 - **Penalty time.** As time passes, each penalized player serves just the time that comes off the
@@ -77,6 +80,7 @@ its header lists them all as not proved.
   up. A penalty adds just its length to that player's time.
 - **Goals.** A reported goal shortens the time of the player that the rules name, and nobody else's.
   It never releases two players, or one of the scorer's. No other report shortens anyone's time.
+  The choice goes by the kinds of penalty that were reported, and the order that they were given in.
 - **Horns.** `advance` lists each clock that has run out, once, with the time that it did. It gets
   its horn unless that's old, as NOTES.md defines it, which only a correction can bring about. A shot
   clock that runs out with the period isn't listed.

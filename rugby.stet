@@ -14,7 +14,7 @@ import ./src/horns { Horns }
 import ./src/logbook { Conflict, Edit, Entry, Logbook, has_start, reported }
 import ./src/penalty_box { served }
 import ./src/play { Play }
-import ./src/rules { Athlete, BadSetup, Player, Rules, Team }
+import ./src/rules { Athlete, BadSetup, Player, Rules, Team, are_distinct }
 
 pub type Game {
   // The game before any entry, which is where a correction starts from.
@@ -55,6 +55,12 @@ spec fn Game.has_silent_clock(self) -> Bool {
 
 // Sets up a game. The library keeps its own copy of the rules and the rosters.
 export fn Game.new(rules: Rules, home: [Athlete], away: [Athlete]) -> Game fails BadSetup {
+  // A shared number would stand for two athletes in a lineup.
+  claim succeeds
+    == (rules.can_be_played()
+      and are_distinct(home.map(athlete => athlete.number))
+      and are_distinct(away.map(athlete => athlete.number)))
+
   claim if succeeds {
     result.play.rules == rules
       and result.play.home.roster == home

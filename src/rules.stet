@@ -90,6 +90,16 @@ BadSetup is Shown {
   }
 }
 
+pub spec fn Rules.can_be_played(self) -> Bool {
+  1 <= @lineup.min_players <= @lineup.max_players
+    and @periods > 0
+    and @period_ms > 0
+    and @shot_clock_ms > 0
+    and @shot_floor_ms <= @shot_clock_ms
+    and (every rule in @timeouts { rule.length_ms > 0 })
+    and every rule in @penalties { rule.length_ms > 0 }
+}
+
 pub fn Rules.check(self) fails BadSetup {
   if not 1 <= @lineup.min_players <= @lineup.max_players { fail :impossible_lineup_size }
   if @periods == 0 { fail :no_periods }

@@ -40,6 +40,7 @@ test "a refusal is worded in whole and half points" {
 test "a game isn't set up with a shared number, or a size that no lineup can have" {
   twins = roster + [Athlete { number: 3, half_points: 1 }]
   expect Game(circuit, roster, twins) fails :shared_number(Player { team: :away, number: 3 })
+  expect Game(circuit, twins, roster) fails :shared_number(Player { team: :home, number: 3 })
 
   limits = LineupRules { ..circuit.lineup, min_players: each(0, 5) }
   expect Game(Rules { ..circuit, lineup: limits }, roster, roster) fails :impossible_lineup_size
