@@ -92,8 +92,8 @@ its header lists them all as not proved.
 - **Corrections.** A correction leaves the old entries with just its edits made, and the game then
   stands as if those had been reported at their times in the first place. It's refused exactly when
   an edit has a bad id or time, or an entry would then have been refused, and a clash names the
-  first such entry. It returns just the players who are wrongly in the box or out of it, and just
-  the overdue horns that NOTES.md describes.
+  first such entry, with the reason that a report would have got. It returns just the players who
+  are wrongly in the box or out of it, and just the overdue horns that NOTES.md describes.
 - **Late ticks.** One late `advance` leaves the same game as several in a row, and returns the same
   horns, silenced clocks and releases. An event is still entered at the time of the last `advance`,
   so calling that first is up to you.

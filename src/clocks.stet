@@ -29,6 +29,10 @@ pub data Expiry {
 
 // Whether both are of the same clock, and it was running for both at some moment.
 pub fn Expiry.overlaps(self, other: Expiry) -> Bool {
+  claim if @started_at < @at and other.started_at < other.at {
+    result == (@horn == other.horn and max(@started_at, other.started_at) < min(@at, other.at))
+  }
+
   @horn == other.horn and @started_at < other.at and other.started_at < @at
 }
 

@@ -177,12 +177,14 @@ pub spec fn Logbook.leads_to(self, start: Play, play: Play, expiries: [Expiry]) 
     and history.expiries == expiries
 }
 
-// Whether `clash` names the first entry that would have been refused.
+// Whether `clash` names the first entry that would have been refused, and the reason.
 pub spec fn Logbook.first_refuses(self, start: Play, clash: Clash) -> Bool {
   any done, entry in @entries {
     entry.id == clash.id
       and entry.at == clash.at
-      and reported(start, @entries[..done]) is not none
+      and reported(start, @entries[..done]) is some(earlier)
+      and earlier.until(entry.at) is some(before)
+      and before.play.refusal_of(entry.event) == clash.refusal
       and reported(start, @entries[..done + 1]) is none
   }
 }

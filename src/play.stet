@@ -174,6 +174,13 @@ pub fn Play.applied(self, event: Event) -> Play? {
   play
 }
 
+// Why `apply` refuses the event, if it does, for claims to name.
+pub fn Play.refusal_of(self, event: Event) -> Refusal? {
+  var play = copy self
+  play.apply(event) catch refusal { return refusal }
+  none
+}
+
 fn Play.inbound(edit self, team: Team) fails Refusal {
   proved require @clocks.game_left > 0
 
