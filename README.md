@@ -112,7 +112,8 @@ Also the reason that's given for a refusal, what the board shows, an update's `p
 and that no player is listed twice.
 
 The tests have examples of these, and compare random games and corrections with a plain model that
-counts one millisecond at a time. Few of the `explain_…` messages have a test.
+counts one millisecond at a time. Other random games check that a table which misses some play and
+catches up neither loses a horn nor repeats one. Each `explain_…` message has an example.
 
 test/hosts.sh runs the C programs with checks for leaks and bad memory use. They include a game of
 100,000 entries, some 200 times a real one, which an optimized build corrects in about 15 ms.

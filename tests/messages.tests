@@ -1,0 +1,32 @@
+// The words that the table reads. Those for a lineup over the cap and a clash are tested with them.
+import ../rugby { explain_conflict, explain_refusal, explain_setup }
+import ./helpers { away }
+
+test explain_setup {
+  :impossible_lineup_size => "min_players has to be from 1 to max_players"
+  :no_periods             => "a game needs at least one period"
+  :zero_length            => "a period, a timeout, a penalty or the shot clock has no length"
+  :floor_over_shot_clock  => "shot_floor_ms is more than shot_clock_ms"
+  :shared_number(away(3)) => "two away athletes have the number 3"
+}
+
+test explain_refusal {
+  :wrong_lineup_size  => "the lineup has too many or too few players"
+  :not_on_roster(9)   => "number 9 isn't on the roster"
+  :named_twice(2)     => "number 2 is named twice"
+  :in_penalty_box(7)  => "number 7 is in the penalty box, and can't be replaced"
+  :not_in_lineup(3)   => "number 3 isn't in the lineup"
+  :no_lineup(:away)   => "the away team has no lineup yet"
+  :ball_is_live       => "the ball is live"
+  :period_is_over     => "the period is over"
+  :period_is_not_over => "the period isn't over"
+  :game_is_over       => "the game is over"
+  :unknown_kind(-1)   => "the rules have no kind -1"
+  :no_timeouts_left   => "the team has no timeouts of that kind left"
+  :timeout_is_running => "a timeout is running already"
+}
+
+test explain_conflict {
+  :no_such_entry(4) => "there's no entry 4"
+  :bad_time(-1)     => "the time -1 ms is negative, or hasn't come yet"
+}
