@@ -17,6 +17,13 @@
   for some of the same run, or if the clock ran out at the same time before the correction.
 - **Does a player who was released by mistake owe the time spent back on court?** Taken as no.
   The corrected game counts that time as served.
+- **What if such a player has since been substituted out?** The correction is refused, because the
+  corrected game would have refused that substitution. So a wrong goal can only be mended by also
+  changing a substitution that really happened. The alternative is to let it stand, and have the
+  substitute serve the rest.
+- **Does `least_time_left` go by one penalty, or by all of a player's?** Taken as the one being
+  served. So a player with 10 s left and another minute to come is chosen over one with 30 s,
+  though the board shows 70 s, and that goal frees nobody.
 
 ## Rules that must always hold
 1. No team ever has a lineup over the cap, counted exactly in half points, and a legal lineup is
@@ -33,6 +40,7 @@
   stop the game clock, which waits for the referee.
 - The shot clock is reset by a goal, a new period, a `possession`, and an inbound by the other team
   or after it has run out.
+- A timeout doesn't raise a shot clock that has already run out.
 - If the shot and game clocks run out together, only the period's horn sounds.
 - A clock that runs out at the very time of an entry does so before that entry.
 - A whistle or a goal is accepted at any time. A goal after the horn counts for the period that has

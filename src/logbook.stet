@@ -14,12 +14,14 @@ pub data Missed { at: Int, event: Event }
 pub type Edit =
   // Removes the entry with this id.
   | strike(Int)
-  // Replaces the time and the event of the entry with the same id.
+  // Replaces the time and the event of the entry with the same id. Entries at the same time go in
+  // order of id.
   | amend(Entry)
   // Adds an entry, after any others at the same time.
   | insert(Missed)
 
-// The first entry that the corrected game would have refused.
+// The first entry that the corrected game would have refused. If it's one that was being inserted,
+// `id` is the one that it would have had, which is still free.
 pub data Clash { id: Int, at: Int, refusal: Refusal }
 
 // Why a correction is refused.

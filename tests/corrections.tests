@@ -40,6 +40,16 @@ test "a correction that a later entry contradicts is refused, unless both are me
   expect left(game, :game) == 474_000
 }
 
+test "a wrong goal can't be mended alone once the player that it released has been replaced" {
+  var game = live_game()
+  _ = game.report(penalty(away(7)))
+  _ = enter(edit game, 1000, :goal(:home))
+  _ = game.report(lineup(:away, [1, 2, 5, 6]))
+
+  refusal = Clash { id: 6, at: 1000, refusal: :in_penalty_box(7) }
+  expect game.correct([amend(5, 1000, :goal(:away))]) fails :clash(refusal)
+}
+
 test "a correction can't put a lineup over the cap" {
   var game = live_game()
   refusal = Clash { id: 1, at: 0, refusal: :over_cap(Excess { total: 17, cap: 16 }) }

@@ -63,6 +63,16 @@ test "a second penalty waits for the first, and a goal ends only one" {
   expect game.report(:goal(:home)).released == [away(6)]
 }
 
+test "the least time left is that of the penalty being served" {
+  var game = live_game(Rules { ..circuit, goal_releases: :least_time_left })
+  for _ in 0..2 { _ = game.report(penalty(away(6))) }
+  _ = game.report(:inbound(:home))
+  _ = enter(edit game, 50_000, penalty(away(2), short))
+
+  expect game.report(:goal(:home)).released == []
+  expect left(game, :penalty(away(6))) == 60_000 and left(game, :penalty(away(2))) == 30_000
+}
+
 test "a goal can't end a penalty that's waiting behind a major" {
   var game = live_game()
   for kind in [major, common] { _ = game.report(penalty(away(6), kind)) }
