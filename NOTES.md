@@ -7,7 +7,8 @@
   the athletes would otherwise not hear the period end. So does a later possession, timeout or
   period, such as the one after a missed turnover. In doubt, the horn is withheld:
   - if the same team keeps the ball, even when a missed foul gives it a full shot clock
-  - if the entries that set the sounded clock have been corrected too, since that could be the same
+  - if the ball changed hands before the sounded clock was last given its time
+  - if the entries that gave it that time have been corrected too, since that could be the same
     possession, moved
 
   The alternative is a horn for each full shot clock, which would sometimes sound twice in a row.

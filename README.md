@@ -116,5 +116,5 @@ counts one millisecond at a time. Other random games check that a table which mi
 catches up neither loses a horn nor repeats one. Each `explain_…` message has an example.
 
 test/hosts.sh runs the C programs with checks for leaks and bad memory use. They include a game of
-100,000 entries, some 200 times a real one, which an optimized build corrects in about 15 ms.
+100,000 entries, some 200 times a real one, which an optimized build corrects in about 20 ms.
 test/release.sh follows the steps under "Try it", and fails if the header calls a claim unproved.
