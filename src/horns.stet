@@ -8,6 +8,11 @@ import ./logbook { Entry, Logbook }
 pub data Heard { expiry: Expiry, set_by: List<Entry> }
 
 pub fn Heard.of(expiry: Expiry, logbook: Logbook) -> Heard {
+  claim result.expiry == expiry
+  claim every entry: Entry {
+    result.set_by.has(entry) == (logbook.entries.has(entry) and entry.at == expiry.set_at)
+  }
+
   Heard { expiry, set_by: logbook.entries_at(expiry.set_at) }
 }
 
