@@ -1,30 +1,9 @@
 # Notes
 
 ## Open questions
-- **What is an "old" horn once a correction has put time back?** Taken to be a horn for a run of
-  a clock during which that same horn has already sounded. If the clock just keeps running, it
-  runs out silently, and the table is told so. If play is restarted, it gets a horn as usual, since
-  the athletes would otherwise not hear the period end. So does a later possession, timeout or
-  period, such as the one after a missed turnover. In doubt, the horn is withheld:
-  - if the same team keeps the ball, even when a missed foul gives it a full shot clock
-  - if the ball changed hands before the sounded clock was last given its time
-  - if the entries that gave it that time have been corrected too, since that could be the same
-    possession, moved
-
-  The alternative is a horn for each full shot clock, which would sometimes sound twice in a row.
-- **Should a correction sound a horn that it shows to be overdue?** Taken as no, because a late
-  horn could stop good play. That goes for the period's horn too. The table is told that the clock
-  ran out, even if it has been reset since. It isn't told if that's an old horn, which has sounded
-  for some of the same run, or if the clock ran out at the same time before the correction.
-- **Does a player who was released by mistake owe the time spent back on court?** Taken as no.
-  The corrected game counts that time as served.
-- **What if such a player has since been substituted out?** The correction is refused, because the
-  corrected game would have refused that substitution. So a wrong goal can only be mended by also
-  changing a substitution that really happened. The alternative is to let it stand, and have the
-  substitute serve the rest.
-- **Does `least_time_left` go by one penalty, or by all of a player's?** Taken as the one being
-  served. So a player with 10 s left and another minute to come is chosen over one with 30 s,
-  though the board shows 70 s, and that goal frees nobody.
+- **What if a team can't replace a disqualified player?** It may have nobody left, or nobody who can
+  stand in under the cap. No rule gives a forfeit, so inbounds stay refused, and the game is the
+  referee's to abandon.
 
 ## Rules that must always hold
 1. No team ever has a lineup over the cap, counted exactly in half points, and a legal lineup is
@@ -35,10 +14,14 @@
 5. After a correction, the game stands as if the right entries had been made in the first place.
 6. Whatever is refused changes nothing.
 7. No horn or release is lost or moved because the scoreboard reported the time late.
+8. The ball is never live while a disqualified player is in a lineup, even after a correction.
+9. Naming a stand-in never changes a team's penalty time, or which penalty a goal ends.
+10. Naming a stand-in never leaves more room under the cap for the players on court.
 
 ## Other rules
-- A goal, a penalty or a timeout stops the clocks without a separate whistle. The shot horn doesn't
-  stop the game clock, which waits for the referee.
+### Play
+- A goal, a penalty, an ejection or a timeout stops the clocks without a separate whistle. The shot
+  horn doesn't stop the game clock, which waits for the referee.
 - The shot clock is reset by a goal, a new period, a `possession`, and an inbound by the other team
   or after it has run out.
 - A timeout doesn't raise a shot clock that has already run out.
@@ -51,11 +34,55 @@
 - A timeout or an interval that's cut short has no horn.
 - Play needs a lineup from each team. Substitutions are refused while the ball is live.
 - A lineup may be short, down to the rules' `min_players`.
-- A player in the box stays in the lineup, counts toward the cap and can't be replaced. Ejections
-  aren't tracked, so if a substitute is to serve a penalty, enter the substitution first.
+- A player in the box counts toward the cap, and stays in the lineup unless a stand-in is named.
 - Penalties carry over into the next period. Different players serve theirs at the same time.
 - One player's penalties are served in turn. A goal can end only the one being served, and the
   player stays in the box for any others.
+- `least_time_left` goes by the penalty being served. So a player with 10 s left and another minute
+  to come is chosen over one with 30 s, though the board shows 70 s, and that goal frees nobody.
 - Unused timeouts carry over into overtime. None can be taken during another, or in an interval.
+
+### Disqualification
+- Each kind of penalty says how many of that kind disqualify a player over the whole game, or 0 for
+  never. That penalty's time is served as usual.
+- An ejection disqualifies any athlete on the roster, even on the bench or before the first lineup.
+  It's taken until the game is over. It adds no time or foul, leaves the shot clock's time alone and
+  doesn't end a timeout. It's refused for someone who's already disqualified.
+- A disqualified player stays in the lineup, and can still be given a penalty, until a substitution
+  takes them out. Until then either team's inbound is refused, naming them. If there are several, it
+  names the first to have been disqualified. No later substitution may include them.
+- Each disqualified athlete lowers that team's smallest legal lineup by one, but never below one.
+
+### Stand-ins
+- A substitution may leave out any players who are in the box, disqualified or not, if it names one
+  stand-in for each. A stand-in is in the new lineup, from the bench or the court, has no time to
+  serve and stands in for just that player.
+- Naming one for a player who isn't in the box, or who stays in the lineup, is refused. So a
+  stand-in is named once, and later lineups list them like anyone else.
+- The stand-in takes over all of that player's penalties, each with its time left, its kind and its
+  place in the order for a goal. The fouls still count against the player who committed them.
+- Until the stand-in leaves the box, the replaced player can't be in a lineup. For that long, the
+  stand-in is counted with the points and allowance of whichever of the two uses more of the cap
+  (points less allowance), or their own on a tie. A penalty of the stand-in's own prolongs both.
+- A stand-in can be replaced in the same way. Everyone who was replaced then waits for the newest
+  stand-in, who is compared with what the last one was counted as.
+
+### Corrections
+- A player who was released by mistake doesn't owe the time spent back on court. The corrected game
+  counts it as served.
+- If that player has since been substituted out, the correction is refused unless it also amends
+  that substitution, to name a stand-in.
+- A correction never sounds a horn that it shows to be overdue, even the period's, because a late
+  horn could stop good play. The table is told that the clock ran out, even if it has been reset
+  since. It isn't told if that's an old horn, or if the clock ran out at the same time before the
+  correction.
+- A horn is "old" if that same horn has already sounded during the same run of its clock. So if time
+  is put back and the clock just keeps running, it runs out silently, and the table is told so. If
+  play is restarted, it gets a horn as usual. So does a later possession, timeout or period, such as
+  the one after a missed turnover. In doubt, the horn is withheld:
+  - if the same team keeps the ball, even when a missed foul gives it a full shot clock
+  - if the ball changed hands before the sounded clock was last given its time
+  - if the entries that gave it that time have been corrected too, since that could be the same
+    possession, moved
 - A correction that moves the start of a clock to the time of its old horn, or later, makes that a
   new run, which gets a horn.
