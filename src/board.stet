@@ -1,5 +1,6 @@
 // What the library tells the scoreboard.
 import ./clocks { Expiry, Millis, Phase }
+import ./events { Foul }
 import ./penalty_box { PenaltyBox }
 import ./play { Play }
 import ./rules { Player, Team }
@@ -14,12 +15,17 @@ pub type ClockName =
 
 pub data Reading { clock: ClockName, left_ms: Millis, is_running: Bool }
 
+// How many fouls an athlete has committed, of each kind in the rules.
+pub data Fouls { number: Int, by_kind: List<Int> }
+
 pub data TeamBoard {
   score: Int,
   // Shirt numbers in roster order, including any players in the penalty box.
   lineup: List<Int>,
   // How many are left of each kind in the rules.
   timeouts_left: List<Int>,
+  // Every athlete's, in roster order.
+  fouls: List<Fouls>,
 }
 
 // Everything that a display might show.
@@ -87,7 +93,18 @@ pub fn Update.between(before: Play, after: Play) -> Update {
 fn team_board(play: Play, team: Team) -> TeamBoard {
   squad = play.squad(team)
   timeouts_left = List.filled_by(play.rules.timeouts.size, kind => play.timeouts_left(team, kind))
-  TeamBoard { score: squad.score, lineup: squad.numbers(), timeouts_left }
+  TeamBoard {
+    score: squad.score,
+    lineup: squad.numbers(),
+    timeouts_left,
+    fouls: squad.roster.map(athlete => fouls_of(play, Player { team, number: athlete.number })),
+  }
+}
+
+fn fouls_of(play: Play, player: Player) -> Fouls {
+  kinds = play.rules.penalties.size
+  by_kind = List.filled_by(kinds, kind => Int(play.discipline.count(Foul { player, kind })))
+  Fouls { number: player.number, by_kind }
 }
 
 fn readings(play: Play) -> List<Reading> {

@@ -1,5 +1,6 @@
 // The state of a game at one moment, and what time and each event do to it.
 import ./clocks { Clocks, Expiry, Horn, Millis, Phase, is_in_turn }
+import ./discipline { Discipline }
 import ./events { Event, Foul, Lineup, Refusal, Timeout }
 import ./penalty_box { PenaltyBox, serves_in_steps }
 import ./rules { Athlete, BadSetup, Rules, Team, check_roster }
@@ -11,6 +12,7 @@ pub type Play {
   pub readonly away: Squad,
   pub readonly clocks: Clocks,
   pub readonly box: PenaltyBox = PenaltyBox(),
+  pub readonly discipline: Discipline = Discipline(),
   pub readonly period: Size = 1,
   // The team that the shot clock is counting for.
   pub readonly possession: Team? = none,
@@ -220,6 +222,7 @@ fn Play.penalize(edit self, foul: Foul) fails Refusal {
 
   @stop_play()
   @box.add(player, rule)
+  @discipline.record(foul)
   if rule.resets_shot_clock and @possession == player.team.opponent() {
     @clocks.set_shot(@rules.shot_clock_ms)
   }

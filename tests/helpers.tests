@@ -72,6 +72,13 @@ pub fn left(game: Game, clock: ClockName) -> Int? {
   game.board().clocks.first_where(reading => reading.clock == clock)?.left_ms
 }
 
+pub fn fouls(game: Game, player: Player) -> List<Int> {
+  board = game.board()
+  side = if player.team is :home { board.home } else { board.away }
+  row = side.fouls.first_where(row => row.number == player.number) else panic("not on the board")
+  row.by_kind
+}
+
 pub fn horns(update: Update) -> List<(Horn, Int)> {
   update.horns.map(expiry => (expiry.horn, Int(expiry.at)))
 }

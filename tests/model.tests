@@ -1,7 +1,7 @@
 // A slow, plain table official, which counts one millisecond at a time and keeps a queue of
 // penalties for each player. It shares the library's types, and none of its functions.
 import ../src/clocks { Horn, Phase }
-import ../src/events { Event }
+import ../src/events { Event, Foul }
 import ../src/rules { Athlete, Player, Rules, Team }
 
 pub data Term { order: Int, left: Int, ends_on_goal: Bool }
@@ -20,7 +20,7 @@ pub data Model {
   pause: Int = 0,
   possession: Team? = none,
   box: Map<Player, List<Term>> = Map(),
-  fouls: Int = 0,
+  fouls: List<Foul> = [],
   // When each clock was last started or set, and when its possession, timeout or period began.
   started: Map<Horn, Int> = Map(),
   began: Map<Horn, Int> = Map.of_pairs([(Horn.period, 0), (Horn.interval, 0)]),
@@ -143,8 +143,8 @@ pub fn Model.enter(edit self, event: Event) {
     }
     :penalty(foul) => {
       rule = @rules.penalties[foul.kind]
-      @fouls += 1
-      term = Term { order: @fouls, left: rule.length_ms, ends_on_goal: rule.ends_on_goal }
+      @fouls.push(foul)
+      term = Term { order: @fouls.size, left: rule.length_ms, ends_on_goal: rule.ends_on_goal }
       @box.get_or_insert(foul.player, []).push(term)
       is_defending = @possession is some(team) and team != foul.player.team
       if is_defending and rule.resets_shot_clock { @give_shot(full) }

@@ -2,7 +2,7 @@
 // clocks are a few milliseconds long, so that ties are common.
 import random
 import ../rugby { Game }
-import ../src/board { Board, ClockName, Reading, TeamBoard, Update }
+import ../src/board { Board, ClockName, Fouls, Reading, TeamBoard, Update }
 import ../src/clocks { Horn }
 import ../src/events { Event }
 import ../src/logbook { Edit, Entry }
@@ -195,15 +195,25 @@ fn model_clocks(model: Model) -> Set<Reading> {
   }))
 }
 
+fn model_team(model: Model, team: Team) -> TeamBoard {
+  side = model.sides[Int(team)]
+  fouls = roster.map(athlete => {
+    var by_kind = List.filled(model.rules.penalties.size, 0)
+    for foul in model.fouls {
+      if foul.player == Player { team, number: athlete.number } { by_kind[foul.kind] += 1 }
+    }
+
+    Fouls { number: athlete.number, by_kind }
+  })
+
+  TeamBoard { score: side.score, lineup: side.lineup, timeouts_left: side.timeouts, fouls }
+}
+
 fn check_board(board: Board, model: Model) {
   expect (board.period, board.phase, board.possession)
     == (model.period, model.phase, model.possession)
   expect Set.of(board.clocks) == model_clocks(model) and board.clocks.size == 4 + model.box.size
-  for at, team in [board.home, board.away] {
-    side = model.sides[at]
-    expect team
-      == TeamBoard { score: side.score, lineup: side.lineup, timeouts_left: side.timeouts }
-  }
+  expect board.home == model_team(model, :home) and board.away == model_team(model, :away)
 }
 
 fn check_update(update: Update, before: Model, after: Model) {

@@ -60,6 +60,8 @@
     shot 0:30.0 running
     timeout 0:00.0
     interval 0:00.0
+    fouls away 1: 1 of kind 0
+    fouls away 5: 1 of kind 0
     HORN shot, due at 180.0
     HORN period, due at 557.0
 600 board
@@ -68,3 +70,5 @@
     shot 0:00.0
     timeout 0:00.0
     interval 1:17.0 running
+    fouls away 1: 1 of kind 0
+    fouls away 5: 1 of kind 0

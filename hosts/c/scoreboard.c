@@ -135,10 +135,29 @@ static void show_refusal(rugby_Text reason) {
   rugby_drop_Text(&reason);
 }
 
+// Athletes with no fouls are left out.
+static void show_fouls(const char *team, rugby_Fouls fouls) {
+  bool has_any = false;
+  for (size_t kind = 0; kind < fouls.by_kind.size; kind++) {
+    if (fouls.by_kind.data[kind] == 0) continue;
+    if (has_any) printf(",");
+    else printf("    fouls %s %" PRId64 ":", team, fouls.number);
+    printf(" %" PRId64 " of kind %zu", fouls.by_kind.data[kind], kind);
+    has_any = true;
+  }
+  if (has_any) puts("");
+}
+
+static void show_team(const char *team, rugby_TeamBoard side) {
+  for (size_t i = 0; i < side.fouls.size; i++) show_fouls(team, side.fouls.data[i]);
+}
+
 static void show_board(rugby_Board board) {
   printf("    home %" PRId64 ", away %" PRId64 ", period %" PRId64 ", %s\n", board.home.score,
          board.away.score, board.period, phase_names[board.phase]);
   for (size_t i = 0; i < board.clocks.size; i++) show_clock(board.clocks.data[i]);
+  show_team(team_names[rugby_Team_home], board.home);
+  show_team(team_names[rugby_Team_away], board.away);
   rugby_drop_Board(&board);
 }
 
