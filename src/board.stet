@@ -26,6 +26,8 @@ pub data TeamBoard {
   timeouts_left: List<Int>,
   // Every athlete's, in roster order.
   fouls: List<Fouls>,
+  // Shirt numbers in roster order.
+  disqualified: List<Int>,
 }
 
 // Everything that a display might show.
@@ -54,6 +56,10 @@ pub data Update {
   released: List<Player>,
   // The players to send to it.
   confined: List<Player>,
+  // The players who have just been disqualified.
+  disqualified: List<Player>,
+  // The players who no longer are, because of a correction.
+  reinstated: List<Player>,
 }
 
 // The update releases just the players whose time has gone, and confines just those who have some
@@ -87,17 +93,25 @@ pub fn Update.between(before: Play, after: Play) -> Update {
     clocks: readings(after).filter(clock => not shown.has(clock)),
     released: before.box.players().filter(player => not after.box.holds(player)),
     confined: after.box.players().filter(player => not before.box.holds(player)),
+    disqualified: after.discipline.disqualified.filter(
+      player => not before.discipline.bars(player)
+    ),
+    reinstated: before.discipline.disqualified.filter(player => not after.discipline.bars(player)),
   }
 }
 
 fn team_board(play: Play, team: Team) -> TeamBoard {
   squad = play.squad(team)
   timeouts_left = List.filled_by(play.rules.timeouts.size, kind => play.timeouts_left(team, kind))
+  players = squad.roster.map(athlete => Player { team, number: athlete.number })
   TeamBoard {
     score: squad.score,
     lineup: squad.numbers(),
     timeouts_left,
-    fouls: squad.roster.map(athlete => fouls_of(play, Player { team, number: athlete.number })),
+    fouls: players.map(player => fouls_of(play, player)),
+    disqualified: players
+      .filter(player => play.discipline.bars(player))
+      .map(player => player.number),
   }
 }
 

@@ -47,6 +47,10 @@ pub type Refusal =
   | unknown_kind(Int)
   | no_timeouts_left
   | timeout_is_running
+  // The lineup includes this player.
+  | disqualified(Int)
+  // The ball can't be put in play until a substitution takes this player out.
+  | disqualified_in_lineup(Player)
 
 Refusal is Shown {
   fn text(self) -> Text {
@@ -66,6 +70,9 @@ Refusal is Shown {
       :unknown_kind(kind) => "the rules have no kind {kind}"
       :no_timeouts_left => "the team has no timeouts of that kind left"
       :timeout_is_running => "a timeout is running already"
+      :disqualified(number) => "number {number} is disqualified, so leave them out of the lineup"
+      :disqualified_in_lineup(player) =>
+        "{player.team.name} number {player.number} is disqualified, so enter a lineup without them"
     }
   }
 }

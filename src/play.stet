@@ -3,7 +3,7 @@ import ./clocks { Clocks, Expiry, Horn, Millis, Phase, is_in_turn }
 import ./discipline { Discipline }
 import ./events { Event, Foul, Lineup, Refusal, Timeout }
 import ./penalty_box { PenaltyBox, serves_in_steps }
-import ./rules { Athlete, BadSetup, Rules, Team, check_roster }
+import ./rules { Athlete, BadSetup, Player, Rules, Team, check_roster }
 import ./squad { Squad, is_within_cap }
 
 pub type Play {
@@ -40,6 +40,10 @@ pub fn Play.new(rules: Rules, home: [Athlete], away: [Athlete]) -> Play fails Ba
 
 pub fn Play.squad(self, team: Team) -> read Squad {
   if team is :home { @home } else { @away }
+}
+
+fn Play.is_in_lineup(self, player: Player) -> Bool {
+  @squad(player.team).lineup.any(athlete => athlete.number == player.number)
 }
 
 pub fn Play.timeouts_left(self, team: Team, kind: Size) -> Int {
@@ -188,6 +192,9 @@ fn Play.inbound(edit self, team: Team) fails Refusal {
 
   if @home.lineup.is_empty() { fail :no_lineup(:home) }
   if @away.lineup.is_empty() { fail :no_lineup(:away) }
+  for player in @discipline.disqualified {
+    if @is_in_lineup(player) { fail :disqualified_in_lineup(player) }
+  }
 
   // A shot clock that's still full counts as set by the inbound that starts it.
   carries_on = @possession == team and 0 < @clocks.shot_left < @rules.shot_clock_ms
@@ -218,11 +225,11 @@ fn Play.score_goal(edit self, team: Team) {
 fn Play.penalize(edit self, foul: Foul) fails Refusal {
   Foul { player, kind } = foul
   rule = @rules.penalties.get(kind) else fail :unknown_kind(kind)
-  if not @squad(player.team).numbers().has(player.number) { fail :not_in_lineup(player.number) }
+  if not @is_in_lineup(player) { fail :not_in_lineup(player.number) }
 
   @stop_play()
   @box.add(player, rule)
-  @discipline.record(foul)
+  @discipline.record(foul, rule)
   if rule.resets_shot_clock and @possession == player.team.opponent() {
     @clocks.set_shot(@rules.shot_clock_ms)
   }
@@ -261,8 +268,13 @@ fn Play.substitute(edit self, lineup: Lineup) fails Refusal {
     }
   }
 
+  for number in lineup.numbers {
+    if @discipline.bars(Player { team: lineup.team, number }) { fail :disqualified(number) }
+  }
+
+  limits = @rules.lineup.after_losing(@discipline.players_lost(lineup.team))
   edit squad = if lineup.team is :home { @home } else { @away }
-  squad.field(lineup.numbers, @rules.lineup)
+  squad.field(lineup.numbers, limits)
 }
 
 fn Play.set_up_next_period(edit self) {

@@ -23,8 +23,14 @@ pub data Athlete {
 pub data LineupRules {
   // The most half points that a lineup may total, before allowances. A cap of 8.0 is 16.
   cap: u16,
+  // This is lowered by one for each of a team's disqualified athletes, but never below one.
   min_players: u8,
   max_players: u8,
+}
+
+// The limits for a team that has had `lost` athletes disqualified.
+pub fn LineupRules.after_losing(self, lost: Size) -> LineupRules {
+  LineupRules { ..self, min_players: u8(max(Int(@min_players) - lost, 1)) }
 }
 
 pub data TimeoutRule {
@@ -40,6 +46,8 @@ pub data PenaltyRule {
   ends_on_goal: Bool,
   // Whether the other team gets a full shot clock, if it has the ball.
   resets_shot_clock: Bool = false,
+  // How many of this kind disqualify a player over the whole game, or 0 if no number does.
+  disqualifies_at: u8 = 0,
 }
 
 // Whose penalty a goal ends. The choice is among the penalties that the conceding team is serving

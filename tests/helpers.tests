@@ -26,6 +26,16 @@ pub const circuit = Rules {
   goal_releases: :first_penalized,
 }
 
+// The circuit in hosts/c/circuit.h, where a second major disqualifies.
+pub const sample_circuit = Rules {
+  ..circuit,
+  lineup: LineupRules { ..circuit.lineup, min_players: 4 },
+  penalties: [
+    circuit.penalties[common],
+    PenaltyRule { ..circuit.penalties[major], resets_shot_clock: true, disqualifies_at: 2 },
+  ],
+}
+
 // Numbers 1 to 7 have that many half points. Number 8 is a 2.0 with an allowance of 0.5.
 pub const roster: List<Athlete> = List.filled_by(7, i => Athlete {
   number: i + 1,
@@ -65,6 +75,13 @@ pub fn enter(edit game: Game, at: Int, event: Event) -> Update {
 pub fn live_game(rules: Rules = circuit) -> Game {
   var game = ready_game(rules)
   _ = game.report(:inbound(:home))
+  game
+}
+
+// The same in the sample circuit, where it did so at 10 s.
+pub fn sample_game() -> Game {
+  var game = ready_game(sample_circuit)
+  _ = enter(edit game, 10_000, :inbound(:home))
   game
 }
 

@@ -11,19 +11,21 @@ test explain_setup {
 }
 
 test explain_refusal {
-  :wrong_lineup_size  => "the lineup has too many or too few players"
-  :not_on_roster(9)   => "number 9 isn't on the roster"
-  :named_twice(2)     => "number 2 is named twice"
-  :in_penalty_box(7)  => "number 7 is in the penalty box, and can't be replaced"
-  :not_in_lineup(3)   => "number 3 isn't in the lineup"
-  :no_lineup(:away)   => "the away team has no lineup yet"
-  :ball_is_live       => "the ball is live"
-  :period_is_over     => "the period is over"
-  :period_is_not_over => "the period isn't over"
-  :game_is_over       => "the game is over"
-  :unknown_kind(-1)   => "the rules have no kind -1"
-  :no_timeouts_left   => "the team has no timeouts of that kind left"
-  :timeout_is_running => "a timeout is running already"
+  :wrong_lineup_size               => "the lineup has too many or too few players"
+  :not_on_roster(9)                => "number 9 isn't on the roster"
+  :named_twice(2)                  => "number 2 is named twice"
+  :in_penalty_box(7)               => "number 7 is in the penalty box, and can't be replaced"
+  :not_in_lineup(3)                => "number 3 isn't in the lineup"
+  :no_lineup(:away)                => "the away team has no lineup yet"
+  :ball_is_live                    => "the ball is live"
+  :period_is_over                  => "the period is over"
+  :period_is_not_over              => "the period isn't over"
+  :game_is_over                    => "the game is over"
+  :unknown_kind(-1)                => "the rules have no kind -1"
+  :no_timeouts_left                => "the team has no timeouts of that kind left"
+  :timeout_is_running              => "a timeout is running already"
+  :disqualified(7)                 => "number 7 is disqualified, so leave them out of the lineup"
+  :disqualified_in_lineup(away(7)) => "away number 7 is disqualified, so enter a lineup without them"
 }
 
 test explain_conflict {

@@ -21,6 +21,7 @@ pub data Model {
   possession: Team? = none,
   box: Map<Player, List<Term>> = Map(),
   fouls: List<Foul> = [],
+  disqualified: Set<Player> = Set(),
   // When each clock was last started or set, and when its possession, timeout or period began.
   started: Map<Horn, Int> = Map(),
   began: Map<Horn, Int> = Map.of_pairs([(Horn.period, 0), (Horn.interval, 0)]),
@@ -92,7 +93,7 @@ pub fn Model.allows(self, event: Event) -> Bool {
     :whistle | :goal(_) => true
     :next_period => @phase is :interval
     :possession(_) => is_in_period
-    :inbound(_) => is_in_period and @phase is not :live and @sides.all(side => side.lineup.size > 0)
+    :inbound(_) => is_in_period and @phase is not :live and Team.all.all(team => @is_ready(team))
     :timeout(timeout) => {
       left = @sides[Int(timeout.team)].timeouts.get(timeout.kind) else return false
       is_in_period and @phase is not :timeout and left > 0
@@ -105,6 +106,11 @@ pub fn Model.allows(self, event: Event) -> Bool {
   }
 }
 
+fn Model.is_ready(self, team: Team) -> Bool {
+  numbers = @sides[Int(team)].lineup
+  numbers.size > 0 and not numbers.any(number => @disqualified.has(Player { team, number }))
+}
+
 fn Model.is_legal(self, team: Team, numbers: [Int]) -> Bool {
   var spare = Int(@rules.lineup.cap)
   for number in numbers {
@@ -112,9 +118,12 @@ fn Model.is_legal(self, team: Team, numbers: [Int]) -> Bool {
     spare += Int(athlete.allowance) - Int(athlete.half_points)
   }
 
+  lost = @disqualified.count(player => player.team == team)
   spare >= 0
     and Set.of(numbers).size == numbers.size
-    and @rules.lineup.min_players <= numbers.size <= @rules.lineup.max_players
+    and 1 <= numbers.size <= @rules.lineup.max_players
+    and numbers.size + lost >= @rules.lineup.min_players
+    and not numbers.any(number => @disqualified.has(Player { team, number }))
     and @box.all((player, _) => player.team != team or numbers.has(player.number))
 }
 
@@ -144,6 +153,10 @@ pub fn Model.enter(edit self, event: Event) {
     :penalty(foul) => {
       rule = @rules.penalties[foul.kind]
       @fouls.push(foul)
+      if @fouls.count(past => past == foul) == rule.disqualifies_at {
+        @disqualified.add(foul.player)
+      }
+
       term = Term { order: @fouls.size, left: rule.length_ms, ends_on_goal: rule.ends_on_goal }
       @box.get_or_insert(foul.player, []).push(term)
       is_defending = @possession is some(team) and team != foul.player.team

@@ -50,8 +50,31 @@ fn random_event(edit rng: random.Rng) -> Event {
   }
 }
 
+// Mostly what a table would enter next, since wild lineups would seldom let play go on once someone
+// is disqualified.
+fn rough_event(edit rng: random.Rng, model: Model) -> Event {
+  team = Team.all[rng.below(2)]
+  playing = model.sides[Int(team)].lineup
+  match rng.below(10) {
+    0..=3 => random_event(edit rng)
+    4 => penalty(Player { team, number: rng.choice(playing) else 1 }, rng.below(3))
+    5..=6 => :inbound(team)
+    else => likely_lineup(edit rng, model, team)
+  }
+}
+
+// Takes out the disqualified and a few others, and brings some athletes on.
+fn likely_lineup(edit rng: random.Rng, model: Model, team: Team) -> Event {
+  var numbers = model.sides[Int(team)].lineup.filter(number => {
+    not model.disqualified.has(Player { team, number }) and rng.below(4) > 0
+  })
+
+  for _ in numbers.size..4 { numbers.push_unique(1 + rng.below(8)) }
+  lineup(team, numbers)
+}
+
 // Most edits are to recent entries, where they meet the clocks that are still running.
-fn random_edit(edit rng: random.Rng, entries: [Entry], now: Int) -> Edit {
+fn random_edit(edit rng: random.Rng, entries: [Entry], now: Int, event: Event) -> Edit {
   reach = if rng.below(4) == 0 { entries.size } else { min(entries.size, 3) }
   if reach == 0 { return :strike(1) }
 
@@ -59,9 +82,9 @@ fn random_edit(edit rng: random.Rng, entries: [Entry], now: Int) -> Edit {
   at = entry.at + rng.below(7) - 3
   match rng.below(5) {
     0 => :strike(entry.id)
-    1 => amend(entry.id, entry.at, random_event(edit rng))
+    1 => amend(entry.id, entry.at, event)
     2..=3 => amend(entry.id, at, entry.event)
-    else => insert(now - rng.below(6), random_event(edit rng))
+    else => insert(now - rng.below(6), event)
   }
 }
 
@@ -206,7 +229,14 @@ fn model_team(model: Model, team: Team) -> TeamBoard {
     Fouls { number: athlete.number, by_kind }
   })
 
-  TeamBoard { score: side.score, lineup: side.lineup, timeouts_left: side.timeouts, fouls }
+  lost = model.disqualified.keys().filter(player => player.team == team)
+  TeamBoard {
+    score: side.score,
+    lineup: side.lineup,
+    timeouts_left: side.timeouts,
+    fouls,
+    disqualified: lost.map(player => player.number).sorted(),
+  }
 }
 
 fn check_board(board: Board, model: Model) {
@@ -223,8 +253,12 @@ fn check_update(update: Update, before: Model, after: Model) {
   expect Set.of(update.clocks) == model_clocks(after).difference(model_clocks(before))
   expect Set.of(update.released) == was_in_box.difference(is_in_box)
   expect Set.of(update.confined) == is_in_box.difference(was_in_box)
+  expect Set.of(update.disqualified) == after.disqualified.difference(before.disqualified)
+  expect Set.of(update.reinstated) == before.disqualified.difference(after.disqualified)
 
   // Nothing is listed twice.
+  judged = update.disqualified + update.reinstated
+  expect Set.of(judged).size == judged.size
   players = update.released + update.confined
   expect Set.of(players).size == players.size and Set.of(update.clocks).size == update.clocks.size
 }
@@ -232,6 +266,21 @@ fn check_update(update: Update, before: Model, after: Model) {
 test "the library agrees with the model" (seed: Int) {
   var rng = random.new(seed)
   rules = random_rules(edit rng)
+  check_game(edit rng, rules, is_rough: false)
+}
+
+test "the library agrees with the model in a rough game" (seed: Int) {
+  var rng = random.new(seed)
+  var rules = random_rules(edit rng)
+  for edit rule in rules.penalties { rule.disqualifies_at = u8(rng.below(4)) }
+  check_game(edit rng, rules, is_rough: true)
+}
+
+fn draw_event(edit rng: random.Rng, model: Model, is_rough: Bool) -> Event {
+  if is_rough { rough_event(edit rng, model) } else { random_event(edit rng) }
+}
+
+fn check_game(edit rng: random.Rng, rules: Rules, is_rough: Bool) {
   var game = Game(rules, roster, roster), table = Table { model: Model(rules, roster) }
   for team in Team.all {
     _ = check_report(edit game, edit table, lineup(team, [1, 2, 3, 4]))
@@ -241,10 +290,13 @@ test "the library agrees with the model" (seed: Int) {
     before = table.model
     update: Update? = match rng.below(10) {
       0..=2 => check_advance(edit game, edit table, rng.below(4) + rng.below(8) / 7 * 12)
-      3..=7 => check_report(edit game, edit table, random_event(edit rng))
+      3..=7 => check_report(edit game, edit table, draw_event(edit rng, before, is_rough))
       else => {
-        edits =
-          List.filled_by(1 + rng.below(2), _ => random_edit(edit rng, table.sheet, before.now))
+        edits = List.filled_by(1 + rng.below(2), _ => {
+          event = draw_event(edit rng, before, is_rough)
+          random_edit(edit rng, table.sheet, before.now, event)
+        })
+
         check_correction(edit game, edit table, edits)
       }
     }

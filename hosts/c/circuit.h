@@ -14,7 +14,8 @@ static rugby_TimeoutRule timeout_rules[] = {
 
 static rugby_PenaltyRule penalty_rules[] = {
   [COMMON_FOUL] = {.length_ms = 60000, .ends_on_goal = true, .resets_shot_clock = true},
-  [MAJOR_FOUL] = {.length_ms = 180000, .ends_on_goal = false, .resets_shot_clock = true},
+  [MAJOR_FOUL] = {.length_ms = 180000, .ends_on_goal = false, .resets_shot_clock = true,
+                  .disqualifies_at = 2},
 };
 
 static const rugby_Rules circuit = {

@@ -126,6 +126,8 @@ static void show_update(rugby_Update *update, bool with_clocks) {
   show_expiries("no horn for", update->silenced);
   show_players("RELEASE", update->released);
   show_players("TO THE BOX", update->confined);
+  show_players("DISQUALIFIED", update->disqualified);
+  show_players("REINSTATED", update->reinstated);
   for (size_t i = 0; with_clocks && i < update->clocks.size; i++) show_clock(update->clocks.data[i]);
   rugby_drop_Update(update);
 }
@@ -150,6 +152,9 @@ static void show_fouls(const char *team, rugby_Fouls fouls) {
 
 static void show_team(const char *team, rugby_TeamBoard side) {
   for (size_t i = 0; i < side.fouls.size; i++) show_fouls(team, side.fouls.data[i]);
+  for (size_t i = 0; i < side.disqualified.size; i++) {
+    printf("    disqualified %s %" PRId64 "\n", team, side.disqualified.data[i]);
+  }
 }
 
 static void show_board(rugby_Board board) {
