@@ -24,5 +24,7 @@ pub fn Discipline.players_lost(self, team: Team) -> Size {
 pub fn Discipline.record(edit self, foul: Foul, rule: PenaltyRule) {
   count = @count(foul) + 1
   @counts[foul] = count
-  if 0 < rule.disqualifies_at <= count { @disqualified.push_unique(foul.player) }
+  if 0 < rule.disqualifies_at <= count { @disqualify(foul.player) }
 }
+
+pub fn Discipline.disqualify(edit self, player: Player) { @disqualified.push_unique(player) }

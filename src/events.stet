@@ -27,6 +27,8 @@ pub type Event =
   | substitution(Lineup)
   // Ends the interval, and sets the clocks for the next period.
   | next_period
+  // Stops play and disqualifies an athlete, who may be on the bench. It adds no time or foul.
+  | ejection(Player)
 
 // Both numbers are in half points, and `cap` includes the lineup's allowances.
 pub data Excess { total: Int, cap: Int }
@@ -51,6 +53,7 @@ pub type Refusal =
   | disqualified(Int)
   // The ball can't be put in play until a substitution takes this player out.
   | disqualified_in_lineup(Player)
+  | already_disqualified(Int)
 
 Refusal is Shown {
   fn text(self) -> Text {
@@ -73,6 +76,8 @@ Refusal is Shown {
       :disqualified(number) => "number {number} is disqualified, so leave them out of the lineup"
       :disqualified_in_lineup(player) =>
         "{player.team.name} number {player.number} is disqualified, so enter a lineup without them"
+      :already_disqualified(number) =>
+        "number {number} is disqualified already, so check the team and the number"
     }
   }
 }

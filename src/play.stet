@@ -170,6 +170,7 @@ pub fn Play.apply(edit self, event: Event) fails Refusal {
     :timeout(timeout) => @take_timeout(timeout)
     :substitution(lineup) => @substitute(lineup)
     :next_period => @set_up_next_period()
+    :ejection(player) => @eject(player)
   }
 }
 
@@ -233,6 +234,14 @@ fn Play.penalize(edit self, foul: Foul) fails Refusal {
   if rule.resets_shot_clock and @possession == player.team.opponent() {
     @clocks.set_shot(@rules.shot_clock_ms)
   }
+}
+
+fn Play.eject(edit self, player: Player) fails Refusal {
+  @squad(player.team).check_listed(player.number)
+  if @discipline.bars(player) { fail :already_disqualified(player.number) }
+
+  @stop_play()
+  @discipline.disqualify(player)
 }
 
 fn Play.take_timeout(edit self, timeout: Timeout) fails Refusal {

@@ -34,6 +34,10 @@ pub fn Squad.new(roster: [Athlete]) -> Squad { Squad { roster } }
 
 pub fn Squad.numbers(self) -> List<Int> { @lineup.map(athlete => athlete.number) }
 
+pub fn Squad.check_listed(self, number: Int) fails Refusal {
+  if not @roster.any(athlete => athlete.number == number) { fail :not_on_roster(number) }
+}
+
 // Replaces the whole lineup, so that swaps which only fit the cap together are judged together.
 pub fn Squad.field(edit self, numbers: [Int], limits: LineupRules) fails Refusal {
   claim succeeds == (old self).can_field(numbers, limits)
@@ -45,9 +49,7 @@ pub fn Squad.field(edit self, numbers: [Int], limits: LineupRules) fails Refusal
 
   if not limits.min_players <= numbers.size <= limits.max_players { fail :wrong_lineup_size }
   if find_repeat(numbers) is some(number) { fail :named_twice(number) }
-  for number in numbers {
-    if not @roster.any(athlete => athlete.number == number) { fail :not_on_roster(number) }
-  }
+  for number in numbers { @check_listed(number) }
 
   lineup = @roster.filter(athlete => numbers.has(athlete.number))
   total = lineup.sum(athlete => Int(athlete.half_points))

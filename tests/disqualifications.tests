@@ -1,9 +1,9 @@
 import ../rugby { Game }
 import ../src/logbook { Clash }
-import ../src/rules { PenaltyRule, Rules }
+import ../src/rules { PenaltyRule, Rules, Team }
 import ./helpers {
   amend, away, circuit, common, enter, fouls, home, insert, left, lineup, live_game, major, penalty,
-  sample_game,
+  roster, sample_game, timeout,
 }
 
 test "each athlete's fouls are counted by kind, and outlast their time and the period" {
@@ -106,4 +106,61 @@ test "a correction can't leave a disqualified player in live play" {
   expect game.correct([insert(21_000, penalty(away(7), major))]) fails :clash(clash)
   update = game.correct([insert(21_000, penalty(away(7), major)), :strike(5)])
   expect update.disqualified == [away(7)] and update.phase == :stopped
+}
+
+test "an ejection stops play, and holds it up only if the athlete is in the lineup" {
+  var game = sample_game()
+  update = enter(edit game, 20_000, :ejection(away(3)))
+  expect update.disqualified == [away(3)] and update.confined == [] and update.phase == :stopped
+  expect left(game, :game) == 470_000 and left(game, :shot) == 30_000
+  expect fouls(game, away(3)) == [0, 0]
+  expect enter(edit game, 21_000, :ejection(away(3))) fails :already_disqualified(3)
+  _ = enter(edit game, 22_000, :inbound(:home))
+
+  _ = enter(edit game, 30_000, :ejection(away(7)))
+  expect enter(edit game, 31_000, :inbound(:home)) fails :disqualified_in_lineup(away(7))
+  expect enter(edit game, 32_000, lineup(:away, [1])) fails :wrong_lineup_size
+  _ = enter(edit game, 33_000, lineup(:away, [1, 2]))
+  expect enter(edit game, 35_000, :inbound(:home)).phase == :live
+}
+
+test "an ejection is taken from before the first lineup until the game is over" {
+  var game = Game(Rules { ..circuit, periods: 2, overtime_ms: 0 }, roster, roster)
+  _ = game.report(:ejection(home(8)))
+  for team in Team.all { _ = game.report(lineup(team, [1, 2, 3])) }
+  _ = game.report(timeout(:home))
+  expect game.report(:ejection(home(7))).phase == :timeout
+  _ = game.report(:inbound(:home))
+  expect game.report(:ejection(home(9))) fails :not_on_roster(9)
+  expect enter(edit game, 480_000, :ejection(home(6))).phase == :interval
+
+  _ = game.report(:next_period)
+  _ = game.report(:inbound(:home))
+  expect enter(edit game, 960_000, :ejection(home(5))) fails :game_is_over
+  expect game.board().home.disqualified == [6, 7, 8]
+}
+
+test "an inbound's refusal names the first to be disqualified of those still in a lineup" {
+  var game = live_game()
+  for player in [away(7), home(1)] { _ = game.report(:ejection(player)) }
+  expect game.report(:inbound(:home)) fails :disqualified_in_lineup(away(7))
+  _ = game.report(lineup(:away, [1, 2, 6]))
+  expect game.report(:inbound(:home)) fails :disqualified_in_lineup(home(1))
+}
+
+test "an ejection that's moved to another athlete reinstates the first" {
+  var game = live_game()
+  _ = game.report(:ejection(away(3)))
+  update = game.correct([amend(4, 0, :ejection(home(3)))])
+  expect update.reinstated == [away(3)] and update.disqualified == [home(3)]
+}
+
+test "a player who's disqualified twice over is only lost once" {
+  var game = strict_game(1)
+  _ = game.report(:ejection(away(7)))
+  expect game.report(penalty(away(7))).disqualified == []
+  _ = game.report(:goal(:home))
+  expect game.report(lineup(:away, [1])) fails :wrong_lineup_size
+
+  expect game.correct([:strike(4)]).reinstated == []
 }

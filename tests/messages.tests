@@ -26,6 +26,7 @@ test explain_refusal {
   :timeout_is_running              => "a timeout is running already"
   :disqualified(7)                 => "number 7 is disqualified, so leave them out of the lineup"
   :disqualified_in_lineup(away(7)) => "away number 7 is disqualified, so enter a lineup without them"
+  :already_disqualified(3)         => "number 3 is disqualified already, so check the team and the number"
 }
 
 test explain_conflict {

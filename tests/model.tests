@@ -102,6 +102,9 @@ pub fn Model.allows(self, event: Event) -> Bool {
       is_playing = @sides[Int(foul.player.team)].lineup.has(foul.player.number)
       @phase is not :over and is_playing and 0 <= foul.kind < @rules.penalties.size
     }
+    :ejection(player) => @phase is not :over
+      and @roster.any(athlete => athlete.number == player.number)
+      and not @disqualified.has(player)
     :substitution(lineup) => @phase is not :live | :over and @is_legal(lineup.team, lineup.numbers)
   }
 }
@@ -129,10 +132,14 @@ fn Model.is_legal(self, team: Team, numbers: [Int]) -> Bool {
 
 pub fn Model.enter(edit self, event: Event) {
   full = Int(@rules.shot_clock_ms)
-  if @phase is :live and event is :whistle | :goal(_) | :penalty(_) { @phase = :stopped }
+  if @phase is :live and event is :whistle | :goal(_) | :penalty(_) | :ejection(_) {
+    @phase = :stopped
+  }
+
   if event is :inbound(team) | :possession(team) and @possession != team { @began[:shot] = @now }
   match event {
     :whistle => {}
+    :ejection(player) => @disqualified.add(player)
     :substitution(lineup) => @sides[Int(lineup.team)].lineup = lineup.numbers.sorted()
     :possession(team) => {
       @possession = team

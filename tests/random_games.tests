@@ -55,10 +55,11 @@ fn random_event(edit rng: random.Rng) -> Event {
 fn rough_event(edit rng: random.Rng, model: Model) -> Event {
   team = Team.all[rng.below(2)]
   playing = model.sides[Int(team)].lineup
-  match rng.below(10) {
-    0..=3 => random_event(edit rng)
-    4 => penalty(Player { team, number: rng.choice(playing) else 1 }, rng.below(3))
-    5..=6 => :inbound(team)
+  match rng.below(30) {
+    0..=11 => random_event(edit rng)
+    12..=14 => penalty(Player { team, number: rng.choice(playing) else 1 }, rng.below(3))
+    15..=20 => :inbound(team)
+    21 => :ejection(Player { team, number: 1 + rng.below(9) })
     else => likely_lineup(edit rng, model, team)
   }
 }

@@ -41,6 +41,10 @@ static bool read_team(rugby_Team *team) {
   return is(word, team_names[*team]);
 }
 
+static bool read_player(rugby_Player *player) {
+  return read_team(&player->team) && parse_number(next_word(), &player->number);
+}
+
 // The numbers are only good until the next call, which is enough because the library copies them.
 static bool read_lineup(rugby_Lineup *lineup) {
   static int64_t numbers[MAX_LINE];
@@ -72,9 +76,10 @@ static bool read_event(const char *command, rugby_Event *event) {
     is_read = read_team(&event->timeout.team) && parse_number(next_word(), &event->timeout.kind);
   } else if (is(command, "penalty")) {
     event->kind = rugby_Event_penalty;
-    rugby_Foul *foul = &event->penalty;
-    is_read = read_team(&foul->player.team) && parse_number(next_word(), &foul->player.number) &&
-              parse_number(next_word(), &foul->kind);
+    is_read = read_player(&event->penalty.player) && parse_number(next_word(), &event->penalty.kind);
+  } else if (is(command, "eject")) {
+    event->kind = rugby_Event_ejection;
+    is_read = read_player(&event->ejection);
   } else if (is(command, "lineup")) {
     event->kind = rugby_Event_substitution;
     is_read = read_lineup(&event->substitution);
