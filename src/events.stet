@@ -1,8 +1,24 @@
 // What the table reports, and why a report may be refused.
 import ./rules { Player, Team }
 
-// Everyone who is to be in a team's lineup, including any who are in the penalty box.
-pub data Lineup { team: Team, numbers: List<Int> }
+// The player with this number serves the penalty time of the one that they replace.
+pub data StandIn { number: Int, replaces: Int }
+
+pub data Lineup {
+  team: Team,
+  // Everyone who is to be in the lineup, including stand-ins and any others in the penalty box.
+  numbers: List<Int>,
+  // One for each player in the box whom `numbers` leaves out.
+  stand_ins: List<StandIn> = [],
+}
+
+// Who is to serve the player's time once this lineup is in: their stand-in, or else they are.
+pub fn Lineup.server_for(self, player: Player) -> Player {
+  if player.team != @team { return player }
+
+  stand_in = @stand_ins.first_where(named => named.replaces == player.number) else return player
+  Player { team: @team, number: stand_in.number }
+}
 
 // `kind` is a position in the rules' `timeouts`.
 pub data Timeout { team: Team, kind: Int }
@@ -38,7 +54,7 @@ pub type Refusal =
   | wrong_lineup_size
   | not_on_roster(Int)
   | named_twice(Int)
-  // The lineup leaves out this player, who has a penalty to serve.
+  // The lineup leaves out this player, who has a penalty to serve and no stand-in.
   | in_penalty_box(Int)
   | not_in_lineup(Int)
   | no_lineup(Team)
@@ -54,6 +70,14 @@ pub type Refusal =
   // The ball can't be put in play until a substitution takes this player out.
   | disqualified_in_lineup(Player)
   | already_disqualified(Int)
+  // Each of these three has the number of the player who was to be replaced.
+  | not_in_penalty_box(Int)
+  | stays_in_lineup(Int)
+  | two_stand_ins(Int)
+  // Each of these three has the stand-in's.
+  | stand_in_not_in_lineup(Int)
+  | stand_in_has_time(Int)
+  | stands_in_twice(Int)
 
 Refusal is Shown {
   fn text(self) -> Text {
@@ -63,7 +87,8 @@ Refusal is Shown {
       :wrong_lineup_size => "the lineup has too many or too few players"
       :not_on_roster(number) => "number {number} isn't on the roster"
       :named_twice(number) => "number {number} is named twice"
-      :in_penalty_box(number) => "number {number} is in the penalty box, and can't be replaced"
+      :in_penalty_box(number) =>
+        "number {number} is in the penalty box, and can't be replaced without a stand-in"
       :not_in_lineup(number) => "number {number} isn't in the lineup"
       :no_lineup(team) => "the {team.name} team has no lineup yet"
       :ball_is_live => "the ball is live"
@@ -78,6 +103,14 @@ Refusal is Shown {
         "{player.team.name} number {player.number} is disqualified, so enter a lineup without them"
       :already_disqualified(number) =>
         "number {number} is disqualified already, so check the team and the number"
+      :not_in_penalty_box(number) =>
+        "number {number} isn't in the penalty box, so name no stand-in for them"
+      :stays_in_lineup(number) =>
+        "number {number} is still in the lineup, so leave them out or name no stand-in"
+      :two_stand_ins(number) => "number {number} has two stand-ins, so name just one"
+      :stand_in_not_in_lineup(number) => "number {number} is a stand-in, so put them in the lineup"
+      :stand_in_has_time(number) => "number {number} has time to serve, so name another stand-in"
+      :stands_in_twice(number) => "number {number} stands in for two players, so name one for each"
     }
   }
 }

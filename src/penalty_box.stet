@@ -1,5 +1,6 @@
 // Who is in the penalty box, and for how much longer.
 import ./clocks { Millis }
+import ./events { Lineup, Refusal, StandIn }
 import ./rules { PenaltyRule, Player, ReleaseRule, Team }
 
 // A player's penalties are served one after another. So `left` is the game time until this one
@@ -54,6 +55,40 @@ pub fn PenaltyBox.add(edit self, player: Player, rule: PenaltyRule) {
   left =
     @time_left(player).checked_add(rule.length_ms) else panic("a player has billions of penalties")
   @penalties.push(Penalty { player, rule, left })
+}
+
+// The box once each of the lineup's stand-ins has taken over. Only the names change, so each
+// penalty keeps its time, its kind and its place.
+pub fn PenaltyBox.handed_over(self, lineup: Lineup) -> PenaltyBox fails Refusal {
+  @check_stand_ins(lineup)
+
+  // A penalized player's points still count, so a team can't swap them for room under the cap.
+  for penalty in @penalties {
+    server = lineup.server_for(penalty.player)
+    if server.team == lineup.team and not lineup.numbers.has(server.number) {
+      fail :in_penalty_box(server.number)
+    }
+  }
+
+  PenaltyBox {
+    penalties: @penalties.map(penalty => Penalty {
+      ..penalty,
+      player: lineup.server_for(penalty.player),
+    }),
+  }
+}
+
+fn PenaltyBox.check_stand_ins(self, lineup: Lineup) fails Refusal {
+  Lineup { team, numbers, stand_ins } = lineup
+  for at, stand_in in stand_ins {
+    StandIn { number, replaces } = stand_in
+    if not @holds(Player { team, number: replaces }) { fail :not_in_penalty_box(replaces) }
+    if numbers.has(replaces) { fail :stays_in_lineup(replaces) }
+    if stand_ins[..at].any(other => other.replaces == replaces) { fail :two_stand_ins(replaces) }
+    if not numbers.has(number) { fail :stand_in_not_in_lineup(number) }
+    if @holds(Player { team, number }) { fail :stand_in_has_time(number) }
+    if stand_ins[..at].any(other => other.number == number) { fail :stands_in_twice(number) }
+  }
 }
 
 // Counts game time toward every penalty.

@@ -269,14 +269,7 @@ pub spec fn Play.can_substitute(self, lineup: Lineup) -> Bool {
 }
 
 fn Play.substitute(edit self, lineup: Lineup) fails Refusal {
-  // A penalized player's points still count, so a team can't swap them for room under the cap.
-  for penalty in @box.penalties {
-    player = penalty.player
-    if player.team == lineup.team and not lineup.numbers.has(player.number) {
-      fail :in_penalty_box(player.number)
-    }
-  }
-
+  box = @box.handed_over(lineup)
   for number in lineup.numbers {
     if @discipline.bars(Player { team: lineup.team, number }) { fail :disqualified(number) }
   }
@@ -284,6 +277,7 @@ fn Play.substitute(edit self, lineup: Lineup) fails Refusal {
   limits = @rules.lineup.after_losing(@discipline.players_lost(lineup.team))
   edit squad = if lineup.team is :home { @home } else { @away }
   squad.field(lineup.numbers, limits)
+  @box = box
 }
 
 fn Play.set_up_next_period(edit self) {

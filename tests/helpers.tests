@@ -1,7 +1,7 @@
 import ../rugby { Game }
 import ../src/board { ClockName, Update }
 import ../src/clocks { Horn }
-import ../src/events { Event, Foul, Lineup, Timeout }
+import ../src/events { Event, Foul, Lineup, StandIn, Timeout }
 import ../src/logbook { Edit, Entry, Missed }
 import ../src/rules { Athlete, LineupRules, PenaltyRule, Player, Rules, Team, TimeoutRule }
 
@@ -42,7 +42,11 @@ pub const roster: List<Athlete> = List.filled_by(7, i => Athlete {
   half_points: u8(i + 1),
 }) + [Athlete { number: 8, half_points: 4, allowance: 1 }]
 
-pub fn lineup(team: Team, numbers: [Int]) -> Event { :substitution(Lineup { team, numbers }) }
+// The pair (5, 6) names 5 as the stand-in for 6.
+pub fn lineup(team: Team, numbers: [Int], pairs: [(Int, Int)] = []) -> Event {
+  stand_ins = pairs.map(((number, replaces)) => StandIn { number, replaces })
+  :substitution(Lineup { team, numbers, stand_ins })
+}
 
 pub fn timeout(team: Team, kind: Int = 0) -> Event { :timeout(Timeout { team, kind }) }
 

@@ -14,7 +14,7 @@ test explain_refusal {
   :wrong_lineup_size               => "the lineup has too many or too few players"
   :not_on_roster(9)                => "number 9 isn't on the roster"
   :named_twice(2)                  => "number 2 is named twice"
-  :in_penalty_box(7)               => "number 7 is in the penalty box, and can't be replaced"
+  :in_penalty_box(7)               => "number 7 is in the penalty box, and can't be replaced without a stand-in"
   :not_in_lineup(3)                => "number 3 isn't in the lineup"
   :no_lineup(:away)                => "the away team has no lineup yet"
   :ball_is_live                    => "the ball is live"
@@ -27,6 +27,12 @@ test explain_refusal {
   :disqualified(7)                 => "number 7 is disqualified, so leave them out of the lineup"
   :disqualified_in_lineup(away(7)) => "away number 7 is disqualified, so enter a lineup without them"
   :already_disqualified(3)         => "number 3 is disqualified already, so check the team and the number"
+  :not_in_penalty_box(3)           => "number 3 isn't in the penalty box, so name no stand-in for them"
+  :stays_in_lineup(6)              => "number 6 is still in the lineup, so leave them out or name no stand-in"
+  :two_stand_ins(6)                => "number 6 has two stand-ins, so name just one"
+  :stand_in_not_in_lineup(4)       => "number 4 is a stand-in, so put them in the lineup"
+  :stand_in_has_time(7)            => "number 7 has time to serve, so name another stand-in"
+  :stands_in_twice(3)              => "number 3 stands in for two players, so name one for each"
 }
 
 test explain_conflict {

@@ -1,7 +1,7 @@
 // A slow, plain table official, which counts one millisecond at a time and keeps a queue of
 // penalties for each player. It shares the library's types, and none of its functions.
 import ../src/clocks { Horn, Phase }
-import ../src/events { Event, Foul }
+import ../src/events { Event, Foul, Lineup }
 import ../src/rules { Athlete, Player, Rules, Team }
 
 pub data Term { order: Int, left: Int, ends_on_goal: Bool }
@@ -105,7 +105,9 @@ pub fn Model.allows(self, event: Event) -> Bool {
     :ejection(player) => @phase is not :over
       and @roster.any(athlete => athlete.number == player.number)
       and not @disqualified.has(player)
-    :substitution(lineup) => @phase is not :live | :over and @is_legal(lineup.team, lineup.numbers)
+    :substitution(lineup) => @phase is not :live | :over
+      and @has_right_stand_ins(lineup)
+      and @is_legal(lineup.team, lineup.numbers)
   }
 }
 
@@ -127,7 +129,26 @@ fn Model.is_legal(self, team: Team, numbers: [Int]) -> Bool {
     and 1 <= numbers.size <= @rules.lineup.max_players
     and numbers.size + lost >= @rules.lineup.min_players
     and not numbers.any(number => @disqualified.has(Player { team, number }))
-    and @box.all((player, _) => player.team != team or numbers.has(player.number))
+}
+
+// Those who leave the lineup from the box are paired off with members of it who have no time.
+fn Model.has_right_stand_ins(self, lineup: Lineup) -> Bool {
+  boxed = @box.keys().filter(player => player.team == lineup.team).map(player => player.number)
+  leaving = boxed.filter(number => not lineup.numbers.has(number))
+  servers = lineup.stand_ins.map(stand_in => stand_in.number)
+  lineup.stand_ins.map(stand_in => stand_in.replaces).sorted() == leaving.sorted()
+    and Set.of(servers).size == servers.size
+    and servers.all(number => lineup.numbers.has(number) and not boxed.has(number))
+}
+
+fn Model.substitute(edit self, lineup: Lineup) {
+  @sides[Int(lineup.team)].lineup = lineup.numbers.sorted()
+  for stand_in in lineup.stand_ins {
+    leaving = Player { team: lineup.team, number: stand_in.replaces }
+    server = Player { team: lineup.team, number: stand_in.number }
+    terms = @box.swap_remove(leaving) else panic("only a player in the box is replaced")
+    @box[server] = terms
+  }
 }
 
 pub fn Model.enter(edit self, event: Event) {
@@ -140,7 +161,7 @@ pub fn Model.enter(edit self, event: Event) {
   match event {
     :whistle => {}
     :ejection(player) => @disqualified.add(player)
-    :substitution(lineup) => @sides[Int(lineup.team)].lineup = lineup.numbers.sorted()
+    :substitution(lineup) => @substitute(lineup)
     :possession(team) => {
       @possession = team
       @give_shot(full)

@@ -84,7 +84,7 @@ test "a goal can't end a penalty that's waiting behind a major" {
   expect game.report(:goal(:home)).released == [away(6)]
 }
 
-test "a player in the box can't be replaced, and still counts toward the cap" {
+test "a player in the box can't just be left out, and still counts toward the cap" {
   var game = live_game()
   _ = game.report(penalty(away(7)))
   expect game.report(lineup(:away, [1, 2, 5, 6])) fails :in_penalty_box(7)

@@ -64,14 +64,23 @@ fn rough_event(edit rng: random.Rng, model: Model) -> Event {
   }
 }
 
-// Takes out the disqualified and a few others, and brings some athletes on.
+// Takes out the disqualified and a few others, brings some athletes on, and names stand-ins, who
+// are sometimes the wrong ones.
 fn likely_lineup(edit rng: random.Rng, model: Model, team: Team) -> Event {
   var numbers = model.sides[Int(team)].lineup.filter(number => {
     not model.disqualified.has(Player { team, number }) and rng.below(4) > 0
   })
 
   for _ in numbers.size..4 { numbers.push_unique(1 + rng.below(8)) }
-  lineup(team, numbers)
+  var pairs = List<(Int, Int)>()
+  for player, _ in model.box {
+    if player.team == team and not numbers.has(player.number) {
+      pairs.push((rng.choice(numbers) else panic("a lineup was just filled"), player.number))
+    }
+  }
+
+  if rng.below(10) == 0 { pairs.push((1 + rng.below(9), 1 + rng.below(9))) }
+  lineup(team, numbers, pairs)
 }
 
 // Most edits are to recent entries, where they meet the clocks that are still running.

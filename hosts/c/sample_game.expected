@@ -14,7 +14,7 @@
     TO THE BOX away 1
     penalty away 1 1:00.0
 28 lineup away 1 4 7 8
-    REFUSED: number 5 is in the penalty box, and can't be replaced
+    REFUSED: number 5 is in the penalty box, and can't be replaced without a stand-in
 30 inbound home
     game 7:50.0 running
     shot 0:40.0 running

@@ -10,7 +10,7 @@ static const rugby_Event whistle = {.kind = rugby_Event_whistle};
 static const rugby_Event home_inbound = {.kind = rugby_Event_inbound, .inbound = rugby_Team_home};
 
 static rugby_Event lineup(rugby_Team team, int64_t numbers[4]) {
-  return (rugby_Event){.kind = rugby_Event_substitution, .substitution = {team, {numbers, 4, 0}}};
+  return (rugby_Event){.kind = rugby_Event_substitution, .substitution = {.team = team, .numbers = {numbers, 4, 0}}};
 }
 
 // Returns how many horns to sound.
