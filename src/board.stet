@@ -3,7 +3,7 @@ import ./clocks { Expiry, Millis, Phase }
 import ./events { Foul }
 import ./penalty_box { PenaltyBox }
 import ./play { Play }
-import ./rules { Player, Team }
+import ./rules { Athlete, Player, Team }
 
 pub type ClockName =
   | game
@@ -18,6 +18,13 @@ pub data Reading { clock: ClockName, left_ms: Millis, is_running: Bool }
 // How many fouls an athlete has committed, of each kind in the rules.
 pub data Fouls { number: Int, by_kind: List<Int> }
 
+// A stand-in who is in the box.
+pub data Cover {
+  number: Int,
+  // Everyone who is waiting for them to leave it, in the order that they were replaced.
+  replaced: List<Int>,
+}
+
 pub data TeamBoard {
   score: Int,
   // Shirt numbers in roster order, including any players in the penalty box.
@@ -28,6 +35,8 @@ pub data TeamBoard {
   fouls: List<Fouls>,
   // Shirt numbers in roster order.
   disqualified: List<Int>,
+  // In roster order.
+  stand_ins: List<Cover>,
 }
 
 // Everything that a display might show.
@@ -112,7 +121,16 @@ fn team_board(play: Play, team: Team) -> TeamBoard {
     disqualified: players
       .filter(player => play.discipline.bars(player))
       .map(player => player.number),
+    stand_ins: squad.lineup.filter_map(athlete => cover_by(play.box, team, athlete)),
   }
+}
+
+fn cover_by(box: PenaltyBox, team: Team, athlete: Athlete) -> Cover? {
+  number = athlete.number
+  waiting = box.replaced.filter(replaced => replaced.stand_in == Player { team, number })
+  if waiting.is_empty() { return none }
+
+  Cover { number, replaced: waiting.map(replaced => replaced.athlete.number) }
 }
 
 fn fouls_of(play: Play, player: Player) -> Fouls {

@@ -78,6 +78,8 @@ pub type Refusal =
   | stand_in_not_in_lineup(Int)
   | stand_in_has_time(Int)
   | stands_in_twice(Int)
+  // The lineup includes the player whom this stand-in, who is still in the box, has replaced.
+  | waits_for_stand_in(StandIn)
 
 Refusal is Shown {
   fn text(self) -> Text {
@@ -111,6 +113,8 @@ Refusal is Shown {
       :stand_in_not_in_lineup(number) => "number {number} is a stand-in, so put them in the lineup"
       :stand_in_has_time(number) => "number {number} has time to serve, so name another stand-in"
       :stands_in_twice(number) => "number {number} stands in for two players, so name one for each"
+      :waits_for_stand_in(stand_in) =>
+        "number {stand_in.replaces} has to stay out until number {stand_in.number} leaves the box"
     }
   }
 }

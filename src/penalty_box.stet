@@ -1,15 +1,22 @@
 // Who is in the penalty box, and for how much longer.
 import ./clocks { Millis }
 import ./events { Lineup, Refusal, StandIn }
-import ./rules { PenaltyRule, Player, ReleaseRule, Team }
+import ./rules { Athlete, PenaltyRule, Player, ReleaseRule, Team }
 
 // A player's penalties are served one after another. So `left` is the game time until this one
 // ends, including any wait for their earlier ones, and it has begun once `left` is within its
 // length.
 pub data Penalty { player: Player, rule: PenaltyRule, left: Millis }
 
-// The penalties that haven't ended, in the order that they were given.
-pub type PenaltyBox { pub readonly penalties: List<Penalty> = [] }
+// An athlete who was replaced in the box, and the teammate who's now serving in their place.
+pub data Replaced { athlete: Athlete, stand_in: Player }
+
+pub type PenaltyBox {
+  // The penalties that haven't ended, in the order that they were given.
+  pub readonly penalties: List<Penalty> = [],
+  // Those who are waiting for a stand-in to leave the box, in the order that they were replaced.
+  pub readonly replaced: List<Replaced> = [],
+}
   claim every penalty in @penalties { penalty.left > 0 }
 
 pub fn PenaltyBox.new() -> PenaltyBox { PenaltyBox {} }
@@ -57,9 +64,17 @@ pub fn PenaltyBox.add(edit self, player: Player, rule: PenaltyRule) {
   @penalties.push(Penalty { player, rule, left })
 }
 
-// The box once each of the lineup's stand-ins has taken over. Only the names change, so each
-// penalty keeps its time, its kind and its place.
-pub fn PenaltyBox.handed_over(self, lineup: Lineup) -> PenaltyBox fails Refusal {
+// The stand-in that the player is waiting for, if any.
+pub fn PenaltyBox.awaited_by(self, player: Player) -> Player? {
+  @replaced.first_where(waiting => {
+    waiting.stand_in.team == player.team and waiting.athlete.number == player.number
+  })?.stand_in
+}
+
+// The box once `lineup` has followed `outgoing`, and each of its stand-ins has taken over. Only the
+// names change, so each penalty keeps its time, its kind and its place.
+pub fn PenaltyBox.handed_over(self, lineup: Lineup, outgoing: [Athlete]) -> PenaltyBox
+    fails Refusal {
   @check_stand_ins(lineup)
 
   // A penalized player's points still count, so a team can't swap them for room under the cap.
@@ -70,12 +85,21 @@ pub fn PenaltyBox.handed_over(self, lineup: Lineup) -> PenaltyBox fails Refusal 
     }
   }
 
-  PenaltyBox {
-    penalties: @penalties.map(penalty => Penalty {
-      ..penalty,
-      player: lineup.server_for(penalty.player),
-    }),
-  }
+  penalties = @penalties.map(penalty => {
+    Penalty { ..penalty, player: lineup.server_for(penalty.player) }
+  })
+
+  earlier = @replaced.map(waiting => {
+    Replaced { ..waiting, stand_in: lineup.server_for(waiting.stand_in) }
+  })
+
+  leaving = outgoing.filter_map(athlete => {
+    player = Player { team: lineup.team, number: athlete.number }
+    stand_in = lineup.server_for(player)
+    if stand_in == player { none } else { Replaced { athlete, stand_in } }
+  })
+
+  PenaltyBox { penalties, replaced: earlier + leaving }
 }
 
 fn PenaltyBox.check_stand_ins(self, lineup: Lineup) fails Refusal {
@@ -99,7 +123,15 @@ pub fn PenaltyBox.serve(edit self, played: Millis) {
 
   claim @penalties == served(old @penalties, played)
 
-  @penalties = @penalties.filter_map(penalty => penalty.shortened(played))
+  @keep(@penalties.filter_map(penalty => penalty.shortened(played)))
+}
+
+// Nobody waits any longer for a stand-in who has none of these penalties.
+fn PenaltyBox.keep(edit self, take penalties: List<Penalty>) {
+  proved require every penalty in penalties { penalty.left > 0 }
+
+  @replaced.retain(waiting => penalties.any(penalty => penalty.player == waiting.stand_in))
+  @penalties = penalties
 }
 
 pub spec fn served(penalties: [Penalty], played: Millis) -> [Penalty] {
@@ -169,9 +201,9 @@ pub fn PenaltyBox.concede_goal(edit self, team: Team, rule: ReleaseRule) {
   claim @follows_goal(old self, team, rule) and @keeps_the_rest(old self, team, rule)
 
   ended = @ended_by_goal(team, rule) else return
-  @penalties = @penalties.filter_map(penalty => {
+  @keep(@penalties.filter_map(penalty => {
     if penalty.player == ended.player { penalty.shortened(ended.left) } else { penalty }
-  })
+  }))
 }
 
 fn PenaltyBox.ended_by_goal(self, team: Team, rule: ReleaseRule) -> Penalty? {

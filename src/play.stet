@@ -1,7 +1,7 @@
 // The state of a game at one moment, and what time and each event do to it.
 import ./clocks { Clocks, Expiry, Horn, Millis, Phase, is_in_turn }
 import ./discipline { Discipline }
-import ./events { Event, Foul, Lineup, Refusal, Timeout }
+import ./events { Event, Foul, Lineup, Refusal, StandIn, Timeout }
 import ./penalty_box { PenaltyBox, serves_in_steps }
 import ./rules { Athlete, BadSetup, Player, Rules, Team, check_roster }
 import ./squad { Squad, is_within_cap }
@@ -269,9 +269,13 @@ pub spec fn Play.can_substitute(self, lineup: Lineup) -> Bool {
 }
 
 fn Play.substitute(edit self, lineup: Lineup) fails Refusal {
-  box = @box.handed_over(lineup)
+  box = @box.handed_over(lineup, @squad(lineup.team).lineup)
   for number in lineup.numbers {
-    if @discipline.bars(Player { team: lineup.team, number }) { fail :disqualified(number) }
+    player = Player { team: lineup.team, number }
+    if @discipline.bars(player) { fail :disqualified(number) }
+    if @box.awaited_by(player) is some(stand_in) {
+      fail :waits_for_stand_in(StandIn { number: stand_in.number, replaces: number })
+    }
   }
 
   limits = @rules.lineup.after_losing(@discipline.players_lost(lineup.team))

@@ -1,5 +1,6 @@
 // The words that the table reads. Those for a lineup over the cap and a clash are tested with them.
 import ../rugby { explain_conflict, explain_refusal, explain_setup }
+import ../src/events { StandIn }
 import ./helpers { away }
 
 test explain_setup {
@@ -34,6 +35,9 @@ test explain_refusal {
   :stand_in_has_time(7)            => "number 7 has time to serve, so name another stand-in"
   :stands_in_twice(3)              => "number 3 stands in for two players, so name one for each"
 }
+
+expect explain_refusal(:waits_for_stand_in(StandIn { number: 5, replaces: 6 }))
+  == "number 6 has to stay out until number 5 leaves the box"
 
 test explain_conflict {
   :no_such_entry(4) => "there's no entry 4"

@@ -20,6 +20,8 @@ pub data Model {
   pause: Int = 0,
   possession: Team? = none,
   box: Map<Player, List<Term>> = Map(),
+  // Whom each stand-in in the box has replaced.
+  replaced: Map<Player, List<Int>> = Map(),
   fouls: List<Foul> = [],
   disqualified: Set<Player> = Set(),
   // When each clock was last started or set, and when its possession, timeout or period began.
@@ -67,6 +69,7 @@ pub fn Model.tick(edit self) -> Horn? {
 fn Model.end_term(edit self, player: Player) {
   _ = @box.get_or_insert(player, []).remove(0)
   @box.retain((_, terms) => not terms.is_empty())
+  if not @box.has(player) { _ = @replaced.swap_remove(player) }
 }
 
 fn Model.close_period(edit self) {
@@ -129,6 +132,7 @@ fn Model.is_legal(self, team: Team, numbers: [Int]) -> Bool {
     and 1 <= numbers.size <= @rules.lineup.max_players
     and numbers.size + lost >= @rules.lineup.min_players
     and not numbers.any(number => @disqualified.has(Player { team, number }))
+    and @replaced.all((server, out) => server.team != team or not out.any(one => numbers.has(one)))
 }
 
 // Those who leave the lineup from the box are paired off with members of it who have no time.
@@ -148,6 +152,8 @@ fn Model.substitute(edit self, lineup: Lineup) {
     server = Player { team: lineup.team, number: stand_in.number }
     terms = @box.swap_remove(leaving) else panic("only a player in the box is replaced")
     @box[server] = terms
+    earlier = @replaced.swap_remove(leaving) else []
+    @replaced[server] = earlier + [leaving.number]
   }
 }
 

@@ -2,7 +2,7 @@
 // clocks are a few milliseconds long, so that ties are common.
 import random
 import ../rugby { Game }
-import ../src/board { Board, ClockName, Fouls, Reading, TeamBoard, Update }
+import ../src/board { Board, ClockName, Cover, Fouls, Reading, TeamBoard, Update }
 import ../src/clocks { Horn }
 import ../src/events { Event }
 import ../src/logbook { Edit, Entry }
@@ -239,6 +239,10 @@ fn model_team(model: Model, team: Team) -> TeamBoard {
     Fouls { number: athlete.number, by_kind }
   })
 
+  stand_ins = side.lineup.filter_map(number => {
+    Cover { number, replaced: try model.replaced.get(Player { team, number }) }
+  })
+
   lost = model.disqualified.keys().filter(player => player.team == team)
   TeamBoard {
     score: side.score,
@@ -246,6 +250,7 @@ fn model_team(model: Model, team: Team) -> TeamBoard {
     timeouts_left: side.timeouts,
     fouls,
     disqualified: lost.map(player => player.number).sorted(),
+    stand_ins,
   }
 }
 

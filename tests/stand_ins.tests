@@ -1,5 +1,5 @@
 import ../rugby { Game }
-import ../src/events { Refusal }
+import ../src/events { Refusal, StandIn }
 import ../src/logbook { Clash }
 import ../src/rules { Rules }
 import ./helpers {
@@ -101,4 +101,55 @@ test "a wrong goal is mended by naming the substitute as a stand-in in the same 
   update = game.correct([goal, amend(9, 46_000, lineup(:away, [1, 2, 7, 5], [(5, 6)]))])
   expect update.confined == [away(5)] and left(game, :penalty(away(5))) == 45_000
   expect (game.board().home.score, game.board().away.score) == (0, 1)
+}
+
+fn away_stand_ins(game: Game) -> List<(Int, List<Int>)> {
+  game.board().away.stand_ins.map(cover => (cover.number, copy cover.replaced))
+}
+
+test "a replaced player waits until the stand-in leaves the box, and no longer" {
+  var game = live_game()
+  _ = game.report(penalty(away(6)))
+  _ = game.report(lineup(:away, [1, 2, 5, 7], [(5, 6)]))
+  expect game.report(lineup(:away, [1, 2, 6, 7], [(6, 5)])) fails :waits_for_stand_in(_)
+  expect game.report(lineup(:away, [1, 2, 5, 7], [(5, 6)])) fails :not_in_penalty_box(6)
+  _ = game.report(lineup(:home, [1, 2, 5, 6]))
+
+  // The time that 5 took over has been served, but not their own.
+  _ = game.report(penalty(away(5), short))
+  _ = game.report(:inbound(:home))
+  _ = enter(edit game, 60_000, :whistle)
+  expect game.report(lineup(:away, [1, 2, 5, 6])) fails :waits_for_stand_in(_)
+  expect away_stand_ins(game) == [(5, [6])] and fouls(game, away(5)) == [0, 0, 1]
+
+  // Going straight back to the box doesn't make 5 a stand-in again.
+  _ = game.report(:inbound(:home))
+  _ = enter(edit game, each(89_999, 90_000), :goal(:home))
+  _ = game.report(penalty(away(5)))
+  expect away_stand_ins(game) == []
+  _ = game.report(lineup(:away, [1, 2, 5, 6]))
+}
+
+test "two players are replaced at once, and then one of their stand-ins" {
+  var game = game_with_6_and_7_in_the_box()
+  update = enter(edit game, 25_000, lineup(:away, [1, 2, 3, 4], [(3, 6), (4, 7)]))
+  expect update.released == [away(6), away(7)] and update.confined == [away(3), away(4)]
+  expect left(game, :penalty(away(each(3, 4)))) == 60_000
+
+  _ = enter(edit game, 26_000, lineup(:away, [1, 2, 4, 5], [(5, 3)]))
+  expect away_stand_ins(game) == [(4, [7]), (5, [6, 3])]
+
+  replaces = each(3, 6)
+  wait = StandIn { number: 5, replaces }
+  expect enter(edit game, 27_000, lineup(:away, [1, replaces, 4, 5])) fails :waits_for_stand_in(
+    wait
+  )
+}
+
+test "striking a stand-in's substitution puts the replaced player back in the box" {
+  var game = game_with_6_and_7_in_the_box()
+  _ = game.report(lineup(:away, [1, 2, 5, 7], [(5, 6)]))
+  update = game.correct([:strike(6)])
+  expect update.released == [away(5)] and update.confined == [away(6)]
+  expect away_stand_ins(game) == []
 }

@@ -155,11 +155,20 @@ static void show_fouls(const char *team, rugby_Fouls fouls) {
   if (has_any) puts("");
 }
 
+static void show_stand_in(const char *team, rugby_Cover cover) {
+  printf("    stand-in %s %" PRId64 " for", team, cover.number);
+  for (size_t i = 0; i < cover.replaced.size; i++) {
+    printf("%s %" PRId64, i ? " and" : "", cover.replaced.data[i]);
+  }
+  puts("");
+}
+
 static void show_team(const char *team, rugby_TeamBoard side) {
   for (size_t i = 0; i < side.fouls.size; i++) show_fouls(team, side.fouls.data[i]);
   for (size_t i = 0; i < side.disqualified.size; i++) {
     printf("    disqualified %s %" PRId64 "\n", team, side.disqualified.data[i]);
   }
+  for (size_t i = 0; i < side.stand_ins.size; i++) show_stand_in(team, side.stand_ins.data[i]);
 }
 
 static void show_board(rugby_Board board) {
