@@ -23,6 +23,8 @@ pub data Cover {
   number: Int,
   // Everyone who is waiting for them to leave it, in the order that they were replaced.
   replaced: List<Int>,
+  // Whose points and allowance they're counted with until then, which may be their own.
+  counted_as: Athlete,
 }
 
 pub data TeamBoard {
@@ -130,7 +132,11 @@ fn cover_by(box: PenaltyBox, team: Team, athlete: Athlete) -> Cover? {
   waiting = box.replaced.filter(replaced => replaced.stand_in == Player { team, number })
   if waiting.is_empty() { return none }
 
-  Cover { number, replaced: waiting.map(replaced => replaced.athlete.number) }
+  Cover {
+    number,
+    replaced: waiting.map(replaced => replaced.athlete.number),
+    counted_as: box.counted_as(team, athlete),
+  }
 }
 
 fn fouls_of(play: Play, player: Player) -> Fouls {

@@ -71,6 +71,20 @@ pub fn PenaltyBox.awaited_by(self, player: Player) -> Player? {
   })?.stand_in
 }
 
+// Whose points and allowance an athlete is counted with. For a stand-in, that's whoever uses the
+// most of the cap among them and those they've replaced, and the latest of those on a tie.
+pub fn PenaltyBox.counted_as(self, team: Team, athlete: Athlete) -> Athlete {
+  player = Player { team, number: athlete.number }
+  var counted = athlete
+  for waiting in reverse @replaced {
+    if waiting.stand_in == player and waiting.athlete.cap_use() > counted.cap_use() {
+      counted = waiting.athlete
+    }
+  }
+
+  counted
+}
+
 // The box once `lineup` has followed `outgoing`, and each of its stand-ins has taken over. Only the
 // names change, so each penalty keeps its time, its kind and its place.
 pub fn PenaltyBox.handed_over(self, lineup: Lineup, outgoing: [Athlete]) -> PenaltyBox

@@ -280,7 +280,7 @@ fn Play.substitute(edit self, lineup: Lineup) fails Refusal {
 
   limits = @rules.lineup.after_losing(@discipline.players_lost(lineup.team))
   edit squad = if lineup.team is :home { @home } else { @away }
-  squad.field(lineup.numbers, limits)
+  squad.field(lineup.numbers, limits, box, lineup.team)
   @box = box
 }
 

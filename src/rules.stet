@@ -20,6 +20,9 @@ pub data Athlete {
   allowance: u8 = 0,
 }
 
+// How many half points of the cap the athlete uses up.
+pub fn Athlete.cap_use(self) -> Int { Int(@half_points) - Int(@allowance) }
+
 pub data LineupRules {
   // The most half points that a lineup may total, before allowances. A cap of 8.0 is 16.
   cap: u16,

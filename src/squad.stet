@@ -1,6 +1,7 @@
 // One team's side of the score sheet.
 import ./events { Excess, Refusal }
-import ./rules { Athlete, LineupRules, are_distinct, find_repeat }
+import ./penalty_box { PenaltyBox }
+import ./rules { Athlete, LineupRules, Team, are_distinct, find_repeat }
 
 pub type Squad {
   pub readonly roster: List<Athlete>,
@@ -39,7 +40,9 @@ pub fn Squad.check_listed(self, number: Int) fails Refusal {
 }
 
 // Replaces the whole lineup, so that swaps which only fit the cap together are judged together.
-pub fn Squad.field(edit self, numbers: [Int], limits: LineupRules) fails Refusal {
+// `box` says what the team's stand-ins are counted as.
+pub fn Squad.field(edit self, numbers: [Int], limits: LineupRules, box: PenaltyBox, team: Team)
+    fails Refusal {
   claim succeeds == (old self).can_field(numbers, limits)
   claim if succeeds {
     @lineup == (old self).named(numbers) and @roster == old @roster
@@ -52,8 +55,9 @@ pub fn Squad.field(edit self, numbers: [Int], limits: LineupRules) fails Refusal
   for number in numbers { @check_listed(number) }
 
   lineup = @roster.filter(athlete => numbers.has(athlete.number))
-  total = lineup.sum(athlete => Int(athlete.half_points))
-  cap = Int(limits.cap) + lineup.sum(athlete => Int(athlete.allowance))
+  counted = lineup.map(athlete => box.counted_as(team, athlete))
+  total = counted.sum(athlete => Int(athlete.half_points))
+  cap = Int(limits.cap) + counted.sum(athlete => Int(athlete.allowance))
   if total > cap { fail :over_cap(Excess { total, cap }) }
   @lineup = lineup
 }

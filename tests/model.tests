@@ -22,6 +22,7 @@ pub data Model {
   box: Map<Player, List<Term>> = Map(),
   // Whom each stand-in in the box has replaced.
   replaced: Map<Player, List<Int>> = Map(),
+  counted_as: Map<Player, Athlete> = Map(),
   fouls: List<Foul> = [],
   disqualified: Set<Player> = Set(),
   // When each clock was last started or set, and when its possession, timeout or period began.
@@ -69,7 +70,10 @@ pub fn Model.tick(edit self) -> Horn? {
 fn Model.end_term(edit self, player: Player) {
   _ = @box.get_or_insert(player, []).remove(0)
   @box.retain((_, terms) => not terms.is_empty())
-  if not @box.has(player) { _ = @replaced.swap_remove(player) }
+  if @box.has(player) { return }
+
+  _ = @replaced.swap_remove(player)
+  _ = @counted_as.swap_remove(player)
 }
 
 fn Model.close_period(edit self) {
@@ -111,6 +115,7 @@ pub fn Model.allows(self, event: Event) -> Bool {
     :substitution(lineup) => @phase is not :live | :over
       and @has_right_stand_ins(lineup)
       and @is_legal(lineup.team, lineup.numbers)
+      and @fits_cap(lineup)
   }
 }
 
@@ -120,19 +125,27 @@ fn Model.is_ready(self, team: Team) -> Bool {
 }
 
 fn Model.is_legal(self, team: Team, numbers: [Int]) -> Bool {
-  var spare = Int(@rules.lineup.cap)
-  for number in numbers {
-    athlete = @roster.first_where(listed => listed.number == number) else return false
-    spare += Int(athlete.allowance) - Int(athlete.half_points)
-  }
-
   lost = @disqualified.count(player => player.team == team)
-  spare >= 0
+  numbers.all(number => @roster.any(listed => listed.number == number))
     and Set.of(numbers).size == numbers.size
     and 1 <= numbers.size <= @rules.lineup.max_players
     and numbers.size + lost >= @rules.lineup.min_players
     and not numbers.any(number => @disqualified.has(Player { team, number }))
     and @replaced.all((server, out) => server.team != team or not out.any(one => numbers.has(one)))
+}
+
+fn Model.fits_cap(self, lineup: Lineup) -> Bool {
+  var after = copy self
+  after.substitute(lineup)
+  lineup.numbers.sum(number => weight(after.counted(Player { team: lineup.team, number })))
+    <= @rules.lineup.cap
+}
+
+fn weight(athlete: Athlete) -> Int { Int(athlete.half_points) - Int(athlete.allowance) }
+
+pub fn Model.counted(self, player: Player) -> Athlete {
+  own = @roster.first_where(listed => listed.number == player.number) else panic("not listed")
+  @counted_as.get(player) else own
 }
 
 // Those who leave the lineup from the box are paired off with members of it who have no time.
@@ -154,6 +167,10 @@ fn Model.substitute(edit self, lineup: Lineup) {
     @box[server] = terms
     earlier = @replaced.swap_remove(leaving) else []
     @replaced[server] = earlier + [leaving.number]
+
+    (own, last) = (@counted(server), @counted(leaving))
+    _ = @counted_as.swap_remove(leaving)
+    @counted_as[server] = if weight(last) > weight(own) { last } else { own }
   }
 }
 

@@ -240,7 +240,8 @@ fn model_team(model: Model, team: Team) -> TeamBoard {
   })
 
   stand_ins = side.lineup.filter_map(number => {
-    Cover { number, replaced: try model.replaced.get(Player { team, number }) }
+    player = Player { team, number }
+    Cover { number, replaced: try model.replaced.get(player), counted_as: model.counted(player) }
   })
 
   lost = model.disqualified.keys().filter(player => player.team == team)

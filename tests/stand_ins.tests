@@ -1,5 +1,5 @@
 import ../rugby { Game }
-import ../src/events { Refusal, StandIn }
+import ../src/events { Excess, Refusal, StandIn }
 import ../src/logbook { Clash }
 import ../src/rules { Rules }
 import ./helpers {
@@ -138,6 +138,7 @@ test "two players are replaced at once, and then one of their stand-ins" {
 
   _ = enter(edit game, 26_000, lineup(:away, [1, 2, 4, 5], [(5, 3)]))
   expect away_stand_ins(game) == [(4, [7]), (5, [6, 3])]
+  expect game.board().away.stand_ins.map(cover => cover.counted_as.half_points) == [7, 6]
 
   replaces = each(3, 6)
   wait = StandIn { number: 5, replaces }
@@ -152,4 +153,68 @@ test "striking a stand-in's substitution puts the replaced player back in the bo
   update = game.correct([:strike(6)])
   expect update.released == [away(5)] and update.confined == [away(6)]
   expect away_stand_ins(game) == []
+}
+
+const half_over = Excess { total: 17, cap: 16 }
+
+test "a stand-in is counted with the replaced player's points until they leave the box" {
+  var game = sample_game()
+  _ = enter(edit game, 20_000, penalty(away(6)))
+  _ = enter(edit game, 25_000, :inbound(:home))
+  _ = enter(edit game, 35_000, :whistle)
+  update = enter(edit game, 36_000, lineup(:away, [1, 2, 7, 5], [(5, 6)]))
+  expect update.released == [away(6)] and update.confined == [away(5)]
+  expect left(game, :penalty(away(5))) == 50_000
+
+  expect enter(edit game, 37_000, lineup(:away, [1, 3, 5, 7])) fails :over_cap(half_over)
+  expect enter(edit game, 38_000, lineup(:away, [1, 2, 5, 6])) fails :waits_for_stand_in(_)
+  _ = enter(edit game, 40_000, :inbound(:home))
+  expect enter(edit game, 50_000, :goal(:home)).released == [away(5)]
+  _ = enter(edit game, 51_000, lineup(:away, [1, 3, 5, 7]))
+  _ = enter(edit game, 52_000, lineup(:away, [1, 2, 6, 7]))
+  expect fouls(game, away(6)) == [1, 0] and fouls(game, away(5)) == [0, 0]
+}
+
+test "a stand-in's allowance doesn't make room" {
+  var game = sample_game()
+  _ = enter(edit game, 20_000, :whistle)
+  _ = enter(edit game, 21_000, lineup(:away, [1, 4, 5, 6]))
+  _ = enter(edit game, 22_000, penalty(away(4)))
+  expect enter(edit game, 23_000, lineup(:away, [2, 5, 6, 8], [(8, 4)])) fails :over_cap(half_over)
+  _ = enter(edit game, 24_000, lineup(:away, [1, 5, 6, 8], [(8, 4)]))
+}
+
+// The first athlete is penalized, and each of the others stands in for the one before. Returns the
+// number of the one that the last is counted as.
+fn counted_as(chain: [Int]) -> Int {
+  var game = live_game()
+  _ = game.report(:whistle)
+  _ = game.report(lineup(:away, [1, 2, chain[0]]))
+  _ = game.report(penalty(away(chain[0])))
+  for at in 1..chain.size {
+    _ = game.report(lineup(:away, [1, 2, chain[at]], [(chain[at], chain[at - 1])]))
+  }
+
+  game.board().away.stand_ins[0].counted_as.number
+}
+
+// Numbers 3 and 8 use as much of the cap as each other.
+test counted_as {
+  [4, 7]    => 7
+  [3, 8]    => 8
+  [8, 3]    => 3
+  [7, 4, 5] => 7
+  [4, 6, 5] => 6
+}
+
+test "after a tie, the next stand-in is compared with what the last was counted as" {
+  var game = live_game()
+  _ = game.report(:whistle)
+  _ = game.report(lineup(:away, [3, 4, 5]))
+  _ = game.report(penalty(away(3)))
+  _ = game.report(lineup(:away, [8, 4, 5], [(8, 3)]))
+
+  // Number 1 has 8's 2.0 points, and the allowance with them.
+  excess = Excess { total: 19, cap: 17 }
+  expect game.report(lineup(:away, [1, 2, 6, 7], [(1, 8)])) fails :over_cap(excess)
 }

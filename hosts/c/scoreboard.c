@@ -160,6 +160,8 @@ static void show_stand_in(const char *team, rugby_Cover cover) {
   for (size_t i = 0; i < cover.replaced.size; i++) {
     printf("%s %" PRId64, i ? " and" : "", cover.replaced.data[i]);
   }
+  printf(", counted as %.1f", cover.counted_as.half_points / 2.0);
+  if (cover.counted_as.allowance) printf(" with an allowance of %.1f", cover.counted_as.allowance / 2.0);
   puts("");
 }
 
