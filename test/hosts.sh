@@ -16,6 +16,22 @@ build scoreboard
 dist/scoreboard < hosts/c/sample_game.txt > dist/sample_game.out
 diff hosts/c/sample_game.expected dist/sample_game.out
 
+# A transcript has each line of input, followed by what it shows. Only the input is unindented.
+for transcript in test/games/*.txt; do
+  grep -v '^ ' "$transcript" | dist/scoreboard > dist/game.out
+  grep -v '^#' "$transcript" | diff - dist/game.out
+done
+
+# A `for` needs a number on each side, and a `;` an edit. None of a bad line's edits is made.
+status=0
+printf '%s\n' '0 goal home' '1 lineup home for 6' '1 lineup home 1 2 3 4 for' '1 eject home' \
+  '1 strike 1;' '1 strike 1;; insert 0 whistle' '1 strike 1; goal 0 whistle' '; strike 1' \
+  '1 goal away; strike 1' '1 board; strike 1' '2 board' |
+  dist/scoreboard > dist/bad_edits.out 2> dist/bad_edits.err || status=$?
+[ "$status" = 1 ]
+[ "$(cut -d ' ' -f 2 dist/bad_edits.err | tr '\n' ' ')" = '2 3 4 5 6 7 8 9 10 ' ]
+grep -q 'home 1, away 0' dist/bad_edits.out
+
 # Each bad line is reported, and the game goes on.
 status=0
 printf '5 goal hme\nsoon whistle\n4 whistle\n6 goal home 2\n%0300d whistle\n7 goal away\n8 board\n' 6 |

@@ -45,14 +45,29 @@ static bool read_player(rugby_Player *player) {
   return read_team(&player->team) && parse_number(next_word(), &player->number);
 }
 
-// The numbers are only good until the next call, which is enough because the library copies them.
+// The lists in all of a line's lineups. They're only good until the next line, which is enough
+// because the library copies them. Each item takes a word, so they can't fill up.
+static struct {
+  int64_t numbers[MAX_LINE];
+  rugby_StandIn stand_ins[MAX_LINE];
+  size_t numbers_used, stand_ins_used;
+} lists;
+
 static bool read_lineup(rugby_Lineup *lineup) {
-  static int64_t numbers[MAX_LINE];
-  lineup->numbers = (rugby_IntList){.data = numbers};
+  lineup->numbers = (rugby_IntList){.data = lists.numbers + lists.numbers_used};
+  lineup->stand_ins = (rugby_StandInList){.data = lists.stand_ins + lists.stand_ins_used};
   if (!read_team(&lineup->team)) return false;
   for (const char *word; *(word = next_word());) {
-    if (!parse_number(word, &numbers[lineup->numbers.size++])) return false;
+    if (is(word, "for") && lineup->numbers.size > 0) {
+      rugby_StandIn *stand_in = &lineup->stand_ins.data[lineup->stand_ins.size++];
+      stand_in->number = lineup->numbers.data[lineup->numbers.size - 1];
+      if (!parse_number(next_word(), &stand_in->replaces)) return false;
+    } else if (!parse_number(word, &lineup->numbers.data[lineup->numbers.size++])) {
+      return false;
+    }
   }
+  lists.numbers_used += lineup->numbers.size;
+  lists.stand_ins_used += lineup->stand_ins.size;
   return true;
 }
 
@@ -100,7 +115,27 @@ static bool read_edit(const char *command, rugby_Edit *edit) {
            read_event(next_word(), &edit->amend.event);
   }
   edit->kind = rugby_Edit_insert;
-  return parse_time(next_word(), &edit->insert.at) && read_event(next_word(), &edit->insert.event);
+  return is(command, "insert") && parse_time(next_word(), &edit->insert.at) &&
+         read_event(next_word(), &edit->insert.event);
+}
+
+// Ends the text at its first `;`, and returns what followed that, or NULL if it has none.
+static char *cut_edit(char *text) {
+  char *semicolon = strchr(text, ';');
+  if (!semicolon) return NULL;
+  *semicolon = 0;
+  return semicolon + 1;
+}
+
+// Returns how many edits there are, or 0 if one can't be read. `more` has those after the first.
+static size_t read_edits(const char *command, char *more, rugby_Edit edits[MAX_LINE]) {
+  for (size_t count = 0; command && read_edit(command, &edits[count++]);) {
+    if (!more) return count;
+    char *next = more;
+    more = cut_edit(next);
+    command = strtok(next, " \t");
+  }
+  return 0;
 }
 
 // ---- Displays: each of these frees what it's given ----
@@ -184,19 +219,21 @@ static void show_board(rugby_Board board) {
 
 // ---- The table ----
 
-// Returns false if the command can't be read.
-static bool run_command(rugby_Game *game, const char *command) {
-  if (is(command, "board")) {
+// Returns false if the command can't be read. `more` is what follows the line's first `;`, if any.
+static bool run_command(rugby_Game *game, const char *command, char *more) {
+  lists.numbers_used = lists.stand_ins_used = 0;
+  if (is(command, "board") && !more) {
     show_board(rugby_Game_board(game));
   } else if (is(command, "strike") || is(command, "amend") || is(command, "insert")) {
-    rugby_Edit edit = {0};
-    if (!read_edit(command, &edit)) return false;
-    rugby_UpdateOrConflict result = rugby_Game_correct(game, (rugby_EditSlice){&edit, 1});
+    rugby_Edit edits[MAX_LINE] = {0};
+    size_t count = read_edits(command, more, edits);
+    if (count == 0) return false;
+    rugby_UpdateOrConflict result = rugby_Game_correct(game, (rugby_EditSlice){edits, count});
     if (result.kind == rugby_UpdateOrConflict_ok) show_update(&result.ok, true);
     else show_refusal(rugby_explain_conflict(&result.failed));
   } else {
     rugby_Event event = {0};
-    if (!read_event(command, &event)) return false;
+    if (more || !read_event(command, &event)) return false;
     rugby_UpdateOrRefusal result = rugby_Game_report(game, &event);
     if (result.kind == rugby_UpdateOrRefusal_ok) show_update(&result.ok, true);
     else show_refusal(rugby_explain_refusal(&result.failed));
@@ -209,8 +246,9 @@ static bool run_line(rugby_Game *game, char *line) {
   char echo[MAX_LINE];
   line[strcspn(line, "#\r\n")] = 0;
   strcpy(echo, line);
+  char *more = cut_edit(line);
   const char *time = strtok(line, " \t");
-  if (!time) return true;
+  if (!time) return !more;
 
   int64_t now;
   if (!parse_time(time, &now)) return false;
@@ -219,7 +257,7 @@ static bool run_line(rugby_Game *game, char *line) {
   show_update(&tick.ok, false);  // A real display would redraw the clocks here too.
 
   puts(echo);
-  return run_command(game, next_word());
+  return run_command(game, next_word(), more);
 }
 
 int main(void) {

@@ -60,6 +60,7 @@ static void test_wild_numbers_are_refused_without_a_crash(void) {
       {.kind = rugby_Event_timeout, .timeout = {.kind = wild}},
       {.kind = rugby_Event_penalty, .penalty = {.player = {.number = 1}, .kind = wild}},
       {.kind = rugby_Event_penalty, .penalty = {.player = {.number = wild}}},
+      {.kind = rugby_Event_substitution, .substitution.stand_ins = {&(rugby_StandIn){wild, wild}, 1, 0}},
       {.kind = rugby_Event_ejection, .ejection = {.number = wild}},
     };
     for (size_t at = 0; at < COUNT(events); at++) {
