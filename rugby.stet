@@ -241,13 +241,15 @@ export fn Game.report(edit self, event: Event) -> Update fails Refusal {
         and last.player == foul.player
         and last.rule == @play.rules.penalties[foul.kind]
         and last.left == @play.box.time_left(foul.player)
+      :substitution(lineup) => @play.box.follows_handover(old @play.box, lineup)
       else => held == given
     }
   }
 
-  // **Penalty time.** A penalty adds its length to that player's time, and no other event changes
-  // anyone's. None but the next period changes the game clock's.
-  claim if succeeds and event is not :goal(_) {
+  // **Penalty time.** A penalty adds its length to that player's time, a stand-in takes over all of
+  // the replaced player's, and no other event changes anyone's. None but the next period changes
+  // the game clock's.
+  claim if succeeds and event is not :goal(_) | :substitution(_) {
     every player: Player {
       added = if event is :penalty(foul) and foul.player == player {
         Int(@play.rules.penalties[foul.kind].length_ms)
@@ -257,6 +259,10 @@ export fn Game.report(edit self, event: Event) -> Update fails Refusal {
 
       @play.box.time_left(player) == (old @play).box.time_left(player) + added
     }
+  }
+
+  claim if succeeds and event is :substitution(lineup) {
+    @play.box.has_passed_time(old @play.box, lineup)
   }
 
   claim event is :next_period or @play.clocks.game_left == old @play.clocks.game_left

@@ -141,7 +141,7 @@ fn cover_by(box: PenaltyBox, team: Team, athlete: Athlete) -> Cover? {
 
 fn fouls_of(play: Play, player: Player) -> Fouls {
   kinds = play.rules.penalties.size
-  by_kind = List.filled_by(kinds, kind => Int(play.discipline.count(Foul { player, kind })))
+  by_kind = List.filled_by(kinds, kind => play.discipline.count(Foul { player, kind }))
   Fouls { number: player.number, by_kind }
 }
 

@@ -4,7 +4,7 @@ import ./rules { PenaltyRule, Player, Team }
 
 pub type Discipline {
   // How often each has been committed. A list of them would make every tick slower as it grew.
-  counts: Map<Foul, Size> = Map(),
+  counts: Map<Foul, Int> = Map(),
   // In the order that it happened.
   pub readonly disqualified: List<Player> = [],
 }
@@ -12,7 +12,7 @@ pub type Discipline {
 pub fn Discipline.new() -> Discipline { Discipline {} }
 
 // How many fouls of that kind the player has committed.
-pub fn Discipline.count(self, foul: Foul) -> Size { @counts.get(foul) else 0 }
+pub fn Discipline.count(self, foul: Foul) -> Int { @counts.get(foul) else 0 }
 
 pub fn Discipline.bars(self, player: Player) -> Bool { @disqualified.has(player) }
 
@@ -22,9 +22,8 @@ pub fn Discipline.players_lost(self, team: Team) -> Size {
 
 // `rule` is the one for the foul's kind.
 pub fn Discipline.record(edit self, foul: Foul, rule: PenaltyRule) {
-  count = @count(foul) + 1
-  @counts[foul] = count
-  if 0 < rule.disqualifies_at <= count { @disqualify(foul.player) }
+  @counts.increment(foul)
+  if 0 < rule.disqualifies_at <= @count(foul) { @disqualify(foul.player) }
 }
 
 pub fn Discipline.disqualify(edit self, player: Player) { @disqualified.push_unique(player) }

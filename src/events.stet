@@ -12,8 +12,23 @@ pub data Lineup {
   stand_ins: List<StandIn> = [],
 }
 
+pub spec fn Lineup.names(self, number: Int, replaces: Int) -> Bool {
+  any stand_in in @stand_ins { stand_in.number == number and stand_in.replaces == replaces }
+}
+
+pub spec fn Lineup.is_stand_in(self, player: Player) -> Bool {
+  player.team == @team and any stand_in in @stand_ins { stand_in.number == player.number }
+}
+
 // Who is to serve the player's time once this lineup is in: their stand-in, or else they are.
 pub fn Lineup.server_for(self, player: Player) -> Player {
+  claim result.team == player.team
+  claim if player.team == @team and @stand_ins.any(named => named.replaces == player.number) {
+    @names(result.number, replaces: player.number)
+  } else {
+    result == player
+  }
+
   if player.team != @team { return player }
 
   stand_in = @stand_ins.first_where(named => named.replaces == player.number) else return player

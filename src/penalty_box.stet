@@ -1,7 +1,10 @@
 // Who is in the penalty box, and for how much longer.
+
+part proofs/box
+
 import ./clocks { Millis }
 import ./events { Lineup, Refusal, StandIn }
-import ./rules { Athlete, PenaltyRule, Player, ReleaseRule, Team }
+import ./rules { Athlete, PenaltyRule, Player, ReleaseRule, Team, have_own_numbers }
 
 // A player's penalties are served one after another. So `left` is the game time until this one
 // ends, including any wait for their earlier ones, and it has begun once `left` is within its
@@ -18,6 +21,9 @@ pub type PenaltyBox {
   pub readonly replaced: List<Replaced> = [],
 }
   claim every penalty in @penalties { penalty.left > 0 }
+  claim every waiting in @replaced {
+    any penalty in @penalties { penalty.player == waiting.stand_in }
+  }
 
 pub fn PenaltyBox.new() -> PenaltyBox { PenaltyBox {} }
 
@@ -64,8 +70,24 @@ pub fn PenaltyBox.add(edit self, player: Player, rule: PenaltyRule) {
   @penalties.push(Penalty { player, rule, left })
 }
 
+// Whether each of the team's players in the box is one of the athletes.
+pub spec fn PenaltyBox.is_within(self, team: Team, athletes: [Athlete]) -> Bool {
+  every penalty in @penalties {
+    penalty.player.team != team
+      or any athlete in athletes { athlete.number == penalty.player.number }
+  }
+}
+
+pub spec fn PenaltyBox.keeps_out(self, player: Player) -> Bool {
+  any waiting in @replaced {
+    waiting.stand_in.team == player.team and waiting.athlete.number == player.number
+  }
+}
+
 // The stand-in that the player is waiting for, if any.
 pub fn PenaltyBox.awaited_by(self, player: Player) -> Player? {
+  claim (result is not none) == @keeps_out(player)
+
   @replaced.first_where(waiting => {
     waiting.stand_in.team == player.team and waiting.athlete.number == player.number
   })?.stand_in
@@ -74,6 +96,18 @@ pub fn PenaltyBox.awaited_by(self, player: Player) -> Player? {
 // Whose points and allowance an athlete is counted with. For a stand-in, that's whoever uses the
 // most of the cap among them and those they've replaced, and the latest of those on a tie.
 pub fn PenaltyBox.counted_as(self, team: Team, athlete: Athlete) -> Athlete {
+  claim result.cap_use() >= athlete.cap_use()
+  claim every waiting in @replaced {
+    if waiting.stand_in == Player { team, number: athlete.number } {
+      result.cap_use() >= waiting.athlete.cap_use()
+    }
+  }
+
+  claim result == athlete
+    or (result.cap_use() > athlete.cap_use() and any waiting in @replaced {
+      waiting.stand_in == Player { team, number: athlete.number } and waiting.athlete == result
+    })
+
   player = Player { team, number: athlete.number }
   var counted = athlete
   for waiting in reverse @replaced {
@@ -85,10 +119,106 @@ pub fn PenaltyBox.counted_as(self, team: Team, athlete: Athlete) -> Athlete {
   counted
 }
 
+pub spec fn PenaltyBox.cap_used_by(self, team: Team, athletes: [Athlete]) -> Int {
+  athletes.sum(athlete => @counted_as(team, athlete).cap_use())
+}
+
+// Each player in the box stays in the lineup or has one stand-in. That's a member of it who has no
+// time to serve, and who stands in for nobody else.
+pub spec fn PenaltyBox.can_hand_over(self, lineup: Lineup) -> Bool {
+  @has_fit_stand_ins(lineup) and every penalty in @penalties {
+    if penalty.player.team == lineup.team {
+      lineup.numbers.has(penalty.player.number)
+        or any stand_in in lineup.stand_ins { stand_in.replaces == penalty.player.number }
+    }
+  }
+}
+
+spec fn PenaltyBox.has_fit_stand_ins(self, lineup: Lineup) -> Bool {
+  every at, stand_in in lineup.stand_ins {
+    @holds(Player { team: lineup.team, number: stand_in.replaces })
+      and not lineup.numbers.has(stand_in.replaces)
+      and lineup.numbers.has(stand_in.number)
+      and not @holds(Player { team: lineup.team, number: stand_in.number })
+      and every earlier in 0..at {
+        lineup.stand_ins[earlier].number != stand_in.number
+          and lineup.stand_ins[earlier].replaces != stand_in.replaces
+      }
+  }
+}
+
+// How much of the cap a member of `lineup` is to use. A new stand-in is compared with what the
+// player that they replace was counted as.
+pub spec fn PenaltyBox.cap_use_after(
+  self,
+  lineup: Lineup,
+  outgoing: [Athlete],
+  athlete: Athlete,
+) -> Int {
+  last = outgoing.first_where(out => lineup.names(athlete.number, replaces: out.number))
+    else return @counted_as(lineup.team, athlete).cap_use()
+  max(athlete.cap_use(), @counted_as(lineup.team, last).cap_use())
+}
+
+// The penalties are those from `before`, each with its time, its kind and its place, but served by
+// any stand-in that the lineup names.
+pub spec fn PenaltyBox.follows_handover(self, before: PenaltyBox, lineup: Lineup) -> Bool {
+  @penalties.size == before.penalties.size and every at, penalty in before.penalties {
+    @penalties[at] == Penalty { ..penalty, player: lineup.server_for(penalty.player) }
+  }
+}
+
+// Each stand-in had no time, and has all of the replaced player's. Nobody else's has changed.
+pub spec fn PenaltyBox.has_passed_time(self, before: PenaltyBox, lineup: Lineup) -> Bool {
+  every player: Player {
+    (server, had) = (lineup.server_for(player), before.time_left(player))
+    if server != player {
+      @time_left(player) == 0 and @time_left(server) == had
+    } else if lineup.is_stand_in(player) {
+      had == 0
+    } else {
+      @time_left(player) == had
+    }
+  }
+}
+
+// Whoever was waiting now waits for the newest stand-in, as does each player who has just been
+// replaced, and nobody else.
+pub spec fn PenaltyBox.has_passed_waits(
+  self,
+  before: PenaltyBox,
+  lineup: Lineup,
+  outgoing: [Athlete],
+) -> Bool {
+  (every earlier in before.replaced {
+    @replaced.has(Replaced { ..earlier, stand_in: lineup.server_for(earlier.stand_in) })
+  })
+    and (every athlete in outgoing {
+      player = Player { team: lineup.team, number: athlete.number }
+      stand_in = lineup.server_for(player)
+      stand_in == player or @replaced.has(Replaced { athlete, stand_in })
+    })
+    and every waiting in @replaced {
+      (any earlier in before.replaced {
+        waiting == Replaced { ..earlier, stand_in: lineup.server_for(earlier.stand_in) }
+      })
+        or (outgoing.has(waiting.athlete)
+          and waiting.stand_in.team == lineup.team
+          and lineup.names(waiting.stand_in.number, replaces: waiting.athlete.number))
+    }
+}
+
 // The box once `lineup` has followed `outgoing`, and each of its stand-ins has taken over. Only the
 // names change, so each penalty keeps its time, its kind and its place.
 pub fn PenaltyBox.handed_over(self, lineup: Lineup, outgoing: [Athlete]) -> PenaltyBox
     fails Refusal {
+  claim succeeds == @can_hand_over(lineup)
+  claim if succeeds {
+    result.follows_handover(self, lineup)
+      and result.has_passed_time(self, lineup)
+      and result.has_passed_waits(self, lineup, outgoing)
+  }
+
   @check_stand_ins(lineup)
 
   // A penalized player's points still count, so a team can't swap them for room under the cap.
@@ -113,10 +243,31 @@ pub fn PenaltyBox.handed_over(self, lineup: Lineup, outgoing: [Athlete]) -> Pena
     if stand_in == player { none } else { Replaced { athlete, stand_in } }
   })
 
+  prove every at, penalty in @penalties {
+    penalties[at].player == lineup.server_for(penalty.player)
+  }
+
+  prove every player: Player {
+    if @holds(player) {
+      any penalty in penalties { penalty.player == lineup.server_for(player) }
+    }
+  }
+
+  prove every waiting in earlier {
+    any penalty in penalties { penalty.player == waiting.stand_in }
+  }
+
+  prove every waiting in leaving {
+    player = Player { team: lineup.team, number: waiting.athlete.number }
+    @holds(player) and waiting.stand_in == lineup.server_for(player)
+  }
+
   PenaltyBox { penalties, replaced: earlier + leaving }
 }
 
 fn PenaltyBox.check_stand_ins(self, lineup: Lineup) fails Refusal {
+  claim succeeds == @has_fit_stand_ins(lineup)
+
   Lineup { team, numbers, stand_ins } = lineup
   for at, stand_in in stand_ins {
     StandIn { number, replaces } = stand_in
@@ -136,6 +287,7 @@ pub fn PenaltyBox.serve(edit self, played: Millis) {
   }
 
   claim @penalties == served(old @penalties, played)
+  claim @replaced == still_waiting(old @replaced, @penalties)
 
   @keep(@penalties.filter_map(penalty => penalty.shortened(played)))
 }
@@ -143,6 +295,7 @@ pub fn PenaltyBox.serve(edit self, played: Millis) {
 // Nobody waits any longer for a stand-in who has none of these penalties.
 fn PenaltyBox.keep(edit self, take penalties: List<Penalty>) {
   proved require every penalty in penalties { penalty.left > 0 }
+  claim @penalties == old penalties and @replaced == still_waiting(old @replaced, @penalties)
 
   @replaced.retain(waiting => penalties.any(penalty => penalty.player == waiting.stand_in))
   @penalties = penalties
@@ -152,9 +305,9 @@ pub spec fn served(penalties: [Penalty], played: Millis) -> [Penalty] {
   penalties.filter_map(penalty => penalty.shortened(played))
 }
 
-pub proof fn serves_in_steps(penalties: [Penalty], first: Millis, total: Millis) {
-  require first <= total
-  claim served(served(penalties, first), total - first) == served(penalties, total)
+// Those whose stand-in has one of the penalties.
+pub spec fn still_waiting(replaced: [Replaced], penalties: [Penalty]) -> [Replaced] {
+  replaced.filter(waiting => penalties.any(penalty => penalty.player == waiting.stand_in))
 }
 
 // Whether the rule picks the penalty at `at` to end, when `team` concedes a goal.
@@ -213,6 +366,7 @@ pub spec fn PenaltyBox.keeps_the_rest(
 // another, it begins now.
 pub fn PenaltyBox.concede_goal(edit self, team: Team, rule: ReleaseRule) {
   claim @follows_goal(old self, team, rule) and @keeps_the_rest(old self, team, rule)
+  claim @replaced == still_waiting(old @replaced, @penalties)
 
   ended = @ended_by_goal(team, rule) else return
   @keep(@penalties.filter_map(penalty => {

@@ -2,7 +2,7 @@
 import ./clocks { Clocks, Expiry, Horn, Millis, Phase, is_in_turn }
 import ./discipline { Discipline }
 import ./events { Event, Foul, Lineup, Refusal, StandIn, Timeout }
-import ./penalty_box { PenaltyBox, serves_in_steps }
+import ./penalty_box { PenaltyBox, served, serves_in_steps, waits_in_steps }
 import ./rules { Athlete, BadSetup, Player, Rules, Team, check_roster }
 import ./squad { Squad, is_within_cap }
 
@@ -20,6 +20,10 @@ pub type Play {
   // **Cap.** This holds in every game, whether it was reported or replayed.
   claim is_within_cap(@home.lineup, @rules.lineup.cap)
   claim is_within_cap(@away.lineup, @rules.lineup.cap)
+  // So it does with each stand-in counted as the rules say.
+  claim @box.cap_used_by(:home, @home.lineup) <= @rules.lineup.cap
+  claim @box.cap_used_by(:away, @away.lineup) <= @rules.lineup.cap
+  claim @box.is_within(:home, @home.lineup) and @box.is_within(:away, @away.lineup)
   claim every method { @has_setup_of(old self) }
   // No penalty or period begins with its time already gone.
   claim @rules.period_ms > 0 and every rule in @rules.penalties { rule.length_ms > 0 }
@@ -84,6 +88,8 @@ pub fn Play.advance(edit self, now: Millis) -> List<Expiry> {
     game_left = @clocks.game_left
     expiries = @clocks.run_play(now, @interval_to_come())
     @box.serve(game_left - @clocks.game_left)
+    proof @box.frees_cap(old @box, :home, @home.lineup)
+    proof @box.frees_cap(old @box, :away, @away.lineup)
   }
 
   if @clocks.wait(now) is some(expiry) { expiries.push(expiry) }
@@ -108,17 +114,18 @@ pub proof fn Play.advances_in_steps(self, early: Int, late: Int) {
     and identical(stepped, direct)
     and first + second == all
 
-  serves_in_steps(
-    @box.penalties,
-    min(early - @clocks.now, @clocks.game_left),
-    min(late - @clocks.now, @clocks.game_left),
-  )
+  played = min(early - @clocks.now, @clocks.game_left)
+  total = min(late - @clocks.now, @clocks.game_left)
+  serves_in_steps(@box.penalties, played, total)
+  waits_in_steps(@box.replaced, served(@box.penalties, played), total - played)
 }
 
 pub proof fn Play.stands_still(self) {
   claim @advanced(@clocks.now) is some((same, expiries))
     and identical(same, self)
     and expiries == []
+
+  @box.stands_still()
 }
 
 // The interval after this period, or none if the game would end with the score as it is.
@@ -159,6 +166,17 @@ pub spec fn Play.is_restarted_by(self, event: Event, horn: Horn) -> Bool {
 
 // Each event is checked before it changes anything.
 pub fn Play.apply(edit self, event: Event) fails Refusal {
+  claim @clocks.now == old @clocks.now
+  claim every horn: Horn {
+    if succeeds and @clocks.is_running(horn) {
+      if (old self).is_restarted_by(event, horn) {
+        @clocks.started_at(horn) == @clocks.now
+      } else {
+        @clocks.carries_on(old @clocks, horn)
+      }
+    }
+  }
+
   if phase_refusal(event, @clocks.phase) is some(refusal) { fail refusal }
 
   match event {
@@ -217,6 +235,8 @@ fn Play.score_goal(edit self, team: Team) {
   @stop_play()
   if team is :home { @home.add_goal() } else { @away.add_goal() }
   @box.concede_goal(team.opponent(), @rules.goal_releases)
+  proof @box.frees_cap(old @box, :home, @home.lineup)
+  proof @box.frees_cap(old @box, :away, @away.lineup)
   @reset_shot_clock(none)
 
   // A goal that's entered after the horn may decide the game, or level it.
@@ -261,15 +281,54 @@ fn Play.take_timeout(edit self, timeout: Timeout) fails Refusal {
 }
 
 pub spec fn Play.can_substitute(self, lineup: Lineup) -> Bool {
+  Lineup { team, numbers, .. } = lineup
+  squad = @squad(team)
+  used = squad.named(numbers).sum(athlete => @box.cap_use_after(lineup, squad.lineup, athlete))
   @clocks.phase is not :live | :over
-    and @squad(lineup.team).can_field(lineup.numbers, @rules.lineup)
-    and every penalty in @box.penalties {
-      if penalty.player.team == lineup.team { lineup.numbers.has(penalty.player.number) }
+    and @box.can_hand_over(lineup)
+    and squad.can_field(numbers, @rules.lineup.after_losing(@discipline.players_lost(team)))
+    and used <= @rules.lineup.cap
+    and every number in numbers {
+      not @discipline.bars(Player { team, number }) and not @box.keeps_out(Player { team, number })
     }
 }
 
 fn Play.substitute(edit self, lineup: Lineup) fails Refusal {
+  proved require @clocks.phase is not :live | :over
+  claim succeeds == (old self).can_substitute(lineup)
+  claim if fails { identical(self, old self) }
+  claim every team: Team {
+    before = (old self).squad(team)
+    @squad(team).lineup
+      == if succeeds and team == lineup.team { before.named(lineup.numbers) } else { before.lineup }
+  }
+
+  claim if succeeds {
+    @box.follows_handover(old @box, lineup) and @box.has_passed_time(old @box, lineup)
+  }
+
+  spec squad_before = @squad(lineup.team)
   box = @box.handed_over(lineup, @squad(lineup.team).lineup)
+  spec incoming = squad_before.named(lineup.numbers)
+  prove every athlete in incoming {
+    box.counted_as(lineup.team, athlete).cap_use()
+      == @box.cap_use_after(lineup, squad_before.lineup, athlete)
+  } by {
+    box.counts_in_turn(@box, lineup, squad_before.lineup, athlete)
+  }
+
+  proof box.counts_opponents_alike(
+    @box,
+    lineup,
+    squad_before.lineup,
+    @squad(lineup.team.opponent()).lineup,
+  )
+  proof sum_same(
+    incoming,
+    athlete => box.counted_as(lineup.team, athlete).cap_use(),
+    athlete => @box.cap_use_after(lineup, squad_before.lineup, athlete),
+  )
+
   for number in lineup.numbers {
     player = Player { team: lineup.team, number }
     if @discipline.bars(player) { fail :disqualified(number) }

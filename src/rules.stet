@@ -21,7 +21,11 @@ pub data Athlete {
 }
 
 // How many half points of the cap the athlete uses up.
-pub fn Athlete.cap_use(self) -> Int { Int(@half_points) - Int(@allowance) }
+pub fn Athlete.cap_use(self) -> Int {
+  claim result + @allowance == @half_points
+
+  Int(@half_points) - Int(@allowance)
+}
 
 pub data LineupRules {
   // The most half points that a lineup may total, before allowances. A cap of 8.0 is 16.
@@ -33,6 +37,11 @@ pub data LineupRules {
 
 // The limits for a team that has had `lost` athletes disqualified.
 pub fn LineupRules.after_losing(self, lost: Size) -> LineupRules {
+  claim result.cap == @cap and result.max_players == @max_players
+  claim every size: Int {
+    (size >= result.min_players) == (size >= 1 and size + lost >= @min_players)
+  }
+
   LineupRules { ..self, min_players: u8(max(Int(@min_players) - lost, 1)) }
 }
 
@@ -142,6 +151,13 @@ pub fn check_roster(team: Team, roster: [Athlete]) fails BadSetup {
 pub spec fn are_distinct(numbers: [Int]) -> Bool {
   every later in 0..numbers.size {
     every earlier in 0..later { numbers[earlier] != numbers[later] }
+  }
+}
+
+// A number stands for just one of the athletes.
+pub spec fn have_own_numbers(athletes: [Athlete]) -> Bool {
+  every one in athletes {
+    every other in athletes { one.number != other.number or one == other }
   }
 }
 

@@ -1,7 +1,7 @@
 // One team's side of the score sheet.
 import ./events { Excess, Refusal }
 import ./penalty_box { PenaltyBox }
-import ./rules { Athlete, LineupRules, Team, are_distinct, find_repeat }
+import ./rules { Athlete, LineupRules, Team, are_distinct, find_repeat, have_own_numbers }
 
 pub type Squad {
   pub readonly roster: List<Athlete>,
@@ -12,6 +12,7 @@ pub type Squad {
   timeouts_taken: List<Int> = [],
 }
   claim every athlete in @lineup { @roster.has(athlete) }
+  claim have_own_numbers(@roster)
 
 pub spec fn is_within_cap(lineup: [Athlete], cap: Int) -> Bool {
   lineup.sum(athlete => Int(athlete.half_points))
@@ -22,16 +23,20 @@ pub spec fn Squad.named(self, numbers: [Int]) -> [Athlete] {
   @roster.filter(athlete => numbers.has(athlete.number))
 }
 
+// Whether that's a lineup at all, whatever its points.
 pub spec fn Squad.can_field(self, numbers: [Int], limits: LineupRules) -> Bool {
   limits.min_players <= numbers.size <= limits.max_players
     and are_distinct(numbers)
-    and (every number in numbers {
+    and every number in numbers {
       any athlete in @roster { athlete.number == number }
-    })
-    and is_within_cap(@named(numbers), limits.cap)
+    }
 }
 
-pub fn Squad.new(roster: [Athlete]) -> Squad { Squad { roster } }
+pub fn Squad.new(roster: [Athlete]) -> Squad {
+  proved require have_own_numbers(roster)
+
+  Squad { roster }
+}
 
 pub fn Squad.numbers(self) -> List<Int> { @lineup.map(athlete => athlete.number) }
 
@@ -43,7 +48,10 @@ pub fn Squad.check_listed(self, number: Int) fails Refusal {
 // `box` says what the team's stand-ins are counted as.
 pub fn Squad.field(edit self, numbers: [Int], limits: LineupRules, box: PenaltyBox, team: Team)
     fails Refusal {
-  claim succeeds == (old self).can_field(numbers, limits)
+  claim succeeds
+    == ((old self).can_field(numbers, limits)
+      and box.cap_used_by(team, (old self).named(numbers)) <= limits.cap)
+  claim if succeeds { is_within_cap(@lineup, limits.cap) }
   claim if succeeds {
     @lineup == (old self).named(numbers) and @roster == old @roster
   }

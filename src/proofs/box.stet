@@ -1,0 +1,96 @@
+// The lemmas by which Play's methods keep their claims as the box changes.
+part of penalty_box
+
+pub proof fn serves_in_steps(penalties: [Penalty], first: Millis, total: Millis) {
+  require first <= total
+  claim served(served(penalties, first), total - first) == served(penalties, total)
+}
+
+pub proof fn waits_in_steps(replaced: [Replaced], halfway: [Penalty], more: Millis) {
+  claim still_waiting(still_waiting(replaced, halfway), served(halfway, more))
+    == still_waiting(replaced, served(halfway, more))
+
+  prove every penalty in served(halfway, more) {
+    any earlier in halfway { earlier.player == penalty.player }
+  }
+}
+
+pub proof fn PenaltyBox.stands_still(self) {
+  claim served(@penalties, 0) == @penalties and still_waiting(@replaced, @penalties) == @replaced
+}
+
+// A stand-in who leaves the box never takes a lineup over the cap.
+pub proof fn PenaltyBox.frees_cap(self, before: PenaltyBox, team: Team, athletes: [Athlete]) {
+  require @replaced == still_waiting(before.replaced, @penalties)
+  claim @cap_used_by(team, athletes) <= before.cap_used_by(team, athletes)
+
+  sum_le(
+    athletes,
+    athlete => @counted_as(team, athlete).cap_use(),
+    athlete => before.counted_as(team, athlete).cap_use(),
+  )
+}
+
+// Comparing each stand-in with everyone they've replaced is the same as comparing them with what
+// the last one was counted as.
+pub proof fn PenaltyBox.counts_in_turn(
+  self,
+  before: PenaltyBox,
+  lineup: Lineup,
+  outgoing: [Athlete],
+  athlete: Athlete,
+) {
+  require have_own_numbers(outgoing) and before.is_within(lineup.team, outgoing)
+  require before.can_hand_over(lineup) and @has_passed_waits(before, lineup, outgoing)
+  require lineup.numbers.has(athlete.number)
+  claim @counted_as(lineup.team, athlete).cap_use()
+    == before.cap_use_after(lineup, outgoing, athlete)
+
+  team = lineup.team
+  player = Player { team, number: athlete.number }
+  if outgoing.first_where(out => lineup.names(athlete.number, replaces: out.number)) is some(last) {
+    leaving = Player { team, number: last.number }
+    prove lineup.server_for(leaving) == player
+    prove every waiting in before.replaced {
+      (lineup.server_for(waiting.stand_in) == player) == (waiting.stand_in == leaving)
+    }
+
+    prove every out in outgoing {
+      if lineup.names(athlete.number, replaces: out.number) { out == last }
+    }
+
+    prove @replaced.has(Replaced { athlete: last, stand_in: player })
+    prove @counted_as(team, athlete).cap_use() >= before.counted_as(team, last).cap_use()
+  } else {
+    prove not lineup.is_stand_in(player)
+    prove every waiting in before.replaced {
+      (lineup.server_for(waiting.stand_in) == player) == (waiting.stand_in == player)
+    }
+
+    prove @counted_as(team, athlete).cap_use() >= before.counted_as(team, athlete).cap_use()
+  }
+}
+
+pub proof fn PenaltyBox.counts_opponents_alike(
+  self,
+  before: PenaltyBox,
+  lineup: Lineup,
+  outgoing: [Athlete],
+  opponents: [Athlete],
+) {
+  require @has_passed_waits(before, lineup, outgoing)
+
+  spec team = lineup.team.opponent()
+  claim @cap_used_by(team, opponents) == before.cap_used_by(team, opponents)
+
+  prove every waiting in before.replaced { waiting.stand_in.team != team or @replaced.has(waiting) }
+  prove every waiting in @replaced {
+    waiting.stand_in.team != team or before.replaced.has(waiting)
+  }
+
+  sum_same(
+    opponents,
+    athlete => @counted_as(team, athlete).cap_use(),
+    athlete => before.counted_as(team, athlete).cap_use(),
+  )
+}
