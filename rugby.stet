@@ -9,7 +9,7 @@ part src/proofs/late_ticks
 
 import ./src/board { Board, Update }
 import ./src/clocks { Expiry, Horn, is_in_turn }
-import ./src/events { Event, Refusal }
+import ./src/events { Event, Foul, Refusal }
 import ./src/horns { Horns }
 import ./src/logbook { Conflict, Edit, Entry, Logbook, has_start, reported }
 import ./src/penalty_box { served }
@@ -73,6 +73,11 @@ export fn Game.new(rules: Rules, home: [Athlete], away: [Athlete]) -> Game fails
       and not result.has_silent_clock()
   }
 
+  claim if succeeds {
+    result.play.discipline.disqualified.is_empty()
+      and every foul: Foul { result.play.discipline.count(foul) == 0 }
+  }
+
   start = Play(rules, home, away)
   Game { start, play: start }
 }
@@ -109,6 +114,12 @@ export fn Game.advance(edit self, now: Int) -> Update fails TimeWentBack {
   }
 
   claim if succeeds { result.confined.is_empty() }
+
+  // **Disqualification.** Time wipes out no foul, and reinstates nobody.
+  claim identical(@play.discipline, old @play.discipline)
+  claim if succeeds {
+    result.judges_players(old @play.discipline, @play.discipline)
+  }
 
   // **Release.** The penalties keep their order and their kinds, which a goal goes by.
   claim @play.box.penalties == served(old @play.box.penalties, played)
@@ -277,6 +288,40 @@ export fn Game.report(edit self, event: Event) -> Update fails Refusal {
     }
   }
 
+  // **Disqualification.** A foul counts against the player who committed it, and for good. Only an
+  // ejection, or as many fouls of a kind as the rules say, disqualifies, and no event undoes that.
+  claim if succeeds {
+    if event is :penalty(foul) {
+      @play.discipline.has_counted(old @play.discipline, foul)
+    } else {
+      every foul: Foul {
+        @play.discipline.count(foul) == (old @play).discipline.count(foul)
+      }
+    }
+  }
+
+  claim if succeeds {
+    every player: Player {
+      @play.discipline.bars(player)
+        == ((old @play).discipline.bars(player) or (old @play).disqualifies(event, player))
+    }
+  }
+
+  claim if succeeds {
+    result.judges_players(old @play.discipline, @play.discipline)
+  }
+
+  claim if event is :ejection(player) {
+    succeeds
+      == (clocks.phase is not :over
+        and not (old @play).discipline.bars(player)
+        and any athlete in @play.squad(player.team).roster { athlete.number == player.number })
+  }
+
+  claim if succeeds and event is :ejection(_) {
+    @play.clocks.phase is not :live and @play.clocks.shot_left == clocks.shot_left
+  }
+
   before = @play
   @play.apply(event)
   @logbook.record(@play.clocks.now, event)
@@ -307,6 +352,11 @@ export fn Game.correct(edit self, edits: [Edit]) -> Update fails Conflict {
   // No time passes, and the table is told of each player who is wrongly in the box or out of it.
   claim @play.clocks.now == old @play.clocks.now
   claim if succeeds { result.moves_players(old @play.box, @play.box) }
+
+  // **Disqualification.** It's also told of each who was wrongly disqualified, or wrongly wasn't.
+  claim if succeeds {
+    result.judges_players(old @play.discipline, @play.discipline)
+  }
 
   // **Old horns.** No horn sounds, and none is forgotten.
   claim if succeeds { result.horns.is_empty() }

@@ -1,5 +1,6 @@
 // What the library tells the scoreboard.
 import ./clocks { Expiry, Millis, Phase }
+import ./discipline { Discipline }
 import ./events { Foul }
 import ./penalty_box { PenaltyBox }
 import ./play { Play }
@@ -83,6 +84,14 @@ pub spec fn Update.moves_players(self, before: PenaltyBox, after: PenaltyBox) ->
   }
 }
 
+// It lists just those who are disqualified and weren't, and just those who were and aren't.
+pub spec fn Update.judges_players(self, before: Discipline, after: Discipline) -> Bool {
+  every player: Player {
+    @disqualified.has(player) == (after.bars(player) and not before.bars(player))
+      and @reinstated.has(player) == (before.bars(player) and not after.bars(player))
+  }
+}
+
 pub fn Board.of(play: Play) -> Board {
   Board {
     period: play.period,
@@ -97,6 +106,7 @@ pub fn Board.of(play: Play) -> Board {
 // An update is the difference between two states, so it can't disagree with the board.
 pub fn Update.between(before: Play, after: Play) -> Update {
   claim result.moves_players(before.box, after.box)
+  claim result.judges_players(before.discipline, after.discipline)
 
   shown = readings(before)
   Update {

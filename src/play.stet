@@ -23,6 +23,15 @@ pub type Play {
   // So it does with each stand-in counted as the rules say.
   claim @box.cap_used_by(:home, @home.lineup) <= @rules.lineup.cap
   claim @box.cap_used_by(:away, @away.lineup) <= @rules.lineup.cap
+  // **Disqualification.** So does this.
+  claim if @clocks.phase is :live {
+    every player in @discipline.disqualified {
+      every athlete in (if player.team is :home { @home.lineup } else { @away.lineup }) {
+        athlete.number != player.number
+      }
+    }
+  }
+  // Everyone in the box is in a lineup.
   claim @box.is_within(:home, @home.lineup) and @box.is_within(:away, @away.lineup)
   claim every method { @has_setup_of(old self) }
   // No penalty or period begins with its time already gone.
@@ -70,6 +79,7 @@ pub fn Play.advance(edit self, now: Millis) -> List<Expiry> {
   require now >= @clocks.now
   claim every expiry: Expiry { result.has(expiry) == (old self).is_due(expiry, now) }
   claim is_in_turn(result)
+  claim every expiry in result { expiry.started_at < expiry.at <= now }
 
   // Time alone starts no clock but the interval's, at the end of the period.
   spec before = old @clocks
@@ -164,6 +174,18 @@ pub spec fn Play.is_restarted_by(self, event: Event, horn: Horn) -> Bool {
   can_start(event, horn) and (horn is not :interval or @clocks.phase is :over)
 }
 
+// Whether an event that's accepted is one that disqualifies the player.
+pub spec fn Play.disqualifies(self, event: Event, player: Player) -> Bool {
+  match event {
+    :ejection(ejected) => ejected == player
+    :penalty(foul) => foul.player == player
+      and @rules.penalties.get(foul.kind) is some(rule)
+      and rule.disqualifies_at != 0
+      and @discipline.count(foul) + 1 >= rule.disqualifies_at
+    else => false
+  }
+}
+
 // Each event is checked before it changes anything.
 pub fn Play.apply(edit self, event: Event) fails Refusal {
   claim @clocks.now == old @clocks.now
@@ -176,6 +198,8 @@ pub fn Play.apply(edit self, event: Event) fails Refusal {
       }
     }
   }
+
+  claim event is :penalty(_) | :ejection(_) or identical(@discipline, old @discipline)
 
   if phase_refusal(event, @clocks.phase) is some(refusal) { fail refusal }
 
@@ -297,6 +321,7 @@ fn Play.substitute(edit self, lineup: Lineup) fails Refusal {
   proved require @clocks.phase is not :live | :over
   claim succeeds == (old self).can_substitute(lineup)
   claim if fails { identical(self, old self) }
+  claim identical(@discipline, old @discipline)
   claim every team: Team {
     before = (old self).squad(team)
     @squad(team).lineup
@@ -340,6 +365,7 @@ fn Play.substitute(edit self, lineup: Lineup) fails Refusal {
   limits = @rules.lineup.after_losing(@discipline.players_lost(lineup.team))
   edit squad = if lineup.team is :home { @home } else { @away }
   squad.field(lineup.numbers, limits, box, lineup.team)
+  prove box.is_within(lineup.team, incoming)
   @box = box
 }
 
