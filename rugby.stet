@@ -12,7 +12,7 @@ import ./src/clocks { Expiry, Horn, is_in_turn }
 import ./src/events { Event, Foul, Refusal }
 import ./src/horns { Horns }
 import ./src/logbook { Conflict, Edit, Entry, Logbook, has_start, reported }
-import ./src/penalty_box { served }
+import ./src/penalty_box { served, still_waiting }
 import ./src/play { Play }
 import ./src/rules { Athlete, BadSetup, Player, Rules, Team, are_distinct }
 
@@ -123,6 +123,9 @@ export fn Game.advance(edit self, now: Int) -> Update fails TimeWentBack {
 
   // **Release.** The penalties keep their order and their kinds, which a goal goes by.
   claim @play.box.penalties == served(old @play.box.penalties, played)
+
+  // **Stand-ins.** A replaced player waits for just as long as their stand-in is in the box.
+  claim @play.box.replaced == still_waiting(old @play.box.replaced, @play.box.penalties)
 
   // **Horns.** Each clock that has run out is listed once, with the time that it did. It gets its
   // horn, unless that has sounded since the clock was started, and not for an earlier spell.
@@ -286,6 +289,29 @@ export fn Game.report(edit self, event: Event) -> Update fails Refusal {
     every player in result.released {
       player.team != team and every other in result.released { other == player }
     }
+  }
+
+  // **Stand-ins.** A replaced player waits for just as long as the newest one is in the box.
+  claim if succeeds {
+    if event is :substitution(lineup) {
+      @play.box.has_passed_waits(old @play.box, lineup, (old @play).squad(lineup.team).lineup)
+    } else {
+      @play.box.replaced == still_waiting(old @play.box.replaced, @play.box.penalties)
+    }
+  }
+
+  // Naming one can't choose which penalty a goal ends, or make room under the cap.
+  claim if succeeds and event is :substitution(_) {
+    every at in 0..@play.box.penalties.size {
+      every team: Team {
+        rule = @play.rules.goal_releases
+        @play.box.names(at, team, rule) == (old @play).box.names(at, team, rule)
+      }
+    }
+  }
+
+  claim if succeeds and event is :substitution(lineup) {
+    @play.has_gained_no_room(old @play, lineup)
   }
 
   // **Disqualification.** A foul counts against the player who committed it, and for good. Only an

@@ -33,6 +33,13 @@ pub type Play {
   }
   // Everyone in the box is in a lineup.
   claim @box.is_within(:home, @home.lineup) and @box.is_within(:away, @away.lineup)
+  // **Stand-ins.** Nobody who's waiting for one is.
+  claim every athlete in @home.lineup {
+    not @box.keeps_out(Player { team: :home, number: athlete.number })
+  }
+  claim every athlete in @away.lineup {
+    not @box.keeps_out(Player { team: :away, number: athlete.number })
+  }
   claim every method { @has_setup_of(old self) }
   // No penalty or period begins with its time already gone.
   claim @rules.period_ms > 0 and every rule in @rules.penalties { rule.length_ms > 0 }
@@ -317,6 +324,25 @@ pub spec fn Play.can_substitute(self, lineup: Lineup) -> Bool {
     }
 }
 
+// Each of the team's places in the box uses at least as much of the cap as it did `before`, whoever
+// is now in it. No two of them have become one.
+pub spec fn Play.has_gained_no_room(self, before: Play, lineup: Lineup) -> Bool {
+  team = lineup.team
+  every out in before.squad(team).lineup {
+    player = Player { team, number: out.number }
+    server = lineup.server_for(player)
+    if before.box.holds(player) {
+      (any athlete in @squad(team).lineup {
+        athlete.number == server.number
+          and @box.counted_as(team, athlete).cap_use() >= before.box.counted_as(team, out).cap_use()
+      })
+        and every other: Player {
+          if before.box.holds(other) and lineup.server_for(other) == server { other == player }
+        }
+    }
+  }
+}
+
 fn Play.substitute(edit self, lineup: Lineup) fails Refusal {
   proved require @clocks.phase is not :live | :over
   claim succeeds == (old self).can_substitute(lineup)
@@ -329,7 +355,10 @@ fn Play.substitute(edit self, lineup: Lineup) fails Refusal {
   }
 
   claim if succeeds {
-    @box.follows_handover(old @box, lineup) and @box.has_passed_time(old @box, lineup)
+    @box.follows_handover(old @box, lineup)
+      and @box.has_passed_time(old @box, lineup)
+      and @box.has_passed_waits(old @box, lineup, (old self).squad(lineup.team).lineup)
+      and @has_gained_no_room(old self, lineup)
   }
 
   spec squad_before = @squad(lineup.team)

@@ -186,12 +186,14 @@ fn check_advance(edit game: Game, edit table: Table, elapsed: Int) -> Update {
 
 fn check_report(edit game: Game, edit table: Table, event: Event) -> Update? {
   is_allowed = table.model.allows(event)
+  before = copy game
   update = game.report(event) catch _ {
     expect not is_allowed
     return none
   }
 
   expect is_allowed and update.horns == [] and update.silenced == []
+  if event is :substitution(new) { check_handover(before, game, new.team) }
   table.model.enter(event)
   table.write(table.model.now, event)
   update
@@ -320,6 +322,33 @@ fn check_game(edit rng: random.Rng, rules: Rules, is_rough: Bool) {
     if update is some(changes) { check_update(changes, before, table.model) }
     check_board(game.board(), table.model)
     expect game.entries() == table.sheet
+  }
+}
+
+// The team's penalty time, and how much of the cap its players in the box use, going by the board.
+fn box_totals(board: Board, team: Team) -> (Int, Int) {
+  side = if team is :home { board.home } else { board.away }
+  var time = 0, used = 0
+  for reading in board.clocks {
+    if reading.clock is :penalty(player) and player.team == team {
+      cover = side.stand_ins.first_where(cover => cover.number == player.number)
+      counted = cover?.counted_as else roster[player.number - 1]
+      time += reading.left_ms
+      used += Int(counted.half_points) - Int(counted.allowance)
+    }
+  }
+
+  (time, used)
+}
+
+// The harms that must never happen, whatever the rules for stand-ins are.
+fn check_handover(before: Game, after: Game, team: Team) {
+  var kept = copy before, handed = copy after
+  expect box_totals(after.board(), team).1 >= box_totals(before.board(), team).1
+  for _ in 0..3 {
+    expect box_totals(handed.board(), team).0 == box_totals(kept.board(), team).0
+    _ = kept.report(:goal(team.opponent()))
+    _ = handed.report(:goal(team.opponent()))
   }
 }
 
