@@ -136,9 +136,45 @@ static void test_a_very_long_game(void) {
   rugby_drop_Game(&game);
 }
 
+// The largest lineup that the rules can allow goes to the box, and is replaced whole, again and again.
+static void test_a_full_box_is_replaced(void) {
+  enum { SIZE = 255, SHIFTS = 4 };
+  static rugby_Athlete everyone[SIZE * SHIFTS];
+  for (int i = 0; i < SIZE * SHIFTS; i++) everyone[i] = (rugby_Athlete){.number = i};
+  rugby_Rules rules = circuit;
+  rules.lineup.max_players = SIZE;
+  rugby_GameOrBadSetup made = rugby_Game_new(&rules, (rugby_AthleteSlice){everyone, COUNT(everyone)}, roster);
+  assert(made.kind == rugby_GameOrBadSetup_ok);
+
+  clock_t began = clock();
+  for (int shift = 0; shift < SHIFTS; shift++) {
+    int64_t numbers[SIZE];
+    rugby_StandIn stand_ins[SIZE];
+    for (int i = 0; i < SIZE; i++) {
+      numbers[i] = shift * SIZE + i;
+      stand_ins[i] = (rugby_StandIn){.number = numbers[i], .replaces = numbers[i] - SIZE};
+    }
+
+    rugby_Lineup next = {.numbers = {numbers, SIZE, 0}, .stand_ins = {stand_ins, shift ? SIZE : 0, 0}};
+    report(&made.ok, (rugby_Event){.kind = rugby_Event_substitution, .substitution = next});
+    for (int i = 0; shift == 0 && i < SIZE; i++) {
+      report(&made.ok, (rugby_Event){.kind = rugby_Event_penalty, .penalty.player.number = i});
+    }
+  }
+
+  correct(&made.ok, (rugby_Edit){.kind = rugby_Edit_insert, .insert = {0, {.kind = rugby_Event_ejection}}});
+  rugby_Board board = rugby_Game_board(&made.ok);
+  printf("The full box took %.3f s.\n", (double)(clock() - began) / CLOCKS_PER_SEC);
+  assert(board.home.disqualified.size == 1 && board.home.stand_ins.size == SIZE);
+  assert(board.home.stand_ins.data[SIZE - 1].replaced.size == SHIFTS - 1);
+  rugby_drop_Board(&board);
+  rugby_drop_Game(&made.ok);
+}
+
 int main(void) {
   test_rules_left_blank_are_refused();
   test_wild_numbers_are_refused_without_a_crash();
   test_the_game_keeps_its_own_copies();
   test_a_very_long_game();
+  test_a_full_box_is_replaced();
 }
