@@ -1,7 +1,7 @@
 # Wheelchair Rugby Table Official
 A library for a C scoreboard program. It coordinates the game, shot and penalty clocks with
-substitutions and lineup limits, and tells the scoring table what to sound, release or refuse.
-Buttons, displays and real time stay with the caller.
+substitutions, lineup limits and disqualifications, and tells the scoring table what to sound,
+release or refuse. Buttons, displays and real time stay with the caller.
 
 ## Try it
 ```sh
@@ -10,12 +10,18 @@ cc -O2 -iquote out hosts/c/scoreboard.c out/librugby.a -o out/scoreboard
 out/scoreboard < hosts/c/sample_game.txt
 ```
 That builds out/rugby.h and out/librugby.a, and plays a few minutes of a game through a small text
-scoreboard. Each line of its input is a time in seconds, and then one of these:
+scoreboard. Each line of its input has at most 254 characters. It's a time in seconds, and then one
+of these:
 
 - An event: `lineup TEAM NUMBER…`, `inbound TEAM`, `possession TEAM`, `whistle`, `goal TEAM`,
-  `penalty TEAM NUMBER KIND`, `timeout TEAM KIND` or `next-period`. A team is `home` or `away`.
-- A correction: `strike ID`, `amend ID SECONDS EVENT` or `insert SECONDS EVENT`.
-- `board`, which shows the score and the clocks.
+  `penalty TEAM NUMBER KIND`, `eject TEAM NUMBER`, `timeout TEAM KIND` or `next-period`. A team is
+  `home` or `away`. In a lineup, `5 for 6` puts 5 in it as the stand-in for 6, who's in the box.
+- A correction: `strike ID`, `amend ID SECONDS EVENT` or `insert SECONDS EVENT`. Edits that are
+  joined by `;` are one correction.
+- `board`, which shows the score, the clocks, and any fouls, disqualified athletes and stand-ins.
+
+In the sample circuit, a second major foul (kind 1) disqualifies. [test/games](test/games) has short
+games with disqualifications and stand-ins, and what the scoreboard shows for each.
 
 ## Calling it
 [hosts/c/circuit.h](hosts/c/circuit.h) has a set of rules and a roster to start from, and rugby.h
@@ -54,12 +60,16 @@ int main(void) {
 | `rugby_Game_report` | Enters an event, or refuses it and says why. |
 | `rugby_Game_correct` | Strikes, amends or inserts entries, all or none, and works the game out again. If an entry would then be refused, so is the correction, which names that entry. Mend both in one call. |
 | `rugby_Game_entries` | Lists the entries, with the ids that a correction needs. |
-| `rugby_Game_board` | Gives the score, period, clocks, lineups and timeouts left. |
+| `rugby_Game_board` | Gives the score, period, clocks, lineups and timeouts left, each athlete's fouls by kind, who is disqualified, and whom each stand-in has replaced and is counted as. |
 
 `advance`, `report` and `correct` each return an Update, which has the `clocks` that changed, the
-`horns` to sound, the players who are `released` from the box or `confined` to it, and any clocks
-that ran out but were `silenced` because of a correction. To put time back on the clocks, move the
-whistle earlier. [NOTES.md](NOTES.md) has the finer rules of play.
+`horns` to sound, the players who are `released` from the box or `confined` to it, those who have
+just been `disqualified` or `reinstated`, and any clocks that ran out but were `silenced` because of
+a correction. To put time back on the clocks, move the whistle earlier.
+
+A kind of penalty's `disqualifies_at` says how many of them disqualify, and 0 means never. To replace
+a player who's in the box, put the stand-in in the substitution's `numbers`, and name both in its
+`stand_ins`. [NOTES.md](NOTES.md) has the finer rules of play.
 
 Free each result with its `rugby_drop_…` function, leave `capacity` 0 in your own lists, and use a
 game from one thread at a time. A wrong shirt number, time, id, or kind of penalty or timeout is
@@ -74,13 +84,26 @@ its header lists them all as not proved.
   period, a period, shot clock, timeout or penalty of no length, an impossible lineup size, or a
   floor above the shot clock.
 - **Lineups.** No lineup in a game is ever over its cap plus its allowances, even after a
-  correction. A substitution is accepted exactly when it's legal.
+  correction. That holds with the athletes' own points, and with each stand-in counted as NOTES.md
+  says. A substitution is accepted exactly when it's legal, by the rules for stand-ins and
+  disqualified athletes too.
+- **Disqualification.** The ball is never live while a disqualified player is in a lineup, even after
+  a correction. Each foul counts against the player who committed it. A player is disqualified
+  exactly when they're ejected or have as many of one kind as the rules say, and only a correction
+  undoes that. An update lists just those who have been disqualified or reinstated. An ejection is
+  accepted exactly when it's for an athlete on the roster who isn't disqualified, in a game that
+  isn't over. It leaves the ball dead, and changes no penalty or foul, nor the shot clock's time.
+- **Stand-ins.** A substitution changes only who serves a penalty. Each keeps its time, its kind and
+  its place, so a goal would end the same one. A stand-in had no time, takes all of one player's, and
+  uses at least as much of the cap as that player did. A replaced player is kept out of the lineup
+  for just as long as the newest stand-in is in the box.
 - **Penalty time.** As time passes, each penalized player serves just the time that comes off the
   game clock, which runs only while the ball is live. They're released exactly when their time is
   up. A penalty adds just its length to that player's time.
 - **Goals.** A reported goal shortens the time of the player that the rules name, and nobody else's.
-  It never releases two players, or one of the scorer's. No other report shortens anyone's time.
-  The choice goes by the kinds of penalty that were reported, and the order that they were given in.
+  It never releases two players, or one of the scorer's. No other report shortens anyone's time,
+  except by passing it to a stand-in. The choice goes by the kinds of penalty that were reported, and
+  the order that they were given in.
 - **Horns.** `advance` lists each clock that has run out, once, with the time that it did. It gets
   its horn unless that's old, as NOTES.md defines it, which only a correction can bring about. A shot
   clock that runs out with the period isn't listed.
@@ -109,11 +132,13 @@ time the shot clock is given and when, who has the ball, timeouts, the lengths o
 intervals, the score, and when the game ends. The proof about corrections says that a replay does
 the same as reporting, so it relies on these tests too, as does the second case under "Old horns".
 Also the reason that's given for a refusal, what the board shows, an update's `phase` and `clocks`,
-and that no player is listed twice.
+and that no player is listed twice. Where players that a stand-in has replaced use as much of the cap
+as each other, which of them the stand-in is counted as is only tested. It can't change what fits.
 
 The tests have examples of these, and compare random games and corrections with a plain model that
 counts one millisecond at a time. Other random games check that a table which misses some play and
-catches up neither loses a horn nor repeats one. Each `explain_…` message has an example.
+catches up neither loses a horn nor repeats one. Each `explain_…` message has an example, and the
+scoreboard plays the games in test/games.
 
 test/hosts.sh runs the C programs with checks for leaks and bad memory use. They include a game of
 100,000 entries, some 200 times a real one, which an optimized build corrects in about 20 ms.
