@@ -9,10 +9,6 @@ pub proof fn serves_in_steps(penalties: [Penalty], first: Millis, total: Millis)
 pub proof fn waits_in_steps(replaced: [Replaced], halfway: [Penalty], more: Millis) {
   claim still_waiting(still_waiting(replaced, halfway), served(halfway, more))
     == still_waiting(replaced, served(halfway, more))
-
-  prove every penalty in served(halfway, more) {
-    any earlier in halfway { earlier.player == penalty.player }
-  }
 }
 
 pub proof fn PenaltyBox.stands_still(self) {
@@ -23,12 +19,6 @@ pub proof fn PenaltyBox.stands_still(self) {
 pub proof fn PenaltyBox.frees_cap(self, before: PenaltyBox, team: Team, athletes: [Athlete]) {
   require @replaced == still_waiting(before.replaced, @penalties)
   claim @cap_used_by(team, athletes) <= before.cap_used_by(team, athletes)
-
-  sum_le(
-    athletes,
-    athlete => @counted_as(team, athlete).cap_use(),
-    athlete => before.counted_as(team, athlete).cap_use(),
-  )
 }
 
 // Comparing each stand-in with everyone they've replaced is the same as comparing them with what
@@ -50,24 +40,9 @@ pub proof fn PenaltyBox.counts_in_turn(
   player = Player { team, number: athlete.number }
   if outgoing.first_where(out => lineup.names(athlete.number, replaces: out.number)) is some(last) {
     leaving = Player { team, number: last.number }
-    prove lineup.server_for(leaving) == player
     prove every waiting in before.replaced {
       (lineup.server_for(waiting.stand_in) == player) == (waiting.stand_in == leaving)
     }
-
-    prove every out in outgoing {
-      if lineup.names(athlete.number, replaces: out.number) { out == last }
-    }
-
-    prove @replaced.has(Replaced { athlete: last, stand_in: player })
-    prove @counted_as(team, athlete).cap_use() >= before.counted_as(team, last).cap_use()
-  } else {
-    prove not lineup.is_stand_in(player)
-    prove every waiting in before.replaced {
-      (lineup.server_for(waiting.stand_in) == player) == (waiting.stand_in == player)
-    }
-
-    prove @counted_as(team, athlete).cap_use() >= before.counted_as(team, athlete).cap_use()
   }
 }
 
@@ -82,15 +57,4 @@ pub proof fn PenaltyBox.counts_opponents_alike(
 
   spec team = lineup.team.opponent()
   claim @cap_used_by(team, opponents) == before.cap_used_by(team, opponents)
-
-  prove every waiting in before.replaced { waiting.stand_in.team != team or @replaced.has(waiting) }
-  prove every waiting in @replaced {
-    waiting.stand_in.team != team or before.replaced.has(waiting)
-  }
-
-  sum_same(
-    opponents,
-    athlete => @counted_as(team, athlete).cap_use(),
-    athlete => before.counted_as(team, athlete).cap_use(),
-  )
 }
