@@ -67,9 +67,9 @@ int main(void) {
 just been `disqualified` or `reinstated`, and any clocks that ran out but were `silenced` because of
 a correction. To put time back on the clocks, move the whistle earlier.
 
-A kind of penalty's `disqualifies_at` says how many of them disqualify, and 0 means never. To replace
-a player who's in the box, put the stand-in in the substitution's `numbers`, and name both in its
-`stand_ins`. [NOTES.md](NOTES.md) has the finer rules of play.
+A kind of penalty's `disqualifies_at` says how many of them disqualify, and 0 means never. To
+replace a player who's in the box, put the stand-in in the substitution's `numbers`, and name both
+in its `stand_ins`. [NOTES.md](NOTES.md) has the finer rules of play.
 
 Free each result with its `rugby_drop_…` function, leave `capacity` 0 in your own lists, and use a
 game from one thread at a time. A wrong shirt number, time, id, or kind of penalty or timeout is
@@ -87,26 +87,26 @@ its header lists them all as not proved.
   correction. That holds with the athletes' own points, and with each stand-in counted as NOTES.md
   says. A substitution is accepted exactly when it's legal, by the rules for stand-ins and
   disqualified athletes too.
-- **Disqualification.** The ball is never live while a disqualified player is in a lineup, even after
-  a correction. Each foul counts against the player who committed it. A player is disqualified
+- **Disqualification.** The ball is never live while a disqualified player is in a lineup, even
+  after a correction. Each foul counts against the player who committed it. A player is disqualified
   exactly when they're ejected or have as many of one kind as the rules say, and only a correction
   undoes that. An update lists just those who have been disqualified or reinstated. An ejection is
   accepted exactly when it's for an athlete on the roster who isn't disqualified, in a game that
   isn't over. It leaves the ball dead, and changes no penalty or foul, nor the shot clock's time.
 - **Stand-ins.** A substitution changes only who serves a penalty. Each keeps its time, its kind and
-  its place, so a goal would end the same one. A stand-in had no time, takes all of one player's, and
-  uses at least as much of the cap as that player did. A replaced player is kept out of the lineup
-  for just as long as the newest stand-in is in the box.
+  its place, so a goal would end the same one. A stand-in had no time, takes all of one player's,
+  and uses at least as much of the cap as that player did. A replaced player is kept out of the
+  lineup for just as long as the newest stand-in is in the box.
 - **Penalty time.** As time passes, each penalized player serves just the time that comes off the
   game clock, which runs only while the ball is live. They're released exactly when their time is
   up. A penalty adds just its length to that player's time.
 - **Goals.** A reported goal shortens the time of the player that the rules name, and nobody else's.
   It never releases two players, or one of the scorer's. No other report shortens anyone's time,
-  except by passing it to a stand-in. The choice goes by the kinds of penalty that were reported, and
-  the order that they were given in.
+  except by passing it to a stand-in. The choice goes by the kinds of penalty that were reported,
+  and the order that they were given in.
 - **Horns.** `advance` lists each clock that has run out, once, with the time that it did. It gets
-  its horn unless that's old, as NOTES.md defines it, which only a correction can bring about. A shot
-  clock that runs out with the period isn't listed.
+  its horn unless that's old, as NOTES.md defines it, which only a correction can bring about. A
+  shot clock that runs out with the period isn't listed.
 - **Old horns.** A report or a correction returns no horn, and never makes the game forget one. A
   horn only sounds again in two cases. One is for a clock that was started at or after the time that
   it last did. That start is an entry in the corrected log, of a kind that can start that clock, or
@@ -132,8 +132,9 @@ time the shot clock is given and when, who has the ball, timeouts, the lengths o
 intervals, the score, and when the game ends. The proof about corrections says that a replay does
 the same as reporting, so it relies on these tests too, as does the second case under "Old horns".
 Also the reason that's given for a refusal, what the board shows, an update's `phase` and `clocks`,
-and that no player is listed twice. Where players that a stand-in has replaced use as much of the cap
-as each other, which of them the stand-in is counted as is only tested. It can't change what fits.
+and that no player is listed twice. Where players that a stand-in has replaced use as much of the
+cap as each other, which of them the stand-in is counted as is only tested. It can't change what
+fits.
 
 The tests have examples of these, and compare random games and corrections with a plain model that
 counts one millisecond at a time. Other random games check that a table which misses some play and
