@@ -23,7 +23,7 @@ pub type Play {
   // So it does with each stand-in counted as the rules say.
   claim @box.cap_used_by(:home, @home.lineup) <= @rules.lineup.cap
   claim @box.cap_used_by(:away, @away.lineup) <= @rules.lineup.cap
-  // **Disqualification.** So does this.
+  // **Disqualification.** The ball is never live while a disqualified player is in a lineup.
   claim if @clocks.phase is :live {
     every player in @discipline.disqualified {
       every athlete in (if player.team is :home { @home.lineup } else { @away.lineup }) {
@@ -33,7 +33,7 @@ pub type Play {
   }
   // Everyone in the box is in a lineup.
   claim @box.is_within(:home, @home.lineup) and @box.is_within(:away, @away.lineup)
-  // **Stand-ins.** Nobody who's waiting for one is.
+  // **Stand-ins.** Nobody who's waiting for one is in a lineup.
   claim every athlete in @home.lineup {
     not @box.keeps_out(Player { team: :home, number: athlete.number })
   }
@@ -361,27 +361,12 @@ fn Play.substitute(edit self, lineup: Lineup) fails Refusal {
       and @has_gained_no_room(old self, lineup)
   }
 
-  spec squad_before = @squad(lineup.team)
-  box = @box.handed_over(lineup, @squad(lineup.team).lineup)
-  spec incoming = squad_before.named(lineup.numbers)
-  prove every athlete in incoming {
-    box.counted_as(lineup.team, athlete).cap_use()
-      == @box.cap_use_after(lineup, squad_before.lineup, athlete)
-  } by {
-    box.counts_in_turn(@box, lineup, squad_before.lineup, athlete)
-  }
-
-  proof box.counts_opponents_alike(
-    @box,
-    lineup,
-    squad_before.lineup,
-    @squad(lineup.team.opponent()).lineup,
-  )
-  proof sum_same(
-    incoming,
-    athlete => box.counted_as(lineup.team, athlete).cap_use(),
-    athlete => @box.cap_use_after(lineup, squad_before.lineup, athlete),
-  )
+  spec incoming = @squad(lineup.team).named(lineup.numbers)
+  spec opponents = @squad(lineup.team.opponent()).lineup
+  outgoing = @squad(lineup.team).lineup
+  box = @box.handed_over(lineup, outgoing)
+  proof box.counts_lineup_in_turn(@box, lineup, outgoing, incoming)
+  proof box.counts_opponents_alike(@box, lineup, outgoing, opponents)
 
   for number in lineup.numbers {
     player = Player { team: lineup.team, number }

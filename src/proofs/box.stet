@@ -23,7 +23,7 @@ pub proof fn PenaltyBox.frees_cap(self, before: PenaltyBox, team: Team, athletes
 
 // Comparing each stand-in with everyone they've replaced is the same as comparing them with what
 // the last one was counted as.
-pub proof fn PenaltyBox.counts_in_turn(
+proof fn PenaltyBox.counts_in_turn(
   self,
   before: PenaltyBox,
   lineup: Lineup,
@@ -44,6 +44,27 @@ pub proof fn PenaltyBox.counts_in_turn(
       (lineup.server_for(waiting.stand_in) == player) == (waiting.stand_in == leaving)
     }
   }
+}
+
+// So it is for each member of the new lineup, and for their total.
+pub proof fn PenaltyBox.counts_lineup_in_turn(
+  self,
+  before: PenaltyBox,
+  lineup: Lineup,
+  outgoing: [Athlete],
+  incoming: [Athlete],
+) {
+  require have_own_numbers(outgoing) and before.is_within(lineup.team, outgoing)
+  require before.can_hand_over(lineup) and @has_passed_waits(before, lineup, outgoing)
+  require every athlete in incoming { lineup.numbers.has(athlete.number) }
+  claim every athlete in incoming {
+    @counted_as(lineup.team, athlete).cap_use() == before.cap_use_after(lineup, outgoing, athlete)
+  } by {
+    @counts_in_turn(before, lineup, outgoing, athlete)
+  }
+
+  claim @cap_used_by(lineup.team, incoming)
+    == incoming.sum(athlete => before.cap_use_after(lineup, outgoing, athlete))
 }
 
 pub proof fn PenaltyBox.counts_opponents_alike(
