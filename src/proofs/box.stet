@@ -35,15 +35,6 @@ proof fn PenaltyBox.counts_in_turn(
   require lineup.numbers.has(athlete.number)
   claim @counted_as(lineup.team, athlete).cap_use()
     == before.cap_use_after(lineup, outgoing, athlete)
-
-  team = lineup.team
-  player = Player { team, number: athlete.number }
-  if outgoing.first_where(out => lineup.names(athlete.number, replaces: out.number)) is some(last) {
-    leaving = Player { team, number: last.number }
-    prove every waiting in before.replaced {
-      (lineup.server_for(waiting.stand_in) == player) == (waiting.stand_in == leaving)
-    }
-  }
 }
 
 // So it is for each member of the new lineup, and for their total.
