@@ -1,9 +1,13 @@
 # Notes
 
 ## Open questions
-- **What if a team can't replace a disqualified player?** It may have nobody left, or nobody who can
-  stand in under the cap. No rule gives a forfeit, so inbounds stay refused, and the game is the
-  referee's to abandon.
+- **Should a reclassification be able to take the present lineup over the cap?** The ticket takes
+  one for any athlete and any value, but rule 1 says that no team ever has such a lineup. The ticket
+  doesn't lift that rule, and none of its cases goes over. Its "earlier lineups stand" is read as
+  saying that past substitutions aren't judged again. So just that reclassification is refused, and
+  the table has to enter a lineup that fits first. That means waiting for a stoppage, and if the
+  athlete's place in the box leaves no lineup that fits, for their penalty to end. To take it at
+  once, rule 1 would have to be loosened, and a rule would have to say whether that lineup plays on.
 
 ## Rules that must always hold
 1. No team ever has a lineup over the cap, counted exactly in half points, and a legal lineup is
@@ -17,6 +21,8 @@
 8. The ball is never live while a disqualified player is in a lineup, even after a correction.
 9. Naming a stand-in never changes a team's penalty time, or which penalty a goal ends.
 10. Naming a stand-in never leaves more room under the cap for the players on court.
+11. A substitution is judged by each athlete's latest classification as of that entry.
+12. A reclassification changes no clock, penalty or foul, nor any other athlete's classification.
 
 ## Other rules
 ### Play
@@ -52,6 +58,8 @@
   takes them out. Until then either team's inbound is refused, naming them. If there are several, it
   names the first to have been disqualified. No later substitution may include them.
 - Each disqualified athlete lowers that team's smallest legal lineup by one, but never below one.
+- There's no forfeit. If a team has nobody who can replace a disqualified player, or nobody who fits
+  the cap, inbounds stay refused. Abandoning a game is up to the referee.
 
 ### Stand-ins
 - A substitution may leave out any players who are in the box, disqualified or not, if it names one
@@ -65,7 +73,21 @@
   stand-in is counted with the points and allowance of whichever of the two uses more of the cap
   (points less allowance), or their own on a tie. A penalty of the stand-in's own prolongs both.
 - A stand-in can be replaced in the same way. Everyone who was replaced then waits for the newest
-  stand-in, who is compared with what the last one was counted as.
+  stand-in, who is compared with them all. A tie goes to the latest of them to have served.
+
+### Reclassification
+- A reclassification gives one athlete any points that a roster could, from 0 to 127.5, even those
+  that they have. Their allowance stays. They may be on the bench, on court, in the box or
+  disqualified.
+- It's taken until the game is over, even before the first lineup or while the ball is live. It
+  doesn't stop play or end a timeout.
+- It applies from that entry on, and earlier substitutions aren't judged again. A stand-in is
+  compared with those they replaced by everyone's present points.
+- It's refused if the team's present lineup would then be over the cap (rule 1). That includes
+  raising a replaced player, if their stand-in would then be counted as too much. A correction that
+  leads to the same is refused too, and names the reclassification.
+- The text scoreboard reads points as digits, which `.0` or `.5` may follow. So `2.50`, `.5` and
+  `+2` aren't read.
 
 ### Corrections
 - A player who was released by mistake doesn't owe the time spent back on court. The corrected game
