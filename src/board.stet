@@ -40,6 +40,8 @@ pub data TeamBoard {
   disqualified: List<Int>,
   // In roster order.
   stand_ins: List<Cover>,
+  // Every athlete with their present points, in the order that the game was given them.
+  roster: List<Athlete>,
 }
 
 // Everything that a display might show.
@@ -134,6 +136,7 @@ fn team_board(play: Play, team: Team) -> TeamBoard {
       .filter(player => play.discipline.bars(player))
       .map(player => player.number),
     stand_ins: squad.lineup.filter_map(athlete => cover_by(play.box, team, athlete)),
+    roster: squad.roster,
   }
 }
 

@@ -1,5 +1,5 @@
 // What the table reports, and why a report may be refused.
-import ./rules { Player, Team }
+import ./rules { Athlete, Player, Team }
 
 // The player with this number serves the penalty time of the one that they replace.
 pub data StandIn { number: Int, replaces: Int }
@@ -41,6 +41,15 @@ pub data Timeout { team: Team, kind: Int }
 // `kind` is a position in the rules' `penalties`.
 pub data Foul { player: Player, kind: Int }
 
+// An athlete's new points, in halves as on a roster.
+pub data Classification { player: Player, half_points: u8 }
+
+// What one of `team`'s athletes becomes. Only the player's points change.
+pub fn Classification.applied_to(self, team: Team, athlete: Athlete) -> Athlete {
+  if @player != Player { team, number: athlete.number } { return athlete }
+  Athlete { ..athlete, half_points: @half_points }
+}
+
 pub type Event =
   // The team has put the ball in play, so the clocks start.
   | inbound(Team)
@@ -60,6 +69,8 @@ pub type Event =
   | next_period
   // Stops play and disqualifies an athlete, who may be on the bench. It adds no time or foul.
   | ejection(Player)
+  // Gives any athlete on the roster new points, from this entry on. It doesn't stop play.
+  | reclassification(Classification)
 
 // Both numbers are in half points, and `cap` includes the lineup's allowances.
 pub data Excess { total: Int, cap: Int }
@@ -95,6 +106,8 @@ pub type Refusal =
   | stands_in_twice(Int)
   // The lineup includes the player whom this stand-in, who is still in the box, has replaced.
   | waits_for_stand_in(StandIn)
+  // The reclassification would take the team's present lineup over the cap.
+  | would_exceed_cap(Excess)
 
 Refusal is Shown {
   fn text(self) -> Text {
@@ -130,6 +143,9 @@ Refusal is Shown {
       :stands_in_twice(number) => "number {number} stands in for two players, so name one for each"
       :waits_for_stand_in(stand_in) =>
         "number {stand_in.replaces} has to stay out until number {stand_in.number} leaves the box"
+      :would_exceed_cap(excess) =>
+        "the lineup would have {points(excess.total)} points against a cap of {points(excess.cap)}"
+          + ", so change it first"
     }
   }
 }

@@ -1,7 +1,7 @@
 // The state of a game at one moment, and what time and each event do to it.
 import ./clocks { Clocks, Expiry, Horn, Millis, Phase, is_in_turn }
 import ./discipline { Discipline }
-import ./events { Event, Foul, Lineup, Refusal, StandIn, Timeout }
+import ./events { Classification, Event, Foul, Lineup, Refusal, StandIn, Timeout }
 import ./penalty_box { PenaltyBox, served, serves_in_steps, waits_in_steps }
 import ./rules { Athlete, BadSetup, Player, Rules, Team, check_roster }
 import ./squad { Squad, is_within_cap }
@@ -220,6 +220,7 @@ pub fn Play.apply(edit self, event: Event) fails Refusal {
     :substitution(lineup) => @substitute(lineup)
     :next_period => @set_up_next_period()
     :ejection(player) => @eject(player)
+    :reclassification(change) => @reclassify(change)
   }
 }
 
@@ -381,6 +382,11 @@ fn Play.substitute(edit self, lineup: Lineup) fails Refusal {
   squad.field(lineup.numbers, limits, box, lineup.team)
   prove box.is_within(lineup.team, incoming)
   @box = box
+}
+
+fn Play.reclassify(edit self, change: Classification) fails Refusal {
+  edit squad = if change.player.team is :home { @home } else { @away }
+  squad.reclassify(change, @rules.lineup, @box)
 }
 
 fn Play.set_up_next_period(edit self) {

@@ -1,9 +1,10 @@
 // One team's side of the score sheet.
-import ./events { Excess, Refusal }
+import ./events { Classification, Excess, Refusal }
 import ./penalty_box { PenaltyBox }
 import ./rules { Athlete, LineupRules, Team, are_distinct, find_repeat, have_own_numbers }
 
 pub type Squad {
+  // Each athlete has their present points, here and in the lineup.
   pub readonly roster: List<Athlete>,
   // This is empty until the starting lineup is reported.
   pub readonly lineup: List<Athlete> = [],
@@ -63,11 +64,27 @@ pub fn Squad.field(edit self, numbers: [Int], limits: LineupRules, box: PenaltyB
   for number in numbers { @check_listed(number) }
 
   lineup = @roster.filter(athlete => numbers.has(athlete.number))
+  if find_excess(lineup, limits, box, team) is some(excess) { fail :over_cap(excess) }
+  @lineup = lineup
+}
+
+// `change` is for one of this team's athletes. `box` says what its stand-ins are then counted as.
+pub fn Squad.reclassify(edit self, change: Classification, limits: LineupRules, box: PenaltyBox)
+    fails Refusal {
+  team = change.player.team
+  @check_listed(change.player.number)
+
+  lineup = @lineup.map(athlete => change.applied_to(team, athlete))
+  if find_excess(lineup, limits, box, team) is some(excess) { fail :would_exceed_cap(excess) }
+  @roster = @roster.map(athlete => change.applied_to(team, athlete))
+  @lineup = lineup
+}
+
+fn find_excess(lineup: [Athlete], limits: LineupRules, box: PenaltyBox, team: Team) -> Excess? {
   counted = lineup.map(athlete => box.counted_as(team, athlete))
   total = counted.sum(athlete => Int(athlete.half_points))
   cap = Int(limits.cap) + counted.sum(athlete => Int(athlete.allowance))
-  if total > cap { fail :over_cap(Excess { total, cap }) }
-  @lineup = lineup
+  if total > cap { Excess { total, cap } } else { none }
 }
 
 pub fn Squad.add_goal(edit self) { @score += 1 }

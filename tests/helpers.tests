@@ -1,7 +1,7 @@
 import ../rugby { Game }
 import ../src/board { ClockName, Update }
 import ../src/clocks { Horn }
-import ../src/events { Event, Foul, Lineup, StandIn, Timeout }
+import ../src/events { Classification, Event, Foul, Lineup, StandIn, Timeout }
 import ../src/logbook { Edit, Entry, Missed }
 import ../src/rules { Athlete, LineupRules, PenaltyRule, Player, Rules, Team, TimeoutRule }
 
@@ -58,6 +58,10 @@ pub const short = 2
 pub fn home(number: Int) -> Player { Player { team: :home, number } }
 pub fn away(number: Int) -> Player { Player { team: :away, number } }
 pub fn penalty(player: Player, kind: Int = common) -> Event { :penalty(Foul { player, kind }) }
+
+pub fn classify(player: Player, half_points: u8) -> Event {
+  :reclassification(Classification { player, half_points })
+}
 
 pub fn amend(id: Int, at: Int, event: Event) -> Edit { :amend(Entry { id, at, event }) }
 pub fn insert(at: Int, event: Event) -> Edit { :insert(Missed { at, event }) }

@@ -1,6 +1,6 @@
 // The words that the table reads. Those for a lineup over the cap and a clash are tested with them.
 import ../rugby { explain_conflict, explain_refusal, explain_setup }
-import ../src/events { StandIn }
+import ../src/events { Excess, StandIn }
 import ./helpers { away }
 
 test explain_setup {
@@ -38,6 +38,9 @@ test explain_refusal {
 
 expect explain_refusal(:waits_for_stand_in(StandIn { number: 5, replaces: 6 }))
   == "number 6 has to stay out until number 5 leaves the box"
+
+expect explain_refusal(:would_exceed_cap(Excess { total: 17, cap: 16 }))
+  == "the lineup would have 8.5 points against a cap of 8.0, so change it first"
 
 test explain_conflict {
   :no_such_entry(4) => "there's no entry 4"

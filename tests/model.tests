@@ -23,6 +23,8 @@ pub data Model {
   // Whom each stand-in in the box has replaced.
   replaced: Map<Player, List<Int>> = Map(),
   counted_as: Map<Player, Athlete> = Map(),
+  // The half points of each athlete who has been reclassified.
+  classes: Map<Player, u8> = Map(),
   fouls: List<Foul> = [],
   disqualified: Set<Player> = Set(),
   // When each clock was last started or set, and when its possession, timeout or period began.
@@ -115,7 +117,10 @@ pub fn Model.allows(self, event: Event) -> Bool {
     :substitution(lineup) => @phase is not :live | :over
       and @has_right_stand_ins(lineup)
       and @is_legal(lineup.team, lineup.numbers)
-      and @fits_cap(lineup)
+      and @fits_cap_after(event, lineup.team)
+    :reclassification(change) => @phase is not :over
+      and @roster.any(athlete => athlete.number == change.player.number)
+      and @fits_cap_after(event, change.player.team)
   }
 }
 
@@ -134,18 +139,22 @@ fn Model.is_legal(self, team: Team, numbers: [Int]) -> Bool {
     and @replaced.all((server, out) => server.team != team or not out.any(one => numbers.has(one)))
 }
 
-fn Model.fits_cap(self, lineup: Lineup) -> Bool {
+fn Model.fits_cap_after(self, event: Event, team: Team) -> Bool {
   var after = copy self
-  after.substitute(lineup)
-  lineup.numbers.sum(number => weight(after.counted(Player { team: lineup.team, number })))
+  after.enter(event)
+  after.sides[Int(team)].lineup.sum(number => weight(after.counted(Player { team, number })))
     <= @rules.lineup.cap
 }
 
 fn weight(athlete: Athlete) -> Int { Int(athlete.half_points) - Int(athlete.allowance) }
 
+pub fn Model.athlete(self, player: Player) -> Athlete {
+  first = @roster.first_where(listed => listed.number == player.number) else panic("not listed")
+  Athlete { ..first, half_points: @classes.get(player) else first.half_points }
+}
+
 pub fn Model.counted(self, player: Player) -> Athlete {
-  own = @roster.first_where(listed => listed.number == player.number) else panic("not listed")
-  @counted_as.get(player) else own
+  @counted_as.get(player) else @athlete(player)
 }
 
 // Those who leave the lineup from the box are paired off with members of it who have no time.
@@ -185,6 +194,7 @@ pub fn Model.enter(edit self, event: Event) {
     :whistle => {}
     :ejection(player) => @disqualified.add(player)
     :substitution(lineup) => @substitute(lineup)
+    :reclassification(change) => @classes[change.player] = change.half_points
     :possession(team) => {
       @possession = team
       @give_shot(full)

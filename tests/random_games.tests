@@ -254,6 +254,7 @@ fn model_team(model: Model, team: Team) -> TeamBoard {
     fouls,
     disqualified: lost.map(player => player.number).sorted(),
     stand_ins,
+    roster: roster.map(athlete => model.athlete(Player { team, number: athlete.number })),
   }
 }
 
