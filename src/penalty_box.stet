@@ -3,7 +3,7 @@
 part proofs/box
 
 import ./clocks { Millis }
-import ./events { Lineup, Refusal, StandIn }
+import ./events { Classification, Lineup, Refusal, StandIn }
 import ./rules { Athlete, PenaltyRule, Player, ReleaseRule, Team, have_own_numbers }
 
 // A player's penalties are served one after another. So `left` is the game time until this one
@@ -11,7 +11,8 @@ import ./rules { Athlete, PenaltyRule, Player, ReleaseRule, Team, have_own_numbe
 // length.
 pub data Penalty { player: Player, rule: PenaltyRule, left: Millis }
 
-// An athlete who was replaced in the box, and the teammate who's now serving in their place.
+// An athlete who was replaced in the box, with their present points, and the teammate who's now
+// serving in their place.
 pub data Replaced { athlete: Athlete, stand_in: Player }
 
 pub type PenaltyBox {
@@ -278,6 +279,16 @@ fn PenaltyBox.check_stand_ins(self, lineup: Lineup) fails Refusal {
     if @holds(Player { team, number }) { fail :stand_in_has_time(number) }
     if stand_ins[..at].any(other => other.number == number) { fail :stands_in_twice(number) }
   }
+}
+
+// The box once an athlete has new points, which a stand-in that they're waiting for is compared
+// with.
+pub fn PenaltyBox.reclassified(self, change: Classification) -> PenaltyBox {
+  replaced = @replaced.map(waiting => {
+    Replaced { ..waiting, athlete: change.applied_to(waiting.stand_in.team, waiting.athlete) }
+  })
+
+  PenaltyBox { ..self, replaced }
 }
 
 // Counts game time toward every penalty.

@@ -385,8 +385,10 @@ fn Play.substitute(edit self, lineup: Lineup) fails Refusal {
 }
 
 fn Play.reclassify(edit self, change: Classification) fails Refusal {
+  box = @box.reclassified(change)
   edit squad = if change.player.team is :home { @home } else { @away }
-  squad.reclassify(change, @rules.lineup, @box)
+  squad.reclassify(change, @rules.lineup, box)
+  @box = box
 }
 
 fn Play.set_up_next_period(edit self) {

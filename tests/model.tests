@@ -22,7 +22,6 @@ pub data Model {
   box: Map<Player, List<Term>> = Map(),
   // Whom each stand-in in the box has replaced.
   replaced: Map<Player, List<Int>> = Map(),
-  counted_as: Map<Player, Athlete> = Map(),
   // The half points of each athlete who has been reclassified.
   classes: Map<Player, u8> = Map(),
   fouls: List<Foul> = [],
@@ -72,10 +71,7 @@ pub fn Model.tick(edit self) -> Horn? {
 fn Model.end_term(edit self, player: Player) {
   _ = @box.get_or_insert(player, []).remove(0)
   @box.retain((_, terms) => not terms.is_empty())
-  if @box.has(player) { return }
-
-  _ = @replaced.swap_remove(player)
-  _ = @counted_as.swap_remove(player)
+  if not @box.has(player) { _ = @replaced.swap_remove(player) }
 }
 
 fn Model.close_period(edit self) {
@@ -153,8 +149,16 @@ pub fn Model.athlete(self, player: Player) -> Athlete {
   Athlete { ..first, half_points: @classes.get(player) else first.half_points }
 }
 
+// Each server in turn is compared with what the last was counted as, by their present points.
 pub fn Model.counted(self, player: Player) -> Athlete {
-  @counted_as.get(player) else @athlete(player)
+  servers = (@replaced.get(player) else []) + [player.number]
+  athletes = servers.map(number => @athlete(Player { ..player, number }))
+  var last = athletes[0]
+  for own in athletes {
+    if weight(own) >= weight(last) { last = own }
+  }
+
+  last
 }
 
 // Those who leave the lineup from the box are paired off with members of it who have no time.
@@ -176,10 +180,6 @@ fn Model.substitute(edit self, lineup: Lineup) {
     @box[server] = terms
     earlier = @replaced.swap_remove(leaving) else []
     @replaced[server] = earlier + [leaving.number]
-
-    (own, last) = (@counted(server), @counted(leaving))
-    _ = @counted_as.swap_remove(leaving)
-    @counted_as[server] = if weight(last) > weight(own) { last } else { own }
   }
 }
 
