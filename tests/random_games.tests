@@ -4,12 +4,12 @@ import random
 import ../rugby { Game }
 import ../src/board { Board, ClockName, Cover, Fouls, Reading, TeamBoard, Update }
 import ../src/clocks { Horn }
-import ../src/events { Event }
+import ../src/events { Classification, Event }
 import ../src/logbook { Edit, Entry }
 import ../src/rules { PenaltyRule, Player, ReleaseRule, Rules, Team, TimeoutRule }
 import ./helpers {
-  amend, circuit, enter, horns, insert, left, lineup, penalty, ready_game, roster, silenced,
-  timeout,
+  amend, circuit, classify, enter, horns, insert, left, lineup, penalty, ready_game, roster,
+  silenced, timeout,
 }
 import ./model { Model }
 
@@ -62,6 +62,12 @@ fn rough_event(edit rng: random.Rng, model: Model) -> Event {
     21 => :ejection(Player { team, number: 1 + rng.below(9) })
     else => likely_lineup(edit rng, model, team)
   }
+}
+
+// Mostly points near the roster's, so that ties and lineups at the cap are common.
+fn random_reclassification(edit rng: random.Rng) -> Event {
+  player = Player { team: Team.all[rng.below(2)], number: 1 + rng.below(9) }
+  classify(player, u8(rng.below(if rng.below(20) == 0 { 256 } else { 9 })))
 }
 
 // Takes out the disqualified and a few others, brings some athletes on, and names stand-ins, who
@@ -194,6 +200,7 @@ fn check_report(edit game: Game, edit table: Table, event: Event) -> Update? {
 
   expect is_allowed and update.horns == [] and update.silenced == []
   if event is :substitution(new) { check_handover(before, game, new.team) }
+  if event is :reclassification(change) { check_new_points(before.board(), game.board(), change) }
   table.model.enter(event)
   table.write(table.model.now, event)
   update
@@ -285,21 +292,31 @@ fn check_update(update: Update, before: Model, after: Model) {
 test "the library agrees with the model" (seed: Int) {
   var rng = random.new(seed)
   rules = random_rules(edit rng)
-  check_game(edit rng, rules, is_rough: false)
+  check_game(edit rng, rules, :plain)
 }
 
 test "the library agrees with the model in a rough game" (seed: Int) {
   var rng = random.new(seed)
   var rules = random_rules(edit rng)
   for edit rule in rules.penalties { rule.disqualifies_at = u8(rng.below(4)) }
-  check_game(edit rng, rules, is_rough: true)
+  check_game(edit rng, rules, :rough)
 }
 
-fn draw_event(edit rng: random.Rng, model: Model, is_rough: Bool) -> Event {
-  if is_rough { rough_event(edit rng, model) } else { random_event(edit rng) }
+test "the library agrees with the model when athletes are reclassified" (seed: Int) {
+  var rng = random.new(seed)
+  var rules = random_rules(edit rng)
+  rules.penalties[1].disqualifies_at = 3
+  check_game(edit rng, rules, :reclassified)
 }
 
-fn check_game(edit rng: random.Rng, rules: Rules, is_rough: Bool) {
+type Style = plain | rough | reclassified
+
+fn draw_event(edit rng: random.Rng, model: Model, style: Style) -> Event {
+  if style is :reclassified and rng.below(3) == 0 { return random_reclassification(edit rng) }
+  if style is :plain { random_event(edit rng) } else { rough_event(edit rng, model) }
+}
+
+fn check_game(edit rng: random.Rng, rules: Rules, style: Style) {
   var game = Game(rules, roster, roster), table = Table { model: Model(rules, roster) }
   for team in Team.all {
     _ = check_report(edit game, edit table, lineup(team, [1, 2, 3, 4]))
@@ -309,10 +326,10 @@ fn check_game(edit rng: random.Rng, rules: Rules, is_rough: Bool) {
     before = table.model
     update: Update? = match rng.below(10) {
       0..=2 => check_advance(edit game, edit table, rng.below(4) + rng.below(8) / 7 * 12)
-      3..=7 => check_report(edit game, edit table, draw_event(edit rng, before, is_rough))
+      3..=7 => check_report(edit game, edit table, draw_event(edit rng, before, style))
       else => {
         edits = List.filled_by(1 + rng.below(2), _ => {
-          event = draw_event(edit rng, before, is_rough)
+          event = draw_event(edit rng, before, style)
           random_edit(edit rng, table.sheet, before.now, event)
         })
 
@@ -333,7 +350,7 @@ fn box_totals(board: Board, team: Team) -> (Int, Int) {
   for reading in board.clocks {
     if reading.clock is :penalty(player) and player.team == team {
       cover = side.stand_ins.first_where(cover => cover.number == player.number)
-      counted = cover?.counted_as else roster[player.number - 1]
+      counted = cover?.counted_as else side.roster[player.number - 1]
       time += reading.left_ms
       used += Int(counted.half_points) - Int(counted.allowance)
     }
@@ -351,6 +368,21 @@ fn check_handover(before: Game, after: Game, team: Team) {
     _ = kept.report(:goal(team.opponent()))
     _ = handed.report(:goal(team.opponent()))
   }
+}
+
+// Going by the board alone, only that athlete's points and what teammates who are standing in are
+// counted as have changed, and the lineup isn't over the cap.
+fn check_new_points(before: Board, after: Board, change: Classification) {
+  var expected = copy before
+  is_home = change.player.team is :home
+  side = if is_home { after.home } else { after.away }
+  edit sheet = if is_home { expected.home } else { expected.away }
+  sheet.roster[change.player.number - 1].half_points = change.half_points
+  for at, cover in side.stand_ins { sheet.stand_ins[at].counted_as = cover.counted_as }
+  expect after == expected
+
+  playing = side.roster.filter(athlete => side.lineup.has(athlete.number))
+  expect playing.sum(athlete => Int(athlete.half_points) - athlete.allowance) <= circuit.lineup.cap
 }
 
 // The horns of any possession, timeout or period that an event brought to an end.
