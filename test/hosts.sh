@@ -32,6 +32,18 @@ printf '%s\n' '0 goal home' '1 lineup home for 6' '1 lineup home 1 2 3 4 for' '1
 [ "$(cut -d ' ' -f 2 dist/bad_edits.err | tr '\n' ' ')" = '2 3 4 5 6 7 8 9 10 ' ]
 grep -q 'home 1, away 0' dist/bad_edits.out
 
+# Points are whole or half, and no more than a roster could give.
+status=0
+{
+  printf '20 class away 5 %s\n' 2.3 -1 128 256 4294967298 18446744073709551618 '' 2. .5 2.50 +2 \
+    2e0 0x2 nan 2,5 '2 2'
+  printf '%s\n' '21 class 5 2' '22 insert 0 class away 5 2.3' '24 board'
+} | dist/scoreboard > dist/bad_points.out 2> dist/bad_points.err || status=$?
+[ "$status" = 1 ]
+[ "$(cut -d ' ' -f 2 dist/bad_points.err)" = "$(seq 18)" ]
+grep -q 'home 0, away 0' dist/bad_points.out
+if grep -E '^ +(class|REFUSED)' dist/bad_points.out; then exit 1; fi
+
 # Each bad line is reported, and the game goes on.
 status=0
 printf '5 goal hme\nsoon whistle\n4 whistle\n6 goal home 2\n%0300d whistle\n7 goal away\n8 board\n' 6 |

@@ -35,6 +35,17 @@ static bool parse_time(const char *word, int64_t *ms) {
   return true;
 }
 
+// Digits, which `.0` or `.5` may follow.
+static bool parse_points(const char *word, uint8_t *half_points) {
+  size_t digits = strspn(word, "0123456789");
+  const char *rest = word + digits;
+  if (digits == 0 || !(is(rest, "") || is(rest, ".0") || is(rest, ".5"))) return false;
+  double halves = 2 * strtod(word, NULL);
+  if (halves > UINT8_MAX) return false;
+  *half_points = (uint8_t)halves;
+  return true;
+}
+
 static bool read_team(rugby_Team *team) {
   const char *word = next_word();
   *team = is(word, "home") ? rugby_Team_home : rugby_Team_away;
@@ -95,6 +106,10 @@ static bool read_event(const char *command, rugby_Event *event) {
   } else if (is(command, "eject")) {
     event->kind = rugby_Event_ejection;
     is_read = read_player(&event->ejection);
+  } else if (is(command, "class")) {
+    event->kind = rugby_Event_reclassification;
+    is_read = read_player(&event->reclassification.player) &&
+              parse_points(next_word(), &event->reclassification.half_points);
   } else if (is(command, "lineup")) {
     event->kind = rugby_Event_substitution;
     is_read = read_lineup(&event->substitution);
@@ -206,6 +221,11 @@ static void show_team(const char *team, rugby_TeamBoard side) {
     printf("    disqualified %s %" PRId64 "\n", team, side.disqualified.data[i]);
   }
   for (size_t i = 0; i < side.stand_ins.size; i++) show_stand_in(team, side.stand_ins.data[i]);
+  for (size_t i = 0; i < side.roster.size; i++) {
+    rugby_Athlete athlete = side.roster.data[i];
+    if (athlete.half_points == roster.data[i].half_points) continue;
+    printf("    class %s %" PRId64 ": %.1f\n", team, athlete.number, athlete.half_points / 2.0);
+  }
 }
 
 static void show_board(rugby_Board board) {

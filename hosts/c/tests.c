@@ -62,6 +62,7 @@ static void test_wild_numbers_are_refused_without_a_crash(void) {
       {.kind = rugby_Event_penalty, .penalty = {.player = {.number = wild}}},
       {.kind = rugby_Event_substitution, .substitution.stand_ins = {&(rugby_StandIn){wild, wild}, 1, 0}},
       {.kind = rugby_Event_ejection, .ejection = {.number = wild}},
+      {.kind = rugby_Event_reclassification, .reclassification.player.number = wild},
     };
     for (size_t at = 0; at < COUNT(events); at++) {
       assert(rugby_Game_report(&game, &events[at]).kind == rugby_UpdateOrRefusal_failed);
