@@ -25,8 +25,8 @@ pub type Game {
   expiries: List<Expiry> = [],
   horns: Horns = Horns(),
 }
-  // The rules and the rosters stay as they were supplied.
-  claim @play.has_setup_of(@start)
+  // The rules stay as they were supplied.
+  claim @play.rules == @start.rules
   claim identical(@start, Play(@start.rules, @start.home.roster, @start.away.roster))
   claim @start.clocks.now == 0 and @logbook.ends_by(@play.clocks.now)
   // **Corrections.** The game always stands as if its entries, as they now are, had been reported
@@ -114,6 +114,9 @@ export fn Game.advance(edit self, now: Int) -> Update fails TimeWentBack {
   }
 
   claim if succeeds { result.confined.is_empty() }
+
+  // **Classification.** Time changes nobody's.
+  claim @play.has_rosters_of(old @play)
 
   // **Disqualification.** Time wipes out no foul, and reinstates nobody.
   claim identical(@play.discipline, old @play.discipline)
@@ -233,10 +236,26 @@ export fn Game.report(edit self, event: Event) -> Update fails Refusal {
         or @play.squad(lineup.team).lineup == (old @play).squad(lineup.team).named(lineup.numbers))
   }
 
-  // No lineup changes in any other way.
+  // No lineup changes in any other way, but for the points that a reclassification gives.
   claim every team: Team {
-    @play.squad(team).lineup == (old @play).squad(team).lineup
-      or (event is :substitution(lineup) and lineup.team == team)
+    (was, present) = ((old @play).squad(team).lineup, @play.squad(team).lineup)
+    if succeeds and event is :reclassification(change) {
+      present == change.applied_to_each(team, was)
+    } else {
+      present == was or (event is :substitution(lineup) and lineup.team == team)
+    }
+  }
+
+  // **Classification.** A reclassification is accepted exactly when it's legal. It changes just
+  // that athlete's points, and no other event changes anyone's.
+  claim if event is :reclassification(change) { succeeds == (old @play).can_reclassify(change) }
+  claim if succeeds { @play.has_rosters_after(old @play, event) }
+
+  // It changes no clock, penalty or foul, and doesn't stop play or end a timeout.
+  claim if event is :reclassification(_) {
+    identical(@play.clocks, clocks)
+      and @play.box.penalties == old @play.box.penalties
+      and identical(@play.discipline, old @play.discipline)
   }
 
   // **Release.** A goal shortens the time of the player that the rules name, and of nobody else.
@@ -295,6 +314,8 @@ export fn Game.report(edit self, event: Event) -> Update fails Refusal {
   claim if succeeds {
     if event is :substitution(lineup) {
       @play.box.has_passed_waits(old @play.box, lineup, (old @play).squad(lineup.team).lineup)
+    } else if event is :reclassification(change) {
+      @play.box.follows_class(old @play.box, change)
     } else {
       @play.box.replaced == still_waiting(old @play.box.replaced, @play.box.penalties)
     }

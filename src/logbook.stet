@@ -202,7 +202,7 @@ pub spec fn has_start(entries: [Entry], expiries: [Expiry], horn: Horn, at: Int)
 // out on the way.
 pub fn Logbook.replay(self, start: Play, now: Millis) -> (Play, List<Expiry>) fails Conflict {
   proved require start.clocks.now == 0 and @ends_by(now)
-  claim if succeeds { result.0.has_setup_of(start) and result.0.clocks.now == now }
+  claim if succeeds { result.0.rules == start.rules and result.0.clocks.now == now }
   claim if succeeds { @leads_to(start, result.0, result.1) }
   claim succeeds == (reported(start, @entries) is not none)
   claim if fails conflict { conflict is :clash(clash) and @first_refuses(start, clash) }

@@ -281,9 +281,21 @@ fn PenaltyBox.check_stand_ins(self, lineup: Lineup) fails Refusal {
   }
 }
 
+// The same players have the same penalties and the same stand-ins, and just one has new points.
+pub spec fn PenaltyBox.follows_class(self, before: PenaltyBox, change: Classification) -> Bool {
+  @penalties == before.penalties
+    and @replaced.size == before.replaced.size
+    and every at, waiting in before.replaced {
+      @replaced[at].stand_in == waiting.stand_in
+        and @replaced[at].athlete == change.applied_to(waiting.stand_in.team, waiting.athlete)
+    }
+}
+
 // The box once an athlete has new points, which a stand-in that they're waiting for is compared
 // with.
 pub fn PenaltyBox.reclassified(self, change: Classification) -> PenaltyBox {
+  claim result.follows_class(self, change)
+
   replaced = @replaced.map(waiting => {
     Replaced { ..waiting, athlete: change.applied_to(waiting.stand_in.team, waiting.athlete) }
   })

@@ -40,14 +40,25 @@ pub type Play {
   claim every athlete in @away.lineup {
     not @box.keeps_out(Player { team: :away, number: athlete.number })
   }
-  claim every method { @has_setup_of(old self) }
+  // **Classification.** They're compared by their present points, as those in a lineup are.
+  claim every waiting in @box.replaced {
+    (if waiting.stand_in.team is :home { @home.roster } else { @away.roster }).has(waiting.athlete)
+  }
+  claim every method { @rules == old @rules }
   // No penalty or period begins with its time already gone.
   claim @rules.period_ms > 0 and every rule in @rules.penalties { rule.length_ms > 0 }
   claim if @clocks.phase is not :interval | :over { @clocks.game_left > 0 }
   claim if @clocks.phase is :interval { @period < @rules.periods or @rules.overtime_ms > 0 }
 
-pub spec fn Play.has_setup_of(self, other: Play) -> Bool {
-  @rules == other.rules and @home.roster == other.home.roster and @away.roster == other.away.roster
+pub spec fn Play.has_rosters_of(self, other: Play) -> Bool {
+  @home.roster == other.home.roster and @away.roster == other.away.roster
+}
+
+// The rosters are those from `before`, but for the points that a reclassification gives.
+pub spec fn Play.has_rosters_after(self, before: Play, event: Event) -> Bool {
+  :reclassification(change) = event else return @has_rosters_of(before)
+  @home.roster == change.applied_to_each(:home, before.home.roster)
+    and @away.roster == change.applied_to_each(:away, before.away.roster)
 }
 
 pub fn Play.new(rules: Rules, home: [Athlete], away: [Athlete]) -> Play fails BadSetup {
@@ -86,6 +97,7 @@ pub fn Play.advance(edit self, now: Millis) -> List<Expiry> {
   require now >= @clocks.now
   claim every expiry: Expiry { result.has(expiry) == (old self).is_due(expiry, now) }
   claim is_in_turn(result)
+  claim @has_rosters_of(old self)
   claim every expiry in result { expiry.started_at < expiry.at <= now }
 
   // Time alone starts no clock but the interval's, at the end of the period.
@@ -207,6 +219,7 @@ pub fn Play.apply(edit self, event: Event) fails Refusal {
   }
 
   claim event is :penalty(_) | :ejection(_) or identical(@discipline, old @discipline)
+  claim if succeeds { @has_rosters_after(old self, event) }
 
   if phase_refusal(event, @clocks.phase) is some(refusal) { fail refusal }
 
@@ -348,7 +361,7 @@ fn Play.substitute(edit self, lineup: Lineup) fails Refusal {
   proved require @clocks.phase is not :live | :over
   claim succeeds == (old self).can_substitute(lineup)
   claim if fails { identical(self, old self) }
-  claim identical(@discipline, old @discipline)
+  claim identical(@discipline, old @discipline) and @has_rosters_of(old self)
   claim every team: Team {
     before = (old self).squad(team)
     @squad(team).lineup
@@ -384,7 +397,27 @@ fn Play.substitute(edit self, lineup: Lineup) fails Refusal {
   @box = box
 }
 
+// The athlete is on the roster, and the team's lineup would still be within the cap.
+pub spec fn Play.can_reclassify(self, change: Classification) -> Bool {
+  Player { team, number } = change.player
+  lineup = change.applied_to_each(team, @squad(team).lineup)
+  @clocks.phase is not :over
+    and (any athlete in @squad(team).roster { athlete.number == number })
+    and @box.reclassified(change).cap_used_by(team, lineup) <= @rules.lineup.cap
+}
+
 fn Play.reclassify(edit self, change: Classification) fails Refusal {
+  proved require @clocks.phase is not :over
+  claim succeeds == (old self).can_reclassify(change)
+  claim if fails { identical(self, old self) }
+  claim identical(@clocks, old @clocks) and identical(@discipline, old @discipline)
+  claim if succeeds {
+    @has_rosters_after(old self, :reclassification(change))
+      and @box.follows_class(old @box, change)
+      and @home.lineup == change.applied_to_each(:home, old @home.lineup)
+      and @away.lineup == change.applied_to_each(:away, old @away.lineup)
+  }
+
   box = @box.reclassified(change)
   edit squad = if change.player.team is :home { @home } else { @away }
   squad.reclassify(change, @rules.lineup, box)

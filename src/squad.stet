@@ -71,6 +71,17 @@ pub fn Squad.field(edit self, numbers: [Int], limits: LineupRules, box: PenaltyB
 // `change` is for one of this team's athletes. `box` says what its stand-ins are then counted as.
 pub fn Squad.reclassify(edit self, change: Classification, limits: LineupRules, box: PenaltyBox)
     fails Refusal {
+  spec after = change.applied_to_each(change.player.team, old @lineup)
+  claim succeeds
+    == ((any athlete in old @roster { athlete.number == change.player.number })
+      and box.cap_used_by(change.player.team, after) <= limits.cap)
+  claim if succeeds { is_within_cap(@lineup, limits.cap) }
+  claim if succeeds {
+    @lineup == after and @roster == change.applied_to_each(change.player.team, old @roster)
+  }
+
+  claim if fails { identical(self, old self) }
+
   team = change.player.team
   @check_listed(change.player.number)
 
@@ -81,6 +92,9 @@ pub fn Squad.reclassify(edit self, change: Classification, limits: LineupRules, 
 }
 
 fn find_excess(lineup: [Athlete], limits: LineupRules, box: PenaltyBox, team: Team) -> Excess? {
+  claim (result is none) == (box.cap_used_by(team, lineup) <= limits.cap)
+  claim if result is none { is_within_cap(lineup, limits.cap) }
+
   counted = lineup.map(athlete => box.counted_as(team, athlete))
   total = counted.sum(athlete => Int(athlete.half_points))
   cap = Int(limits.cap) + counted.sum(athlete => Int(athlete.allowance))
