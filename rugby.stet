@@ -11,7 +11,7 @@ import ./src/board { Board, Update }
 import ./src/clocks { Expiry, Horn, is_in_turn }
 import ./src/events { Event, Foul, Refusal }
 import ./src/horns { Horns }
-import ./src/logbook { Conflict, Edit, Entry, Logbook, has_start, reported }
+import ./src/logbook { Conflict, Edit, Entry, Logbook, has_latest_points, has_start, reported }
 import ./src/penalty_box { served, still_waiting }
 import ./src/play { Play }
 import ./src/rules { Athlete, BadSetup, Player, Rules, Team, are_distinct }
@@ -25,8 +25,8 @@ pub type Game {
   expiries: List<Expiry> = [],
   horns: Horns = Horns(),
 }
-  // The rules stay as they were supplied.
-  claim @play.rules == @start.rules
+  // The rules and the rosters stay as they were supplied, but for each athlete's latest points.
+  claim @play.rules == @start.rules and has_latest_points(@play, @start, @logbook.entries)
   claim identical(@start, Play(@start.rules, @start.home.roster, @start.away.roster))
   claim @start.clocks.now == 0 and @logbook.ends_by(@play.clocks.now)
   // **Corrections.** The game always stands as if its entries, as they now are, had been reported
@@ -373,6 +373,7 @@ export fn Game.report(edit self, event: Event) -> Update fails Refusal {
   @play.apply(event)
   @logbook.record(@play.clocks.now, event)
   proof @logbook.leads_past_entry(old @logbook, @start, before, @expiries, event)
+  proof @logbook.explains_points(@start, @play, @expiries)
   Update.between(before, @play)
 }
 
@@ -425,6 +426,7 @@ export fn Game.correct(edit self, edits: [Edit]) -> Update fails Conflict {
   now = @play.clocks.now
   logbook = @logbook.edited(edits, now)
   (corrected, expiries) = logbook.replay(@start, now)
+  proof logbook.explains_points(@start, corrected, expiries)
 
   // A horn that turns out to be overdue could stop good play, so the table is only told of it.
   known = Set.of(@expiries.map(expiry => (expiry.horn, expiry.at)))

@@ -5,6 +5,7 @@ part proofs/replay
 import ./clocks { Expiry, Horn, Millis }
 import ./events { Event, Refusal }
 import ./play { Play, can_start }
+import ./rules { Athlete, Player, Team }
 
 // Ids count from 1 in the order that entries were made, and are never used again.
 pub data Entry { id: Int, at: Int, event: Event }
@@ -196,6 +197,28 @@ pub spec fn Logbook.first_refuses(self, start: Play, clash: Clash) -> Bool {
 pub spec fn has_start(entries: [Entry], expiries: [Expiry], horn: Horn, at: Int) -> Bool {
   (any entry in entries { entry.at == at and can_start(entry.event, horn) })
     or (horn is :interval and any expiry in expiries { expiry.horn is :period and expiry.at == at })
+}
+
+// The athlete, with the points from the last of the entries to reclassify them, if any does.
+spec fn as_last_classified(entries: [Entry], team: Team, athlete: Athlete) -> Athlete {
+  claim result.number == athlete.number and result.allowance == athlete.allowance
+
+  last = entries.last() else return athlete
+  player = Player { team, number: athlete.number }
+  if last.event is :reclassification(change) and change.player == player {
+    return Athlete { ..athlete, half_points: change.half_points }
+  }
+
+  as_last_classified(entries[..entries.size - 1], team, athlete)
+}
+
+// Whether the rosters in `play` are those in `start`, with each athlete's latest points.
+pub spec fn has_latest_points(play: Play, start: Play, entries: [Entry]) -> Bool {
+  every team: Team {
+    (first, present) = (start.squad(team).roster, play.squad(team).roster)
+    present.size == first.size
+      and every at, athlete in first { present[at] == as_last_classified(entries, team, athlete) }
+  }
 }
 
 // Plays every entry from `start`, and then runs on to `now`. Also returns each clock that ran

@@ -64,3 +64,20 @@ pub proof fn Logbook.explains_starts(self, start: Play, play: Play, expiries: [E
   history = reported(start, @entries) else return
   history.waits_with_starts(@entries, play.clocks.now)
 }
+
+// **Classification.** Whichever entry comes after these is judged by each athlete's latest points.
+pub proof fn reported_with_latest_points(start: Play, entries: [Entry]) {
+  claim if reported(start, entries) is some(history) {
+    has_latest_points(history.play, start, entries)
+  }
+
+  if entries.is_empty() { return }
+  reported_with_latest_points(start, entries[..entries.size - 1])
+}
+
+pub proof fn Logbook.explains_points(self, start: Play, play: Play, expiries: [Expiry]) {
+  require @leads_to(start, play, expiries)
+  claim has_latest_points(play, start, @entries)
+
+  reported_with_latest_points(start, @entries)
+}
