@@ -251,6 +251,18 @@ export fn Game.report(edit self, event: Event) -> Update fails Refusal {
   claim if event is :reclassification(change) { succeeds == (old @play).can_reclassify(change) }
   claim if succeeds { @play.has_rosters_after(old @play, event) }
 
+  // The cap never stands in the way of points that are no higher, or of an athlete who is neither
+  // in the lineup nor waiting for a stand-in.
+  claim if event is :reclassification(change) and clocks.phase is not :over {
+    squad = (old @play).squad(change.player.team)
+    every athlete in squad.roster {
+      is_counted = squad.lineup.has(athlete) or (old @play).box.keeps_out(change.player)
+      if athlete.number == change.player.number {
+        succeeds or (is_counted and change.half_points > athlete.half_points)
+      }
+    }
+  }
+
   // It changes no clock, penalty or foul, and doesn't stop play or end a timeout.
   claim if event is :reclassification(_) {
     identical(@play.clocks, clocks)

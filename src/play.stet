@@ -410,6 +410,15 @@ fn Play.reclassify(edit self, change: Classification) fails Refusal {
   proved require @clocks.phase is not :over
   claim succeeds == (old self).can_reclassify(change)
   claim if fails { identical(self, old self) }
+  claim if fails {
+    every athlete in @squad(change.player.team).roster {
+      if athlete.number == change.player.number {
+        change.half_points > athlete.half_points
+          and (@squad(change.player.team).lineup.has(athlete) or @box.keeps_out(change.player))
+      }
+    }
+  }
+
   claim identical(@clocks, old @clocks) and identical(@discipline, old @discipline)
   claim if succeeds {
     @has_rosters_after(old self, :reclassification(change))
