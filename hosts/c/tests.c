@@ -13,6 +13,10 @@ static rugby_Event lineup(rugby_Team team, int64_t numbers[4]) {
   return (rugby_Event){.kind = rugby_Event_substitution, .substitution = {.team = team, .numbers = {numbers, 4, 0}}};
 }
 
+static rugby_Event home_class(int64_t number, uint8_t half_points) {
+  return (rugby_Event){.kind = rugby_Event_reclassification, .reclassification = {{rugby_Team_home, number}, half_points}};
+}
+
 // Returns how many horns to sound.
 static size_t advance(rugby_Game *game, int64_t now) {
   rugby_UpdateOrTimeWentBack result = rugby_Game_advance(game, now);
@@ -62,7 +66,7 @@ static void test_wild_numbers_are_refused_without_a_crash(void) {
       {.kind = rugby_Event_penalty, .penalty = {.player = {.number = wild}}},
       {.kind = rugby_Event_substitution, .substitution.stand_ins = {&(rugby_StandIn){wild, wild}, 1, 0}},
       {.kind = rugby_Event_ejection, .ejection = {.number = wild}},
-      {.kind = rugby_Event_reclassification, .reclassification.player.number = wild},
+      home_class(wild, UINT8_MAX),
     };
     for (size_t at = 0; at < COUNT(events); at++) {
       assert(rugby_Game_report(&game, &events[at]).kind == rugby_UpdateOrRefusal_failed);
@@ -163,11 +167,18 @@ static void test_a_full_box_is_replaced(void) {
     }
   }
 
+  // Everyone is reclassified. Those who were replaced first use up the cap through their stand-ins.
+  for (int i = 0; i < SIZE * SHIFTS; i++) report(&made.ok, home_class(i, i < rules.lineup.cap));
+  rugby_Event one_more = home_class(rules.lineup.cap, 1);
+  rugby_UpdateOrRefusal refused = rugby_Game_report(&made.ok, &one_more);
+  assert(refused.kind == rugby_UpdateOrRefusal_failed && refused.failed.kind == rugby_Refusal_would_exceed_cap);
+
   correct(&made.ok, (rugby_Edit){.kind = rugby_Edit_insert, .insert = {0, {.kind = rugby_Event_ejection}}});
   rugby_Board board = rugby_Game_board(&made.ok);
   printf("The full box took %.3f s.\n", (double)(clock() - began) / CLOCKS_PER_SEC);
   assert(board.home.disqualified.size == 1 && board.home.stand_ins.size == SIZE);
   assert(board.home.stand_ins.data[SIZE - 1].replaced.size == SHIFTS - 1);
+  assert(board.home.roster.data[0].half_points == 1 && board.home.stand_ins.data[0].counted_as.number == 0);
   rugby_drop_Board(&board);
   rugby_drop_Game(&made.ok);
 }
