@@ -1,7 +1,7 @@
 # Wheelchair Rugby Table Official
 A library for a C scoreboard program. It coordinates the game, shot and penalty clocks with
-substitutions, lineup limits and disqualifications, and tells the scoring table what to sound,
-release or refuse. Buttons, displays and real time stay with the caller.
+substitutions, lineup limits, reclassifications and disqualifications, and tells the scoring table
+what to sound, release or refuse. Buttons, displays and real time stay with the caller.
 
 ## Try it
 ```sh
@@ -14,14 +14,16 @@ scoreboard. Each line of its input has at most 254 characters. It's a time in se
 of these:
 
 - An event: `lineup TEAM NUMBER…`, `inbound TEAM`, `possession TEAM`, `whistle`, `goal TEAM`,
-  `penalty TEAM NUMBER KIND`, `eject TEAM NUMBER`, `timeout TEAM KIND` or `next-period`. A team is
-  `home` or `away`. In a lineup, `5 for 6` puts 5 in it as the stand-in for 6, who's in the box.
+  `penalty TEAM NUMBER KIND`, `eject TEAM NUMBER`, `class TEAM NUMBER POINTS`, `timeout TEAM KIND`
+  or `next-period`. A team is `home` or `away`. In a lineup, `5 for 6` puts 5 in it as the stand-in
+  for 6, who's in the box. Points are whole or half, written like `2`, `2.0` or `2.5`.
 - A correction: `strike ID`, `amend ID SECONDS EVENT` or `insert SECONDS EVENT`. Edits that are
   joined by `;` are one correction.
-- `board`, which shows the score, the clocks, and any fouls, disqualified athletes and stand-ins.
+- `board`, which shows the score, the clocks, and any fouls, disqualified athletes, stand-ins and
+  points that differ from those that the game began with.
 
 In the sample circuit, a second major foul (kind 1) disqualifies. [test/games](test/games) has short
-games with disqualifications and stand-ins, and what the scoreboard shows for each.
+games with disqualifications, stand-ins and reclassifications, and what the scoreboard shows.
 
 ## Calling it
 [hosts/c/circuit.h](hosts/c/circuit.h) has a set of rules and a roster to start from, and rugby.h
@@ -60,7 +62,7 @@ int main(void) {
 | `rugby_Game_report` | Enters an event, or refuses it and says why. |
 | `rugby_Game_correct` | Strikes, amends or inserts entries, all or none, and works the game out again. If an entry would then be refused, so is the correction, which names that entry. Mend both in one call. |
 | `rugby_Game_entries` | Lists the entries, with the ids that a correction needs. |
-| `rugby_Game_board` | Gives the score, period, clocks, lineups and timeouts left, each athlete's fouls by kind, who is disqualified, and whom each stand-in has replaced and is counted as. |
+| `rugby_Game_board` | Gives the score, period, clocks, lineups and timeouts left, each athlete's present points and fouls by kind, who is disqualified, and whom each stand-in has replaced and is counted as. |
 
 `advance`, `report` and `correct` each return an Update, which has the `clocks` that changed, the
 `horns` to sound, the players who are `released` from the box or `confined` to it, those who have
@@ -69,7 +71,9 @@ a correction. To put time back on the clocks, move the whistle earlier.
 
 A kind of penalty's `disqualifies_at` says how many of them disqualify, and 0 means never. To
 replace a player who's in the box, put the stand-in in the substitution's `numbers`, and name both
-in its `stand_ins`. [NOTES.md](NOTES.md) has the finer rules of play.
+in its `stand_ins`. A `reclassification` gives one athlete new points from that entry on. If that
+would take the team's present lineup over the cap, it's refused with `would_exceed_cap`, so enter a
+lineup that fits first. [NOTES.md](NOTES.md) has the finer rules of play.
 
 Free each result with its `rugby_drop_…` function, leave `capacity` 0 in your own lists, and use a
 game from one thread at a time. A wrong shirt number, time, id, or kind of penalty or timeout is
@@ -84,9 +88,16 @@ its header lists them all as not proved.
   period, a period, shot clock, timeout or penalty of no length, an impossible lineup size, or a
   floor above the shot clock.
 - **Lineups.** No lineup in a game is ever over its cap plus its allowances, even after a
-  correction. That holds with the athletes' own points, and with each stand-in counted as NOTES.md
-  says. A substitution is accepted exactly when it's legal, by the rules for stand-ins and
+  correction. That holds with the athletes' present points, and with each stand-in counted as
+  NOTES.md says. A substitution is accepted exactly when it's legal, by the rules for stand-ins and
   disqualified athletes too.
+- **Classification.** At every entry, even after a correction, each athlete has the points of their
+  latest reclassification, or else the roster's, and the allowance that they began with. Lineups and
+  stand-ins are judged by those. A reclassification is accepted exactly when it's for an athlete on
+  the roster, in a game that isn't over, and leaves the lineup within the cap. So the cap never
+  refuses points that are no higher, or an athlete who's neither in the lineup nor waiting for a
+  stand-in. It changes no clock, penalty or foul, nor anyone else's points, and it doesn't stop play
+  or end a timeout.
 - **Disqualification.** The ball is never live while a disqualified player is in a lineup, even
   after a correction. Each foul counts against the player who committed it. A player is disqualified
   exactly when they're ejected or have as many of one kind as the rules say, and only a correction
