@@ -81,7 +81,7 @@ refused. But a union's tag or a team that isn't one of the header's constants ab
 as does running out of memory.
 
 ## What's proved
-The header from `stet release` lists these claims beside each call. `stet build` proves nothing, so
+The header from `stet release` lists each call's claims beside it. `stet build` proves nothing, so
 its header lists them all as not proved.
 
 - **Setup.** A game is refused exactly when two teammates share a number, or the rules have no
@@ -92,12 +92,12 @@ its header lists them all as not proved.
   NOTES.md says. A substitution is accepted exactly when it's legal, by the rules for stand-ins and
   disqualified athletes too.
 - **Classification.** At every entry, even after a correction, each athlete has the points of their
-  latest reclassification, or else the roster's, and the allowance that they began with. Lineups and
-  stand-ins are judged by those. A reclassification is accepted exactly when it's for an athlete on
-  the roster, in a game that isn't over, and leaves the lineup within the cap. So the cap never
-  refuses points that are no higher, or an athlete who's neither in the lineup nor waiting for a
-  stand-in. It changes no clock, penalty or foul, nor anyone else's points, and it doesn't stop play
-  or end a timeout.
+  latest accepted reclassification, or else the roster's, and the allowance that they began with.
+  Lineups and stand-ins are judged by those. A reclassification is accepted exactly when the athlete
+  is on the roster, the game isn't over, and the team's present lineup stays within the cap. The cap
+  only ever refuses higher points, for someone who's in the lineup or waiting for a stand-in. A
+  reclassification changes no clock, penalty or foul, nor anyone else's points, and it doesn't stop
+  play or end a timeout.
 - **Disqualification.** The ball is never live while a disqualified player is in a lineup, even
   after a correction. Each foul counts against the player who committed it. A player is disqualified
   exactly when they're ejected or have as many of one kind as the rules say, and only a correction
@@ -115,37 +115,46 @@ its header lists them all as not proved.
   It never releases two players, or one of the scorer's. No other report shortens anyone's time,
   except by passing it to a stand-in. The choice goes by the kinds of penalty that were reported,
   and the order that they were given in.
-- **Horns.** `advance` lists each clock that has run out, once, with the time that it did. It gets
-  its horn unless that's old, as NOTES.md defines it, which only a correction can bring about. A
-  shot clock that runs out with the period isn't listed.
-- **Old horns.** A report or a correction returns no horn, and never makes the game forget one. A
-  horn only sounds again in two cases. One is for a clock that was started at or after the time that
-  it last did. That start is an entry in the corrected log, of a kind that can start that clock, or
-  for an interval, the end of a period. The other is for a possession, timeout or period that began
-  after the earlier horn's clock was set, while the entries that set it still stand.
+- **Horns.** `advance` lists each clock that has run out, once, with the time that it did. A shot
+  clock that runs out with the period isn't listed. In a game with no correction, each clock that's
+  listed gets its horn. After a correction, a horn is withheld only if the same horn has already
+  sounded since that clock was started.
+- **Old horns.** A report or a correction sounds no horn, and never makes the game forget one. The
+  same horn sounds again only in two cases:
+  - Its clock has been started since the horn last sounded, by an entry in the corrected game or,
+    for an interval, by the end of a period.
+  - It's for a possession, timeout or period that began after the sounded clock was set, and the
+    entries that set that clock haven't been corrected.
 - **Corrections.** A correction leaves the old entries with just its edits made, and the game then
   stands as if those had been reported at their times in the first place. It's refused exactly when
-  an edit has a bad id or time, or an entry would then have been refused, and a clash names the
-  first such entry, with the reason that a report would have got. It returns just the players who
-  are wrongly in the box or out of it, and just the overdue horns that NOTES.md describes.
+  an edit has a bad id or time, or an entry would then have been refused. A clash names the first
+  such entry, with the reason that a report would have got. The update lists just the players who
+  are wrongly in the box or out of it. It also lists, as `silenced`, each clock that now turns out
+  to have run out, unless its horn counts as old or it ran out at the same time before.
 - **Late ticks.** One late `advance` leaves the same game as several in a row, and returns the same
   horns, silenced clocks and releases. An event is still entered at the time of the last `advance`,
   so calling that first is up to you.
 - **Refusals.** A refused report, correction or time changes nothing.
 - No index or sum can go wrong, except that a count of billions is checked at run time.
 
+**The proofs count more horns as old than NOTES.md does.** After a false horn, the next possession,
+timeout or period should get its own. It can lose that if the table corrects *any* entry with the
+same time as the one that set the false horn's clock, even a lineup or a reclassification. If that
+horn is already overdue, the table isn't told of it. [REVIEWS.md](REVIEWS.md) has examples.
+
 The proofs are about the Stet source, and calls that return. The code that copies values to and
 from C is trusted.
 
 ## What's only tested
-The rest of what an event does, and when it's refused: which events start and stop play, how much
-time the shot clock is given and when, who has the ball, timeouts, the lengths of periods and
-intervals, the score, and when the game ends. The proof about corrections says that a replay does
-the same as reporting, so it relies on these tests too, as does the second case under "Old horns".
-Also the reason that's given for a refusal, what the board shows, an update's `phase` and `clocks`,
-and that no player is listed twice. Where players that a stand-in has replaced use as much of the
-cap as each other, which of them the stand-in is counted as is only tested. It can't change what
-fits.
+- The rest of what an event does, and when it's refused: which events start and stop play, how much
+  time the shot clock is given and when, who has the ball, timeouts, the lengths of periods and
+  intervals, the score, and when the game ends. The rules above about horns and corrections rely on
+  these being right.
+- The reason that's given for a refusal, what the board shows, an update's `phase` and `clocks`, and
+  that no player is listed twice.
+- Whom a stand-in is counted as, when several players that they've replaced use as much of the cap
+  as each other. That can't change what fits.
+- The text scoreboard, including how it reads times and points.
 
 The tests have examples of these, and compare random games and corrections with a plain model that
 counts one millisecond at a time. Other random games check that a table which misses some play and
