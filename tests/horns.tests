@@ -1,4 +1,9 @@
-import ./helpers { amend, enter, horns, insert, left, live_game, ready_game, silenced, timeout }
+import ../rugby { Game }
+import ../src/rules { Team }
+import ./helpers {
+  amend, away, enter, horns, insert, left, live_game, penalty, ready_game, sample_game, silenced,
+  timeout,
+}
 
 test "a horn that a correction moves into the future stays silent, however it was moved" {
   var game = live_game()
@@ -174,4 +179,43 @@ test "an interval that's moved to begin at the very time of its old horn is a ne
   delay = each(119_999, 120_000)
   _ = game.correct([amend(3, delay, :inbound(:home))])
   expect horns(game.advance(720_000)) == if delay == 120_000 { [(:interval, 720_000)] } else { [] }
+}
+
+// A foul gave home a full shot clock, which entry 5 started at 30 s. Its horn has just sounded.
+fn game_with_horn_after_foul() -> Game {
+  var game = sample_game()
+  _ = enter(edit game, 20_000, penalty(away(6)))
+  _ = enter(edit game, 30_000, :inbound(:home))
+  expect horns(game.advance(71_000)) == [(:shot, 70_000)]
+  game
+}
+
+test "the next possession gets its horn though the inbound after a foul is moved" {
+  var game = game_with_horn_after_foul()
+  _ = game.correct([insert(65_000, :possession(:away))])
+  _ = game.advance(72_000)
+  _ = game.correct([amend(5, 31_000, :inbound(:home))])
+  expect horns(game.advance(110_000)) == [(:shot, 105_000)]
+}
+
+test "the next possession gets its horn if the inbound is moved, but not if it's entered anew" {
+  var game = sample_game()
+  expect horns(game.advance(51_000)) == [(:shot, 50_000)]
+  _ = game.correct([insert(45_000, :possession(:away))])
+  _ = game.advance(52_000)
+
+  var anew = copy game
+  _ = anew.correct([:strike(3), insert(11_000, :inbound(:home))])
+  update = anew.advance(90_000)
+  expect horns(update) == [] and silenced(update) == [(:shot, 85_000)]
+
+  _ = game.correct([amend(3, 11_000, :inbound(:home))])
+  expect horns(game.advance(90_000)) == [(:shot, 85_000)]
+}
+
+test "the inbound after a foul keeps its old horn when it's moved, whoever it's given to" {
+  var game = game_with_horn_after_foul()
+  _ = game.correct([amend(5, 33_000, :inbound(each(Team.all)))])
+  update = game.advance(80_000)
+  expect horns(update) == [] and silenced(update) == [(:shot, 73_000)]
 }
