@@ -394,6 +394,25 @@ fn ended_by(event: Event, before: Board, after: Board) -> List<Horn> {
   ended
 }
 
+// Some play that a table has missed: the edits that insert it, the horns of whatever it brought to
+// an end, and the time of its last event.
+data Stretch { missed: List<Edit> = [], ended: Set<Horn> = Set(), later: Int }
+
+// Enters a few events, all after `now`.
+fn play_stretch(edit rng: random.Rng, edit truth: Game, now: Int) -> Stretch {
+  var stretch = Stretch { later: now }
+  for _ in 0..rng.below(6) {
+    stretch.later += 1 + rng.below(2)
+    event = random_event(edit rng)
+    before = truth.board()
+    _ = enter(edit truth, stretch.later, event) catch _ { continue }
+    stretch.missed.push(insert(stretch.later, event))
+    stretch.ended.extend(ended_by(event, before, truth.board()))
+  }
+
+  stretch
+}
+
 // This doesn't use the model, or the library's idea of an old horn. One table enters everything,
 // and another misses a stretch of play, sounds some false horns, and then inserts what it missed.
 test "a table that catches up sounds each horn that it hasn't already" (seed: Int) {
@@ -403,23 +422,42 @@ test "a table that catches up sounds each horn that it hasn't already" (seed: In
     now += rng.below(3)
     _ = enter(edit attentive, now, random_event(edit rng)) catch _ { continue }
 
-    var truth = copy attentive, distracted = copy attentive, later = now
-    var missed = List<Edit>(), ended = Set<Horn>()
-    for _ in 0..rng.below(6) {
-      later += 1 + rng.below(2)
-      event = random_event(edit rng)
-      before = truth.board()
-      _ = enter(edit truth, later, event) catch _ { continue }
-      missed.push(insert(later, event))
-      ended.extend(ended_by(event, before, truth.board()))
-    }
-
+    var truth = copy attentive, distracted = copy attentive
+    Stretch { missed, ended, later } = play_stretch(edit rng, edit truth, now)
     heard = distracted.advance(later).horns.filter(early => not ended.has(early.horn))
     _ = distracted.correct(missed)
     expect distracted.advance(later + 99).horns == truth.advance(later + 99).horns.filter(due => {
       not heard.any(early => early.horn == due.horn and early.at > due.started_at)
     })
   }
+}
+
+// Nor does this. The table has also got something wrong before the stretch that it misses.
+test "whatever began in missed play gets its horn, though earlier entries are mended" (seed: Int) {
+  var rng = random.new(seed)
+  var game = ready_game(Rules { ..random_rules(edit rng), periods: 99 }), now = 0
+  for _ in 0..100 {
+    now += rng.below(3)
+    _ = enter(edit game, now, random_event(edit rng)) catch _ { continue }
+
+    mend = random_mend(edit rng, game.entries(), now)
+    var truth = copy game, distracted = copy game
+    _ = truth.correct([mend]) catch _ { continue }
+    Stretch { missed, ended, later } = play_stretch(edit rng, edit truth, now)
+
+    noticed = later + rng.below(4)
+    _ = truth.advance(noticed)
+    _ = distracted.advance(noticed)
+    _ = distracted.correct([mend] + missed)
+    expect distracted.advance(later + 99).horns.filter(due => ended.has(due.horn))
+      == truth.advance(later + 99).horns.filter(due => ended.has(due.horn))
+  }
+}
+
+// Moves one of the last few entries.
+fn random_mend(edit rng: random.Rng, entries: [Entry], now: Int) -> Edit {
+  entry = rng.choice(entries.last_items(3)) else panic("a game begins with its lineups")
+  amend(entry.id, min(entry.at + rng.below(5) - 2, now), entry.event)
 }
 
 // A missed turnover that leaves the shot clock as it was doesn't make its horn a new one.
