@@ -104,7 +104,7 @@
   the one after a missed turnover. In doubt, the horn is withheld:
   - if the same team keeps the ball, even when a missed foul gives it a full shot clock
   - if the ball changed hands before the sounded clock was last given its time
-  - if the entries that gave it that time have been corrected too, since that could be the same
-    possession, moved
+  - if the entries that gave it that time have been struck, given another event, or moved to when
+    the ball changed hands or later, since that could be the same possession, moved
 - A correction that moves the start of a clock to the time of its old horn, or later, makes that a
   new run, which gets a horn.

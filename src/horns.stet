@@ -16,14 +16,20 @@ pub fn Heard.of(expiry: Expiry, logbook: Logbook) -> Heard {
   Heard { expiry, set_by: logbook.entries_at(expiry.set_at) }
 }
 
-// Whether this horn's clock is still set as it was, and the spell that `other` is in began later.
-// If the entries that set it have been corrected, that spell may be just the same one, moved.
+// Whether the spell that `other` is in began after this horn's clock was set, both as the entries
+// were then and as they are now. If not, that spell may be just the same one, moved.
 pub fn Heard.has_given_way(self, other: Expiry, logbook: Logbook) -> Bool {
   claim result
-    == (@expiry.set_at < other.spell_began_at
-      and every entry in @set_by { logbook.entries.has(entry) })
+    == (@expiry.set_at < other.spell_began_at and every was in @set_by {
+      any entry in logbook.entries {
+        entry.id == was.id and entry.event == was.event and entry.at < other.spell_began_at
+      }
+    })
 
-  @expiry.set_at < other.spell_began_at and @set_by.all(entry => logbook.entries.has(entry))
+  began_at = other.spell_began_at
+  @expiry.set_at < began_at and @set_by.all(was => {
+    logbook.entry(was.id) is some(entry) and entry.event == was.event and entry.at < began_at
+  })
 }
 
 // Every horn that has sounded, earliest first.

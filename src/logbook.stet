@@ -103,6 +103,9 @@ pub spec fn Logbook.ends_by(self, now: Int) -> Bool {
 
 pub fn Logbook.new() -> Logbook { Logbook {} }
 
+// The search starts from the end, since the entry is nearly always a recent one.
+pub fn Logbook.entry(self, id: Int) -> read Entry? { @entries.last_where(entry => entry.id == id) }
+
 pub fn Logbook.entries_at(self, at: Int) -> List<Entry> {
   claim every entry: Entry {
     result.has(entry) == (@entries.has(entry) and entry.at == at)

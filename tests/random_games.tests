@@ -132,8 +132,12 @@ fn Table.run_of(self, horn: Horn) -> Run {
 fn Table.has_heard(self, run: Run) -> Bool {
   @heard.any(heard => {
     is_shared = max(heard.started_at, run.started_at) < min(heard.at, run.at)
-    is_moved = heard.sheet.any(entry => entry.at == heard.set_at and not @sheet.has(entry))
-    heard.horn == run.horn and is_shared and (run.began_at <= heard.set_at or is_moved)
+    is_later = run.began_at > heard.set_at and heard.sheet.all(was => {
+      was.at != heard.set_at
+        or @sheet.any(entry => entry.at < run.began_at and Entry { ..entry, at: was.at } == was)
+    })
+
+    heard.horn == run.horn and is_shared and not is_later
   })
 }
 
