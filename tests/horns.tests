@@ -1,8 +1,8 @@
 import ../rugby { Game }
 import ../src/rules { Team }
 import ./helpers {
-  amend, away, enter, horns, insert, left, live_game, penalty, ready_game, sample_game, silenced,
-  timeout,
+  amend, away, enter, horns, insert, left, live_game, penalty, ready_game, sample_circuit,
+  sample_game, silenced, timeout,
 }
 
 test "a horn that a correction moves into the future stays silent, however it was moved" {
@@ -218,4 +218,20 @@ test "the inbound after a foul keeps its old horn when it's moved, whoever it's 
   _ = game.correct([amend(5, 33_000, :inbound(each(Team.all)))])
   update = game.advance(80_000)
   expect horns(update) == [] and silenced(update) == [(:shot, 73_000)]
+}
+
+test "a period's horn isn't repeated once an earlier period has been filled in" {
+  var game = ready_game(sample_circuit)
+  _ = enter(edit game, 1_000_000, :inbound(:home))
+  expect horns(game.advance(1_481_000)).has((:period, 1_480_000))
+  _ = game.correct([insert(10_000, :inbound(:home)), insert(900_000, :next_period)])
+  _ = game.advance(1_482_000)
+
+  _ = match each(0..2) {
+    0 => game.correct([amend(3, 1_005_000, :inbound(:home))])
+    else => game.correct([insert(1_200_000, :whistle), insert(1_205_000, :inbound(:home))])
+  }
+
+  update = game.advance(1_490_000)
+  expect horns(update) == [] and silenced(update) == [(:period, 1_485_000)]
 }
