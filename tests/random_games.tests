@@ -495,3 +495,28 @@ fn check_put_back(game: Game, now: Int, turnover: Edit) {
 
   expect late.advance(now + 2).horns == []
 }
+
+// The scoreboard was started late. Whatever number the period turns out to have, a correction has
+// to leave the hall with the same horns to hear.
+test "filling in earlier periods neither repeats a horn nor loses one" (seed: Int) {
+  var rng = random.new(seed)
+  var game = ready_game(Rules { ..random_rules(edit rng), periods: 99 }), now = 200
+  var earlier = List<Edit>()
+  for period in 0..=rng.below(3) {
+    earlier.extend([insert(50 * period, :inbound(:home)), insert(50 * period + 45, :next_period)])
+  }
+
+  for _ in 0..60 {
+    _ = enter(edit game, now, random_event(edit rng)) catch _ { continue }
+    now += rng.below(6)
+    _ = game.advance(now)
+
+    // The first two entries are the lineups, which the earlier periods need.
+    change = random_edit(edit rng, game.entries()[2..], now, random_event(edit rng))
+    var unfilled = copy game, filled = copy game
+    _ = unfilled.correct([change]) catch _ { continue }
+    _ = filled.correct(earlier)
+    _ = filled.correct([change])
+    expect horns(filled.advance(now + 99)) == horns(unfilled.advance(now + 99))
+  }
+}
