@@ -23,7 +23,8 @@ pub data Expiry {
   // A spell is what a horn is for: a team's possession, a timeout, or a period with its interval.
   // The first period counts as beginning at 0.
   spell_began_at: Millis,
-  // When the shot clock was last given its time. For the others, it's when the spell began.
+  // When the shot clock was last given its time, the timeout began, or the period's clock was last
+  // started from full.
   set_at: Millis,
 }
 
@@ -47,6 +48,7 @@ pub type Clocks {
   shot_set_at: Millis = 0,
   possession_began_at: Millis = 0,
   period_began_at: Millis = 0,
+  period_set_at: Millis = 0,
 }
   claim @phase_started_at <= @now and @possession_began_at <= @shot_set_at <= @now
   claim if @phase is not :timeout | :interval { @pause_left == 0 }
@@ -119,7 +121,11 @@ pub fn Clocks.spell_began_at(self, horn: Horn) -> Millis {
 }
 
 pub fn Clocks.set_at(self, horn: Horn) -> Millis {
-  if horn is :shot { @shot_set_at } else { @spell_began_at(horn) }
+  match horn {
+    :period | :interval => @period_set_at
+    :shot => @shot_set_at
+    :timeout => @phase_started_at
+  }
 }
 
 fn Clocks.expiry(self, horn: Horn, started_at: Millis, at: Millis) -> Expiry {
@@ -139,6 +145,9 @@ pub fn Clocks.set_up_period(edit self, length: Millis) {
   @period_began_at = @now
   @enter(:stopped)
 }
+
+// Notes that the period's clock is being started from full.
+pub fn Clocks.open_period(edit self) { @period_set_at = @now }
 
 pub fn Clocks.begin_possession(edit self, left: Millis) {
   @set_shot(left)

@@ -260,7 +260,8 @@ fn Play.inbound(edit self, team: Team) fails Refusal {
     if @is_in_lineup(player) { fail :disqualified_in_lineup(player) }
   }
 
-  // A shot clock that's still full counts as set by the inbound that starts it.
+  // A clock that's still full counts as set by the inbound that starts it.
+  if @clocks.game_left == @rules.length_of(@period) { @clocks.open_period() }
   carries_on = @possession == team and 0 < @clocks.shot_left < @rules.shot_clock_ms
   if not carries_on { @reset_shot_clock(team) }
   @clocks.enter(:live)

@@ -31,6 +31,8 @@ pub data Model {
   began: Map<Horn, Int> = Map.of_pairs([(Horn.period, 0), (Horn.interval, 0)]),
   // When the shot clock was last raised, or began to count down from full.
   shot_set_at: Int = 0,
+  // When the game clock last did that.
+  period_set_at: Int = 0,
 }
 
 pub fn Model.new(rules: Rules, roster: [Athlete]) -> Model {
@@ -51,6 +53,7 @@ pub fn Model.tick(edit self) -> Horn? {
 
   if @phase is not :live { return none }
   if @shot == @rules.shot_clock_ms { @shot_set_at = @now - 1 }
+  if @game == @period_length() { @period_set_at = @now - 1 }
   for player in @box.keys() {
     edit terms = @box.get(player) else panic("a key is in its map")
     terms[0].left -= 1
@@ -66,6 +69,10 @@ pub fn Model.tick(edit self) -> Horn? {
 
   @close_period()
   :period
+}
+
+fn Model.period_length(self) -> Int {
+  if @period > @rules.periods { @rules.overtime_ms } else { @rules.period_ms }
 }
 
 fn Model.end_term(edit self, player: Player) {
@@ -238,7 +245,7 @@ pub fn Model.enter(edit self, event: Event) {
       for horn in [Horn.period, Horn.interval] { @began[horn] = @now }
       (@phase, @pause, @possession) = (:stopped, 0, none)
       @give_shot(full)
-      @game = if @period > @rules.periods { @rules.overtime_ms } else { @rules.period_ms }
+      @game = @period_length()
       if @period <= @rules.periods { return }
       for edit side in @sides {
         for kind, rule in @rules.timeouts { side.timeouts[kind] += Int(rule.per_overtime) }

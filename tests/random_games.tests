@@ -125,7 +125,12 @@ fn Table.write(edit self, at: Int, event: Event) {
 fn Table.run_of(self, horn: Horn) -> Run {
   began_at = @model.began.get(horn) else panic("a clock that runs out is for something")
   started_at = @model.started.get(horn) else panic("a clock that runs out was started")
-  set_at = if horn is :shot { @model.shot_set_at } else { began_at }
+  set_at = match horn {
+    :shot => @model.shot_set_at
+    :timeout => began_at
+    :period | :interval => @model.period_set_at
+  }
+
   Run { horn, began_at, set_at, started_at, at: @model.now, sheet: @sheet }
 }
 
