@@ -1,8 +1,8 @@
 import ../rugby { Game }
 import ../src/rules { Team }
 import ./helpers {
-  amend, away, enter, horns, insert, left, live_game, penalty, ready_game, sample_circuit,
-  sample_game, silenced, timeout,
+  amend, away, classify, enter, horns, insert, left, lineup, live_game, penalty, ready_game,
+  sample_circuit, sample_game, silenced, timeout,
 }
 
 test "a horn that a correction moves into the future stays silent, however it was moved" {
@@ -234,4 +234,49 @@ test "a period's horn isn't repeated once an earlier period has been filled in" 
 
   update = game.advance(1_490_000)
   expect horns(update) == [] and silenced(update) == [(:period, 1_485_000)]
+}
+
+// Entry 3 reclassifies someone on the bench at 10 s, and home inbounds at the same time.
+fn game_with_class_at_inbound() -> Game {
+  var game = ready_game(sample_circuit)
+  _ = enter(edit game, 10_000, classify(away(5), 6))
+  _ = game.report(:inbound(:home))
+  expect horns(game.advance(51_000)) == [(:shot, 50_000)]
+  game
+}
+
+test "mending a bench player's points doesn't lose the next possession's horn" {
+  var game = game_with_class_at_inbound()
+  _ = game.correct([insert(45_000, :possession(:away))])
+  _ = game.advance(52_000)
+  _ = game.correct([amend(3, 10_000, classify(away(5), 4))])
+  expect horns(game.advance(90_000)) == [(:shot, 85_000)]
+}
+
+test "striking a bench player's points doesn't hide an overdue horn" {
+  var game = game_with_class_at_inbound()
+  _ = game.advance(70_000)
+  _ = game.correct([:strike(3)])
+  _ = game.advance(71_000)
+  expect silenced(game.correct([insert(25_000, :possession(:away))])) == [(:shot, 65_000)]
+}
+
+test "mending a starting lineup doesn't lose the next possession's horn" {
+  var game = live_game(sample_circuit)
+  expect horns(game.advance(41_000)) == [(:shot, 40_000)]
+  _ = game.correct([insert(35_000, :possession(:away))])
+  _ = game.advance(42_000)
+  _ = game.correct([amend(2, 0, lineup(:away, [1, 3, 5, 7]))])
+  expect horns(game.advance(80_000)) == [(:shot, 75_000)]
+}
+
+test "mending a substitution in a timeout doesn't lose the next timeout's horn" {
+  var game = sample_game()
+  _ = enter(edit game, 20_000, timeout(:home, 1))
+  _ = game.report(lineup(:home, [1, 3, 5, 7]))
+  expect horns(game.advance(81_000)) == [(:timeout, 80_000)]
+  _ = game.correct([insert(40_000, :inbound(:home)), insert(70_000, timeout(:away))])
+  _ = game.advance(82_000)
+  _ = game.correct([amend(5, 20_000, lineup(:home, [1, 4, 5, 6]))])
+  expect horns(game.advance(110_000)) == [(:timeout, 100_000)]
 }
