@@ -463,10 +463,15 @@ test "whatever began in missed play gets its horn, though earlier entries are me
   }
 }
 
-// Moves one of the last few entries.
+// Moves one of the last few entries. Unless it's an inbound, a possession or a timeout, it may be
+// struck or changed instead.
 fn random_mend(edit rng: random.Rng, entries: [Entry], now: Int) -> Edit {
   entry = rng.choice(entries.last_items(3)) else panic("a game begins with its lineups")
-  amend(entry.id, min(entry.at + rng.below(5) - 2, now), entry.event)
+  match rng.below(if entry.event is :inbound(_) | :possession(_) | :timeout(_) { 1 } else { 3 }) {
+    0 => amend(entry.id, min(entry.at + rng.below(5) - 2, now), entry.event)
+    1 => amend(entry.id, entry.at, random_event(edit rng))
+    else => :strike(entry.id)
+  }
 }
 
 // A missed turnover that leaves the shot clock as it was doesn't make its horn a new one.
