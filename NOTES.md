@@ -14,7 +14,7 @@
    never refused for its points.
 2. Penalty time runs only while the game clock runs, and by just as much.
 3. A goal releases only the penalized player that the circuit's rules name.
-4. A correction never sounds an old horn again.
+4. A correction never sounds an old horn again, whatever number its period now has.
 5. After a correction, the game stands as if the right entries had been made in the first place.
 6. Whatever is refused changes nothing.
 7. No horn or release is lost or moved because the scoreboard reported the time late.
@@ -23,6 +23,8 @@
 10. Naming a stand-in never leaves more room under the cap for the players on court.
 11. A substitution is judged by each athlete's latest classification as of that entry.
 12. A reclassification changes no clock, penalty or foul, nor any other athlete's classification.
+13. A later possession, timeout or period gets its horn, whichever other entries have been
+    corrected.
 
 ## Other rules
 ### Play
@@ -101,10 +103,15 @@
 - A horn is "old" if that same horn has already sounded during the same run of its clock. So if time
   is put back and the clock just keeps running, it runs out silently, and the table is told so. If
   play is restarted, it gets a horn as usual. So does a later possession, timeout or period, such as
-  the one after a missed turnover. In doubt, the horn is withheld:
-  - if the same team keeps the ball, even when a missed foul gives it a full shot clock
-  - if the ball changed hands before the sounded clock was last given its time
-  - if the entries that gave it that time have been struck, given another event, or moved to when
-    the ball changed hands or later, since that could be the same possession, moved
+  the one after a missed turnover. The horn is withheld if the same team keeps the ball, even when a
+  missed foul gives it a full shot clock.
+- Each horn that sounds goes back to one entry. For the shot clock, it's the last to have given it
+  time, or to have started it from full by an inbound. A `possession` gives it time even if it's
+  still full. For a timeout, it's the timeout. For a period and its interval, it's the last inbound
+  to have started that period's clock from full.
+- A possession, timeout or period is a later one exactly when it began after the time that this
+  entry had when the horn sounded, and the entry is still there, with the same event, at a time
+  before it began. A possession begins when the ball changes hands, and a period at its
+  `next_period`, or at 0 if it's the first.
 - A correction that moves the start of a clock to the time of its old horn, or later, makes that a
   new run, which gets a horn.

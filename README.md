@@ -69,6 +69,11 @@ int main(void) {
 just been `disqualified` or `reinstated`, and any clocks that ran out but were `silenced` because of
 a correction. To put time back on the clocks, move the whistle earlier.
 
+Each horn goes back to one entry, usually an inbound or a timeout, whose id is in its `set_by`.
+After a false horn, the next possession, timeout or period gets its own as long as that entry comes
+before it. So move the entry with `amend`. **Striking it or changing its event leaves that horn
+withheld, even if it's inserted again.**
+
 A kind of penalty's `disqualifies_at` says how many of them disqualify, and 0 means never. To
 replace a player who's in the box, put the stand-in in the substitution's `numbers`, and name both
 in its `stand_ins`. A `reclassification` gives one athlete new points from that entry on. If that
@@ -123,8 +128,7 @@ its header lists them all as not proved.
   same horn sounds again only in two cases:
   - Its clock has been started since the horn last sounded, by an entry in the corrected game or,
     for an interval, by the end of a period.
-  - It's for a possession, timeout or period that began after the sounded clock was set, and the
-    entries that set that clock haven't been corrected.
+  - It's for a later possession, timeout or period, as NOTES.md defines that.
 - **Corrections.** A correction leaves the old entries with just its edits made, and the game then
   stands as if those had been reported at their times in the first place. It's refused exactly when
   an edit has a bad id or time, or an entry would then have been refused. A clash names the first
@@ -136,11 +140,6 @@ its header lists them all as not proved.
   so calling that first is up to you.
 - **Refusals.** A refused report, correction or time changes nothing.
 - No index or sum can go wrong, except that a count of billions is checked at run time.
-
-**The proofs count more horns as old than NOTES.md does.** After a false horn, the next possession,
-timeout or period should get its own. It can lose that if the table corrects *any* entry with the
-same time as the one that set the false horn's clock, even a lineup or a reclassification. If that
-horn is already overdue, the table isn't told of it. [REVIEWS.md](REVIEWS.md) has examples.
 
 The proofs are about the Stet source, and calls that return. The code that copies values to and
 from C is trusted.

@@ -382,7 +382,7 @@ export fn Game.report(edit self, event: Event) -> Update fails Refusal {
   }
 
   before = @play
-  @play.apply(event)
+  @play.apply(event, id: @logbook.last_id + 1)
   @logbook.record(@play.clocks.now, event)
   proof @logbook.leads_past_entry(old @logbook, @start, before, @expiries, event)
   proof @logbook.explains_points(@start, @play, @expiries)

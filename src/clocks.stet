@@ -23,9 +23,11 @@ pub data Expiry {
   // A spell is what a horn is for: a team's possession, a timeout, or a period with its interval.
   // The first period counts as beginning at 0.
   spell_began_at: Millis,
-  // When the shot clock was last given its time, the timeout began, or the period's clock was last
-  // started from full.
+  // The time and the id of the entry that the horn goes back to. For the shot clock, that's the
+  // last to have given it time or started it from full. For a timeout, it's the timeout. For a
+  // period and its interval, it's the last inbound to have started the period's clock from full.
   set_at: Millis,
+  set_by: Int,
 }
 
 // Whether both are of the same clock, and it was running for both at some moment.
@@ -49,8 +51,13 @@ pub type Clocks {
   possession_began_at: Millis = 0,
   period_began_at: Millis = 0,
   period_set_at: Millis = 0,
+  // The id of the entry that each horn goes back to, or 0 until there is one.
+  shot_set_by: Int = 0,
+  period_set_by: Int = 0,
+  timeout_set_by: Int = 0,
 }
   claim @phase_started_at <= @now and @possession_began_at <= @shot_set_at <= @now
+  claim @period_began_at <= @period_set_at <= @now
   claim if @phase is not :timeout | :interval { @pause_left == 0 }
 
 pub spec fn Clocks.is_running(self, horn: Horn) -> Bool {
@@ -78,8 +85,9 @@ pub spec fn Clocks.carries_on(self, before: Clocks, horn: Horn) -> Bool {
 // Whether a clock will run out as `expiry` says, if nothing is entered first. `interval` is the
 // length of the one that follows this period, or 0.
 pub spec fn Clocks.awaits(self, expiry: Expiry, interval: Int) -> Bool {
-  Expiry { horn, started_at, at, spell_began_at, set_at } = expiry
-  if spell_began_at != @spell_began_at(horn) or set_at != @set_at(horn) { return false }
+  Expiry { horn, started_at, at, spell_began_at, set_at, set_by } = expiry
+  if spell_began_at != @spell_began_at(horn) { return false }
+  if set_at != @set_at(horn) or set_by != @set_by(horn) { return false }
   if horn is :interval and @phase is :live {
     return interval > 0 and started_at == @now + @game_left and at == started_at + interval
   }
@@ -128,8 +136,17 @@ pub fn Clocks.set_at(self, horn: Horn) -> Millis {
   }
 }
 
+pub fn Clocks.set_by(self, horn: Horn) -> Int {
+  match horn {
+    :period | :interval => @period_set_by
+    :shot => @shot_set_by
+    :timeout => @timeout_set_by
+  }
+}
+
 fn Clocks.expiry(self, horn: Horn, started_at: Millis, at: Millis) -> Expiry {
-  Expiry { horn, started_at, at, spell_began_at: @spell_began_at(horn), set_at: @set_at(horn) }
+  spell_began_at = @spell_began_at(horn)
+  Expiry { horn, started_at, at, spell_began_at, set_at: @set_at(horn), set_by: @set_by(horn) }
 }
 
 pub fn Clocks.enter(edit self, phase: Phase, pause: Millis = 0) {
@@ -140,23 +157,32 @@ pub fn Clocks.enter(edit self, phase: Phase, pause: Millis = 0) {
   @phase_started_at = @now
 }
 
-pub fn Clocks.set_up_period(edit self, length: Millis) {
-  @game_left = length
+pub fn Clocks.set_up_period(edit self, length: Millis, id: Int) {
+  @set_period(length, id)
   @period_began_at = @now
   @enter(:stopped)
 }
 
-// Notes that the period's clock is being started from full.
-pub fn Clocks.open_period(edit self) { @period_set_at = @now }
+pub fn Clocks.set_period(edit self, length: Millis, id: Int) {
+  @game_left = length
+  @period_set_at = @now
+  @period_set_by = id
+}
 
-pub fn Clocks.begin_possession(edit self, left: Millis) {
-  @set_shot(left)
+pub fn Clocks.begin_timeout(edit self, length: Millis, id: Int) {
+  @enter(:timeout, length)
+  @timeout_set_by = id
+}
+
+pub fn Clocks.begin_possession(edit self, left: Millis, id: Int) {
+  @set_shot(left, id)
   @possession_began_at = @now
 }
 
-pub fn Clocks.set_shot(edit self, left: Millis) {
+pub fn Clocks.set_shot(edit self, left: Millis, id: Int) {
   @shot_left = left
   @shot_set_at = @now
+  @shot_set_by = id
 }
 
 // Ends the game if there's no interval to come. An interval that has begun carries on.

@@ -1,35 +1,31 @@
 // Remembers the horns that have sounded. A correction can rewrite the game, but not what the hall
 // has heard, so this is kept outside of what's replayed.
 import ./clocks { Expiry, Horn }
-import ./logbook { Entry, Logbook }
+import ./events { Event }
+import ./logbook { Logbook }
 
-// `set_by` has the entries from the moment that the horn's clock was set, as they were when it
-// sounded.
-pub data Heard { expiry: Expiry, set_by: List<Entry> }
+// `event` is that of the entry which the horn goes back to, as it was when the horn sounded.
+pub data Heard { expiry: Expiry, event: Event? }
 
 pub fn Heard.of(expiry: Expiry, logbook: Logbook) -> Heard {
   claim result.expiry == expiry
-  claim every entry: Entry {
-    result.set_by.has(entry) == (logbook.entries.has(entry) and entry.at == expiry.set_at)
+  claim every entry in logbook.entries {
+    if entry.id == expiry.set_by { result.event == entry.event }
   }
 
-  Heard { expiry, set_by: logbook.entries_at(expiry.set_at) }
+  Heard { expiry, event: logbook.entry(expiry.set_by)?.event }
 }
 
-// Whether the spell that `other` is in began after this horn's clock was set, both as the entries
-// were then and as they are now. If not, that spell may be just the same one, moved.
+// Whether `other` is for a later spell: one that began after the entry that this horn goes back to,
+// both as that was then and as it is now. If not, it may be just the same spell, moved.
 pub fn Heard.has_given_way(self, other: Expiry, logbook: Logbook) -> Bool {
   claim result
-    == (@expiry.set_at < other.spell_began_at and every was in @set_by {
-      any entry in logbook.entries {
-        entry.id == was.id and entry.event == was.event and entry.at < other.spell_began_at
-      }
+    == (@expiry.set_at < other.spell_began_at and any entry in logbook.entries {
+      entry.id == @expiry.set_by and @event == entry.event and entry.at < other.spell_began_at
     })
 
-  began_at = other.spell_began_at
-  @expiry.set_at < began_at and @set_by.all(was => {
-    logbook.entry(was.id) is some(entry) and entry.event == was.event and entry.at < began_at
-  })
+  entry = logbook.entry(@expiry.set_by) else return false
+  @event == entry.event and max(@expiry.set_at, entry.at) < other.spell_began_at
 }
 
 // Every horn that has sounded, earliest first.

@@ -42,7 +42,7 @@ Conflict is Shown {
   }
 }
 
-pub type Logbook { pub readonly entries: List<Entry> = [], pub readonly last_id: Int = 0 }
+pub type Logbook { pub readonly entries: List<Entry> = [], pub readonly last_id: Size = 0 }
   // Entries are in order of time, and those at the same time are in order of id.
   claim every later, entry in @entries {
     every earlier in @entries[..later] {
@@ -106,16 +106,6 @@ pub fn Logbook.new() -> Logbook { Logbook {} }
 // The search starts from the end, since the entry is nearly always a recent one.
 pub fn Logbook.entry(self, id: Int) -> read Entry? { @entries.last_where(entry => entry.id == id) }
 
-pub fn Logbook.entries_at(self, at: Int) -> List<Entry> {
-  claim every entry: Entry {
-    result.has(entry) == (@entries.has(entry) and entry.at == at)
-  }
-
-  first = @entries.partition_point(entry => entry.at < at)
-  end = @entries.partition_point(entry => entry.at <= at)
-  @entries[first..end]
-}
-
 pub fn Logbook.record(edit self, now: Millis, event: Event) {
   proved require @ends_by(now)
 
@@ -171,7 +161,7 @@ pub spec fn reported(start: Play, entries: [Entry]) -> History? {
   last = entries.last() else return History { play: start, expiries: [] }
   earlier = try reported(start, entries[..entries.size - 1])
   before = try earlier.until(last.at)
-  History { play: try before.play.applied(last.event), expiries: before.expiries }
+  History { play: try before.play.applied(last.event, last.id), expiries: before.expiries }
 }
 
 // Whether reporting the entries, and then waiting, leads to this game and these expiries.
@@ -190,7 +180,7 @@ pub spec fn Logbook.first_refuses(self, start: Play, clash: Clash) -> Bool {
       and entry.at == clash.at
       and reported(start, @entries[..done]) is some(earlier)
       and earlier.until(entry.at) is some(before)
-      and before.play.refusal_of(entry.event) == clash.refusal
+      and before.play.refusal_of(entry.event, entry.id) == clash.refusal
       and reported(start, @entries[..done + 1]) is none
   }
 }
@@ -240,7 +230,7 @@ pub fn Logbook.replay(self, start: Play, now: Millis) -> (Play, List<Expiry>) fa
       and history.expiries == expiries
 
     expiries += play.advance(entry.at)
-    play.apply(entry.event) catch refusal {
+    play.apply(entry.event, entry.id) catch refusal {
       fail :clash(Clash { id: entry.id, at: entry.at, refusal })
     }
   }

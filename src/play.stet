@@ -205,8 +205,9 @@ pub spec fn Play.disqualifies(self, event: Event, player: Player) -> Bool {
   }
 }
 
-// Each event is checked before it changes anything.
-pub fn Play.apply(edit self, event: Event) fails Refusal {
+// Each event is checked before it changes anything. `id` is its entry's, which is kept with any
+// clock that it sets.
+pub fn Play.apply(edit self, event: Event, id: Int) fails Refusal {
   claim @clocks.now == old @clocks.now
   claim every horn: Horn {
     if succeeds and @clocks.is_running(horn) {
@@ -224,34 +225,34 @@ pub fn Play.apply(edit self, event: Event) fails Refusal {
   if phase_refusal(event, @clocks.phase) is some(refusal) { fail refusal }
 
   match event {
-    :inbound(team) => @inbound(team)
-    :possession(team) => @reset_shot_clock(team)
+    :inbound(team) => @inbound(team, id)
+    :possession(team) => @reset_shot_clock(team, id)
     :whistle => @stop_play()
-    :goal(team) => @score_goal(team)
-    :penalty(foul) => @penalize(foul)
-    :timeout(timeout) => @take_timeout(timeout)
+    :goal(team) => @score_goal(team, id)
+    :penalty(foul) => @penalize(foul, id)
+    :timeout(timeout) => @take_timeout(timeout, id)
     :substitution(lineup) => @substitute(lineup)
-    :next_period => @set_up_next_period()
+    :next_period => @set_up_next_period(id)
     :ejection(player) => @eject(player)
     :reclassification(change) => @reclassify(change)
   }
 }
 
 // What `apply` leaves, or none if it refuses the event, for claims to name.
-pub fn Play.applied(self, event: Event) -> Play? {
+pub fn Play.applied(self, event: Event, id: Int) -> Play? {
   var play = self
-  play.apply(event) catch _ { return none }
+  play.apply(event, id) catch _ { return none }
   play
 }
 
 // Why `apply` refuses the event, if it does, for claims to name.
-pub fn Play.refusal_of(self, event: Event) -> Refusal? {
+pub fn Play.refusal_of(self, event: Event, id: Int) -> Refusal? {
   var play = copy self
-  play.apply(event) catch refusal { return refusal }
+  play.apply(event, id) catch refusal { return refusal }
   none
 }
 
-fn Play.inbound(edit self, team: Team) fails Refusal {
+fn Play.inbound(edit self, team: Team, id: Int) fails Refusal {
   proved require @clocks.game_left > 0
 
   if @home.lineup.is_empty() { fail :no_lineup(:home) }
@@ -261,15 +262,15 @@ fn Play.inbound(edit self, team: Team) fails Refusal {
   }
 
   // A clock that's still full counts as set by the inbound that starts it.
-  if @clocks.game_left == @rules.length_of(@period) { @clocks.open_period() }
+  if @clocks.game_left == @rules.length_of(@period) { @clocks.set_period(@clocks.game_left, id) }
   carries_on = @possession == team and 0 < @clocks.shot_left < @rules.shot_clock_ms
-  if not carries_on { @reset_shot_clock(team) }
+  if not carries_on { @reset_shot_clock(team, id) }
   @clocks.enter(:live)
 }
 
-fn Play.reset_shot_clock(edit self, team: Team?) {
+fn Play.reset_shot_clock(edit self, team: Team?, id: Int) {
   full = @rules.shot_clock_ms
-  if team == @possession { @clocks.set_shot(full) } else { @clocks.begin_possession(full) }
+  if team == @possession { @clocks.set_shot(full, id) } else { @clocks.begin_possession(full, id) }
   @possession = team
 }
 
@@ -277,19 +278,19 @@ fn Play.stop_play(edit self) {
   if @clocks.phase is :live { @clocks.enter(:stopped) }
 }
 
-fn Play.score_goal(edit self, team: Team) {
+fn Play.score_goal(edit self, team: Team, id: Int) {
   @stop_play()
   if team is :home { @home.add_goal() } else { @away.add_goal() }
   @box.concede_goal(team.opponent(), @rules.goal_releases)
   proof @box.frees_cap(old @box, :home, @home.lineup)
   proof @box.frees_cap(old @box, :away, @away.lineup)
-  @reset_shot_clock(none)
+  @reset_shot_clock(none, id)
 
   // A goal that's entered after the horn may decide the game, or level it.
   if @clocks.game_left == 0 { @clocks.end_period(@interval_to_come()) }
 }
 
-fn Play.penalize(edit self, foul: Foul) fails Refusal {
+fn Play.penalize(edit self, foul: Foul, id: Int) fails Refusal {
   Foul { player, kind } = foul
   rule = @rules.penalties.get(kind) else fail :unknown_kind(kind)
   if not @is_in_lineup(player) { fail :not_in_lineup(player.number) }
@@ -298,7 +299,7 @@ fn Play.penalize(edit self, foul: Foul) fails Refusal {
   @box.add(player, rule)
   @discipline.record(foul, rule)
   if rule.resets_shot_clock and @possession == player.team.opponent() {
-    @clocks.set_shot(@rules.shot_clock_ms)
+    @clocks.set_shot(@rules.shot_clock_ms, id)
   }
 }
 
@@ -310,19 +311,19 @@ fn Play.eject(edit self, player: Player) fails Refusal {
   @discipline.disqualify(player)
 }
 
-fn Play.take_timeout(edit self, timeout: Timeout) fails Refusal {
+fn Play.take_timeout(edit self, timeout: Timeout, id: Int) fails Refusal {
   proved require @clocks.game_left > 0
 
   Timeout { team, kind } = timeout
   if not 0 <= kind < @rules.timeouts.size { fail :unknown_kind(kind) }
   if @timeouts_left(team, kind) <= 0 { fail :no_timeouts_left }
 
-  @clocks.enter(:timeout, @rules.timeouts[kind].length_ms)
+  @clocks.begin_timeout(@rules.timeouts[kind].length_ms, id)
   if team is :home { @home.use_timeout(kind) } else { @away.use_timeout(kind) }
 
   // A timeout doesn't save a team whose shot clock has already run out.
   if @possession == team and 0 < @clocks.shot_left < @rules.shot_floor_ms {
-    @clocks.set_shot(@rules.shot_floor_ms)
+    @clocks.set_shot(@rules.shot_floor_ms, id)
   }
 }
 
@@ -434,10 +435,10 @@ fn Play.reclassify(edit self, change: Classification) fails Refusal {
   @box = box
 }
 
-fn Play.set_up_next_period(edit self) {
+fn Play.set_up_next_period(edit self, id: Int) {
   proved require @clocks.phase is :interval
 
   @period += 1
-  @clocks.set_up_period(@rules.length_of(@period))
-  @reset_shot_clock(none)
+  @clocks.set_up_period(@rules.length_of(@period), id)
+  @reset_shot_clock(none, id)
 }

@@ -280,3 +280,14 @@ test "mending a substitution in a timeout doesn't lose the next timeout's horn" 
   _ = game.correct([amend(5, 20_000, lineup(:home, [1, 4, 5, 6]))])
   expect horns(game.advance(110_000)) == [(:timeout, 100_000)]
 }
+
+test "a horn goes back to the timeout that raised the shot clock, and to no other at that time" {
+  var game = live_game()
+  _ = enter(edit game, 30_000, timeout(:home))
+  for event in [:inbound(:home), timeout(:home), :inbound(:home)] { _ = game.report(event) }
+  expect horns(game.advance(46_000)) == [(:shot, 45_000)]
+
+  id = each(4, 6)
+  _ = game.correct([insert(44_000, :possession(:away)), amend(id, 30_000, timeout(:home, 1))])
+  expect horns(game.advance(90_000)) == if id == 4 { [] } else { [(:shot, 84_000)] }
+}

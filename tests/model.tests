@@ -29,10 +29,6 @@ pub data Model {
   // When each clock was last started or set, and when its possession, timeout or period began.
   started: Map<Horn, Int> = Map(),
   began: Map<Horn, Int> = Map.of_pairs([(Horn.period, 0), (Horn.interval, 0)]),
-  // When the shot clock was last raised, or began to count down from full.
-  shot_set_at: Int = 0,
-  // When the game clock last did that.
-  period_set_at: Int = 0,
 }
 
 pub fn Model.new(rules: Rules, roster: [Athlete]) -> Model {
@@ -52,8 +48,6 @@ pub fn Model.tick(edit self) -> Horn? {
   }
 
   if @phase is not :live { return none }
-  if @shot == @rules.shot_clock_ms { @shot_set_at = @now - 1 }
-  if @game == @period_length() { @period_set_at = @now - 1 }
   for player in @box.keys() {
     edit terms = @box.get(player) else panic("a key is in its map")
     terms[0].left -= 1
@@ -71,7 +65,7 @@ pub fn Model.tick(edit self) -> Horn? {
   :period
 }
 
-fn Model.period_length(self) -> Int {
+pub fn Model.period_length(self) -> Int {
   if @period > @rules.periods { @rules.overtime_ms } else { @rules.period_ms }
 }
 
@@ -237,7 +231,7 @@ pub fn Model.enter(edit self, event: Event) {
       @restart(:timeout)
       @began[:timeout] = @now
       if @possession == timeout.team and 0 < @shot < @rules.shot_floor_ms {
-        (@shot, @shot_set_at) = (@rules.shot_floor_ms, @now)
+        @shot = @rules.shot_floor_ms
       }
     }
     :next_period => {

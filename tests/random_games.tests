@@ -104,8 +104,8 @@ fn random_edit(edit rng: random.Rng, entries: [Entry], now: Int, event: Event) -
   }
 }
 
-// One run of a clock that has just run out, with the score sheet as it then was.
-data Run { horn: Horn, began_at: Int, set_at: Int, started_at: Int, at: Int, sheet: List<Entry> }
+// One run of a clock that has just run out, with the entry that its horn goes back to.
+data Run { horn: Horn, began_at: Int, started_at: Int, at: Int, origin: Entry }
 
 // The model, with the paper score sheet and the horns that the hall has heard.
 type Table {
@@ -113,6 +113,7 @@ type Table {
   sheet: List<Entry> = [],
   last_id: Int = 0,
   heard: List<Run> = [],
+  origins: Map<Horn, Entry> = Map(),
   // Each clock that has run out according to the sheet.
   ran_out: List<(Horn, Int)> = [],
 }
@@ -122,24 +123,32 @@ fn Table.write(edit self, at: Int, event: Event) {
   @sheet.push(Entry { id: @last_id, at, event })
 }
 
+// Plays an entry in the model, and sees from its clocks which horns now go back to that entry.
+fn Table.play(edit self, entry: Entry) {
+  shot = @model.shot
+  @model.enter(entry.event)
+  is_reset =
+    entry.event is :inbound(_) | :possession(_) and @model.shot == @model.rules.shot_clock_ms
+  if is_reset or @model.shot > shot { @origins[:shot] = entry }
+  if entry.event is :timeout(_) { @origins[:timeout] = entry }
+  if entry.event is :inbound(_) and @model.game == @model.period_length() {
+    for horn in [Horn.period, Horn.interval] { @origins[horn] = entry }
+  }
+}
+
 fn Table.run_of(self, horn: Horn) -> Run {
   began_at = @model.began.get(horn) else panic("a clock that runs out is for something")
   started_at = @model.started.get(horn) else panic("a clock that runs out was started")
-  set_at = match horn {
-    :shot => @model.shot_set_at
-    :timeout => began_at
-    :period | :interval => @model.period_set_at
-  }
-
-  Run { horn, began_at, set_at, started_at, at: @model.now, sheet: @sheet }
+  origin = @origins.get(horn) else panic("a horn goes back to an entry")
+  Run { horn, began_at, started_at, at: @model.now, origin }
 }
 
 fn Table.has_heard(self, run: Run) -> Bool {
   @heard.any(heard => {
     is_shared = max(heard.started_at, run.started_at) < min(heard.at, run.at)
-    is_later = run.began_at > heard.set_at and heard.sheet.all(was => {
-      was.at != heard.set_at
-        or @sheet.any(entry => entry.at < run.began_at and Entry { ..entry, at: was.at } == was)
+    is_later = @sheet.any(entry => {
+      Entry { ..entry, at: heard.origin.at } == heard.origin
+        and run.began_at > max(entry.at, heard.origin.at)
     })
 
     heard.horn == run.horn and is_shared and not is_later
@@ -149,7 +158,7 @@ fn Table.has_heard(self, run: Run) -> Bool {
 // Returns the table after a correction and the horns that turn out to be overdue, or none if the
 // correction has to be refused.
 fn Table.corrected(self, edits: [Edit]) -> (Table, List<(Horn, Int)>)? {
-  var table = Table { ..self, model: Model(@model.rules, roster), ran_out: [] }
+  var table = Table { ..self, model: Model(@model.rules, roster), origins: Map(), ran_out: [] }
   for change in edits {
     match change {
       :strike(id) => _ = table.sheet.remove(try table.sheet.find_where(entry => entry.id == id))
@@ -161,6 +170,7 @@ fn Table.corrected(self, edits: [Edit]) -> (Table, List<(Horn, Int)>)? {
   }
 
   table.sheet.sort_by(entry => (entry.at, entry.id))
+  sheet = table.sheet
   var overdue = List<(Horn, Int)>()
   for now in 0..=@model.now {
     if now > 0 and table.model.tick() is some(horn) {
@@ -169,10 +179,10 @@ fn Table.corrected(self, edits: [Edit]) -> (Table, List<(Horn, Int)>)? {
       if not table.has_heard(table.run_of(horn)) and not @ran_out.has(due) { overdue.push(due) }
     }
 
-    for entry in table.sheet {
+    for entry in sheet {
       if entry.at != now { continue }
       if not table.model.allows(entry.event) { return none }
-      table.model.enter(entry.event)
+      table.play(entry)
     }
   }
 
@@ -196,6 +206,8 @@ fn check_advance(edit game: Game, edit table: Table, elapsed: Int) -> Update {
 
   update = game.advance(table.model.now)
   expect horns(update) == loud and silenced(update) == quiet
+  expect update.horns.map(expiry => (expiry.set_by, Int(expiry.set_at)))
+    == table.heard.last_items(loud.size).map(run => (run.origin.id, run.origin.at))
   update
 }
 
@@ -210,8 +222,8 @@ fn check_report(edit game: Game, edit table: Table, event: Event) -> Update? {
   expect is_allowed and update.horns == [] and update.silenced == []
   if event is :substitution(new) { check_handover(before, game, new.team) }
   if event is :reclassification(change) { check_new_points(before.board(), game.board(), change) }
-  table.model.enter(event)
   table.write(table.model.now, event)
+  table.play(Entry { id: table.last_id, at: table.model.now, event })
   update
 }
 

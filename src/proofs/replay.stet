@@ -21,9 +21,9 @@ pub proof fn Logbook.leads_past_entry(
 ) {
   require before.leads_to(start, play, expiries)
   require @entries == before.entries + [Entry { id: @last_id, at: play.clocks.now, event }]
-  claim if play.applied(event) is some(after) { @leads_to(start, after, expiries) }
+  claim if play.applied(event, @last_id) is some(after) { @leads_to(start, after, expiries) }
 
-  after = play.applied(event) else return
+  after = play.applied(event, @last_id) else return
   after.stands_still()
 }
 
