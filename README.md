@@ -124,11 +124,13 @@ its header lists them all as not proved.
   clock that runs out with the period isn't listed. In a game with no correction, each clock that's
   listed gets its horn. After a correction, a horn is withheld only if the same horn has already
   sounded since that clock was started.
-- **Old horns.** A report or a correction sounds no horn, and never makes the game forget one. The
-  same horn sounds again only in two cases:
-  - Its clock has been started since the horn last sounded, by an entry in the corrected game or,
-    for an interval, by the end of a period.
-  - It's for a later possession, timeout or period, as NOTES.md defines that.
+- **Old horns.** A report or a correction sounds no horn, and never makes the game forget one. Each
+  horn that sounds goes back to the entry that NOTES.md names. The same horn sounds again exactly
+  when `advance` finds its clock run out, and one of these holds for each time that it has sounded:
+  - Its clock has been started since then, by an entry in the corrected game or, for an interval, by
+    the end of a period.
+  - It's for a later possession, timeout or period, as NOTES.md defines that. It then goes back to a
+    different entry, so moving one or renumbering its period can't repeat its horn.
 - **Corrections.** A correction leaves the old entries with just its edits made, and the game then
   stands as if those had been reported at their times in the first place. It's refused exactly when
   an edit has a bad id or time, or an entry would then have been refused. A clash names the first
@@ -157,8 +159,8 @@ from C is trusted.
 
 The tests have examples of these, and compare random games and corrections with a plain model that
 counts one millisecond at a time. Other random games check that a table which misses some play and
-catches up neither loses a horn nor repeats one. Each `explain_…` message has an example, and the
-scoreboard plays the games in test/games.
+catches up neither loses a horn nor repeats one, even if it mends earlier entries or fills in whole
+periods. Each `explain_…` message has an example, and the scoreboard plays the games in test/games.
 
 test/hosts.sh runs the C programs with checks for leaks and bad memory use. They include a game of
 100,000 entries, some 200 times a real one, which an optimized build corrects in about 20 ms.

@@ -11,7 +11,9 @@ import ./src/board { Board, Update }
 import ./src/clocks { Expiry, Horn, is_in_turn }
 import ./src/events { Event, Foul, Refusal }
 import ./src/horns { Horns }
-import ./src/logbook { Conflict, Edit, Entry, Logbook, has_latest_points, has_start, reported }
+import ./src/logbook {
+  Conflict, Edit, Entry, Logbook, has_entry, has_latest_points, has_start, reported,
+}
 import ./src/penalty_box { served, still_waiting }
 import ./src/play { Play }
 import ./src/rules { Athlete, BadSetup, Player, Rules, Team, are_distinct }
@@ -42,6 +44,15 @@ pub type Game {
       if earlier.expiry.horn == again.expiry.horn {
         earlier.expiry.at <= again.expiry.started_at
           or earlier.expiry.set_at < again.expiry.spell_began_at
+      }
+    }
+  }
+  // So however an entry is moved or its period renumbered, it's never the origin of the same horn
+  // twice, unless the clock was started again in between.
+  claim every later, again in @horns.heard {
+    every earlier in @horns.heard[..later] {
+      if earlier.expiry.horn == again.expiry.horn and earlier.expiry.set_by == again.expiry.set_by {
+        earlier.expiry.at <= again.expiry.started_at
       }
     }
   }
@@ -160,7 +171,7 @@ export fn Game.advance(edit self, now: Int) -> Update fails TimeWentBack {
 
   // Time alone sets no shot clock, and begins no possession or period.
   claim every horn in [Horn.shot, Horn.period] {
-    @play.clocks.set_at(horn) == clocks.set_at(horn)
+    @play.clocks.is_set_as(clocks, horn)
       and @play.clocks.spell_began_at(horn) == clocks.spell_began_at(horn)
   }
 
@@ -172,10 +183,16 @@ export fn Game.advance(edit self, now: Int) -> Update fails TimeWentBack {
     }
   }
 
+  // Nor is the entry that it goes back to.
+  claim if succeeds {
+    every expiry in result.horns { has_entry(@logbook.entries, expiry.set_by, expiry.set_at) }
+  }
+
   if now < @play.clocks.now { fail TimeWentBack { now: @play.clocks.now } }
 
   proof @logbook.leads_past_tick(@start, @play, @expiries, now)
   proof @logbook.explains_starts(@start, @play, @expiries, now)
+  proof @logbook.explains_origins(@start, @play, @expiries, now)
   before = @play
   expiries = @play.advance(now)
   silenced = expiries.filter(expiry => @horns.is_old(expiry, @logbook))
@@ -225,6 +242,18 @@ export fn Game.report(edit self, event: Event) -> Update fails Refusal {
   claim @play.clocks.set_at(:shot) == clocks.now
     or (@play.clocks.set_at(:shot) == clocks.set_at(:shot)
       and @play.clocks.shot_left == clocks.shot_left)
+
+  // Each horn goes back to the last entry that set its clock. A clock that's full and stopped needs
+  // none, since the inbound that starts it will be the one.
+  claim if succeeds {
+    every horn: Horn {
+      if @play.is_set_by(old @play, event, horn) {
+        @play.clocks.set_by(horn) == @logbook.last_id and @play.clocks.set_at(horn) == clocks.now
+      } else {
+        @play.clocks.is_set_as(clocks, horn) or not @play.needs_origin(horn)
+      }
+    }
+  }
 
   // No event leaves a clock without its horn.
   claim if @has_silent_clock() { (old self).has_silent_clock() }

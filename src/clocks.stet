@@ -144,6 +144,11 @@ pub fn Clocks.set_by(self, horn: Horn) -> Int {
   }
 }
 
+// Whether a horn still goes back to the entry that it did `before`.
+pub spec fn Clocks.is_set_as(self, before: Clocks, horn: Horn) -> Bool {
+  @set_by(horn) == before.set_by(horn) and @set_at(horn) == before.set_at(horn)
+}
+
 fn Clocks.expiry(self, horn: Horn, started_at: Millis, at: Millis) -> Expiry {
   spell_began_at = @spell_began_at(horn)
   Expiry { horn, started_at, at, spell_began_at, set_at: @set_at(horn), set_by: @set_by(horn) }

@@ -192,6 +192,10 @@ pub spec fn has_start(entries: [Entry], expiries: [Expiry], horn: Horn, at: Int)
     or (horn is :interval and any expiry in expiries { expiry.horn is :period and expiry.at == at })
 }
 
+pub spec fn has_entry(entries: [Entry], id: Int, at: Int) -> Bool {
+  any entry in entries { entry.id == id and entry.at == at }
+}
+
 // The athlete, with the points from the last of the entries to reclassify them, if any does.
 spec fn as_last_classified(entries: [Entry], team: Team, athlete: Athlete) -> Athlete {
   claim result.number == athlete.number and result.allowance == athlete.allowance

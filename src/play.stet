@@ -112,6 +112,12 @@ pub fn Play.advance(edit self, now: Millis) -> List<Expiry> {
     }
   }
 
+  claim every horn: Horn {
+    if @needs_origin(horn) {
+      (old self).needs_origin(horn) and @clocks.is_set_as(before, horn)
+    }
+  }
+
   var expiries = List<Expiry>()
   if @clocks.phase is :live {
     game_left = @clocks.game_left
@@ -193,6 +199,29 @@ pub spec fn Play.is_restarted_by(self, event: Event, horn: Horn) -> Bool {
   can_start(event, horn) and (horn is not :interval or @clocks.phase is :over)
 }
 
+// Whether a horn goes back to the event that led here from `before`. A `possession` counts as
+// giving the shot clock time even if that was still full.
+pub spec fn Play.is_set_by(self, before: Play, event: Event, horn: Horn) -> Bool {
+  match horn {
+    :shot => @clocks.shot_left > before.clocks.shot_left
+      or event is :possession(_)
+      or (event is :inbound(_) and @clocks.shot_left == @rules.shot_clock_ms)
+    :timeout => event is :timeout(_)
+    :period | :interval => event is :inbound(_) and @clocks.game_left == @rules.length_of(@period)
+  }
+}
+
+// Whether a horn could come with no further entry setting its clock.
+pub spec fn Play.needs_origin(self, horn: Horn) -> Bool {
+  match horn {
+    :shot => @clocks.phase is :live or @clocks.shot_left != @rules.shot_clock_ms
+    :timeout => @clocks.phase is :timeout
+    :period | :interval => @clocks.phase is :live | :interval
+      or @clocks.game_left == 0
+      or @clocks.game_left != @rules.length_of(@period)
+  }
+}
+
 // Whether an event that's accepted is one that disqualifies the player.
 pub spec fn Play.disqualifies(self, event: Event, player: Player) -> Bool {
   match event {
@@ -215,6 +244,16 @@ pub fn Play.apply(edit self, event: Event, id: Int) fails Refusal {
         @clocks.started_at(horn) == @clocks.now
       } else {
         @clocks.carries_on(old @clocks, horn)
+      }
+    }
+  }
+
+  claim every horn: Horn {
+    if succeeds and @needs_origin(horn) {
+      if @is_set_by(old self, event, horn) {
+        @clocks.set_by(horn) == id and @clocks.set_at(horn) == @clocks.now
+      } else {
+        (old self).needs_origin(horn) and @clocks.is_set_as(old @clocks, horn)
       }
     }
   }

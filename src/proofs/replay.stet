@@ -65,6 +65,33 @@ pub proof fn Logbook.explains_starts(self, start: Play, play: Play, expiries: [E
   history.waits_with_starts(@entries, play.clocks.now)
 }
 
+spec fn has_origins_in(play: Play, entries: [Entry]) -> Bool {
+  every horn: Horn {
+    if play.needs_origin(horn) {
+      has_entry(entries, play.clocks.set_by(horn), play.clocks.set_at(horn))
+    }
+  }
+}
+
+proof fn reported_with_origins(start: Play, entries: [Entry]) {
+  require every horn: Horn { not start.needs_origin(horn) }
+  claim if reported(start, entries) is some(history) { has_origins_in(history.play, entries) }
+
+  if entries.is_empty() { return }
+  reported_with_origins(start, entries[..entries.size - 1])
+}
+
+// Each clock that runs out goes back to an entry that's in the game as it now stands.
+pub proof fn Logbook.explains_origins(self, start: Play, play: Play, expiries: [Expiry], now: Int) {
+  require every horn: Horn { not start.needs_origin(horn) }
+  require @leads_to(start, play, expiries)
+  claim if play.advanced(now) is some((_, more)) {
+    every expiry in more { has_entry(@entries, expiry.set_by, expiry.set_at) }
+  }
+
+  reported_with_origins(start, @entries)
+}
+
 // **Classification.** Whichever entry comes after these is judged by each athlete's latest points.
 pub proof fn reported_with_latest_points(start: Play, entries: [Entry]) {
   claim if reported(start, entries) is some(history) {
