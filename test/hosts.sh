@@ -52,6 +52,37 @@ printf '5 goal hme\nsoon whistle\n4 whistle\n6 goal home 2\n%0300d whistle\n7 go
 [ "$(cut -d ' ' -f 2 dist/bad_lines.err | tr -d '\n')" = 12345 ]
 grep -q 'home 0, away 1' dist/bad_lines.out
 
+# A mistyped line lets no time pass, and shows nothing but its error.
+status=0
+printf '%s\n' '0 lineup home 1 2 6 7' '0 lineup away 1 2 6 7' '10 inbound home' '2000 whistel' \
+  '21 whistle' '22 board' | dist/scoreboard > dist/slip.out 2> dist/slip.err || status=$?
+[ "$status" = 1 ]
+echo "line 4 isn't a command at a later time" | diff - dist/slip.err
+diff - dist/slip.out << END
+0 lineup home 1 2 6 7
+0 lineup away 1 2 6 7
+10 inbound home
+    game 8:00.0 running
+    shot 0:40.0 running
+21 whistle
+    game 7:49.0
+    shot 0:29.0
+22 board
+    home 0, away 0, period 1, stopped
+    game 7:49.0
+    shot 0:29.0
+    timeout 0:00.0
+    interval 0:00.0
+END
+
+# A command that's refused does let time pass.
+status=0
+printf '%s\n' '5 inbound home' '4 whistle' '7 strike 1' '6 whistle' '7 whistle' |
+  dist/scoreboard > dist/refused.out 2> dist/refused.err || status=$?
+[ "$status" = 1 ]
+[ "$(cut -d ' ' -f 2 dist/refused.err | tr -d '\n')" = 24 ]
+[ "$(grep -c REFUSED dist/refused.out)" = 2 ]
+
 # A line with a zero byte in it is bad, and the next one still counts.
 status=0
 printf '1 goal away\000\n2 goal home\n3 board\n' |
