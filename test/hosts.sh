@@ -22,6 +22,25 @@ for transcript in test/games/*.txt; do
   grep -v '^#' "$transcript" | diff - dist/game.out
 done
 
+# A line that isn't a command changes nothing. Before each line of each game come all of its slips,
+# hours too late: a time alone, a stray `;`, and each word mistyped in turn.
+for transcript in test/games/*.txt; do
+  grep -v '^[ #]' "$transcript" | awk '{
+    line = $0
+    $1 = 9999
+    print $1
+    print $0 ";"
+    for (i = 1; i <= NF; i++) { word = $i; $i = word "x"; print; $i = word }
+    print line
+  }' > dist/slips.txt
+  status=0
+  dist/scoreboard < dist/slips.txt > dist/slips.out 2> dist/slips.err || status=$?
+  [ "$status" = 1 ]
+  grep -v '^#' "$transcript" | diff - dist/slips.out
+  grep -n '^9999' dist/slips.txt | sed "s/^/line /; s/:.*/ isn't a command at a later time/" |
+    diff - dist/slips.err
+done
+
 # A `for` needs a number on each side, and a `;` an edit. None of a bad line's edits is made.
 status=0
 printf '%s\n' '0 goal home' '1 lineup home for 6' '1 lineup home 1 2 3 4 for' '1 eject home' \
