@@ -25,6 +25,7 @@
 12. A reclassification changes no clock, penalty or foul, nor any other athlete's classification.
 13. A later possession, timeout or period gets its horn, whichever other entries have been
     corrected.
+14. In the text scoreboard, a line that isn't a command changes nothing.
 
 ## Other rules
 ### Play

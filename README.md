@@ -22,6 +22,10 @@ of these:
 - `board`, which shows the score, the clocks, and any fouls, disqualified athletes, stand-ins and
   points that differ from those that the game began with.
 
+A line that isn't a command, such as a time alone, gets an error and changes nothing. So does one
+that's earlier than the last command. Either makes the exit status 1. A command that can be read lets
+time pass even if it's refused, and **its time can't be taken back.**
+
 In the sample circuit, a second major foul (kind 1) disqualifies. [test/games](test/games) has short
 games with disqualifications, stand-ins and reclassifications, and what the scoreboard shows.
 

@@ -65,10 +65,10 @@ if grep -E '^ +(class|REFUSED)' dist/bad_points.out; then exit 1; fi
 
 # Each bad line is reported, and the game goes on.
 status=0
-printf '5 goal hme\nsoon whistle\n4 whistle\n6 goal home 2\n%0300d whistle\n7 goal away\n8 board\n' 6 |
+printf '5 whistle\n5 goal hme\nsoon whistle\n4 whistle\n6 goal home 2\n%0300d whistle\n7 goal away\n8 board\n' 6 |
   dist/scoreboard > dist/bad_lines.out 2> dist/bad_lines.err || status=$?
 [ "$status" = 1 ]
-[ "$(cut -d ' ' -f 2 dist/bad_lines.err | tr -d '\n')" = 12345 ]
+[ "$(cut -d ' ' -f 2 dist/bad_lines.err | tr -d '\n')" = 23456 ]
 grep -q 'home 0, away 1' dist/bad_lines.out
 
 # A mistyped line lets no time pass, and shows nothing but its error.

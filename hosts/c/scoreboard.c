@@ -153,6 +153,31 @@ static size_t read_edits(const char *command, char *more, rugby_Edit edits[MAX_L
   return 0;
 }
 
+typedef struct {
+  enum { REPORT, CORRECTION, BOARD } kind;
+  rugby_Event event;
+  rugby_Edit edits[MAX_LINE];
+  size_t edit_count;
+} Command;
+
+// `more` is what follows the line's first `;`, if any.
+static bool read_command(char *more, Command *command) {
+  lists.numbers_used = lists.stand_ins_used = 0;
+  const char *word = next_word();
+  if (is(word, "strike") || is(word, "amend") || is(word, "insert")) {
+    command->kind = CORRECTION;
+    command->edit_count = read_edits(word, more, command->edits);
+    return command->edit_count > 0;
+  }
+  if (more) return false;
+  if (is(word, "board")) {
+    command->kind = BOARD;
+    return true;
+  }
+  command->kind = REPORT;
+  return read_event(word, &command->event);
+}
+
 // ---- Displays: each of these frees what it's given ----
 
 static void show_players(const char *action, rugby_PlayerList players) {
@@ -239,29 +264,22 @@ static void show_board(rugby_Board board) {
 
 // ---- The table ----
 
-// Returns false if the command can't be read. `more` is what follows the line's first `;`, if any.
-static bool run_command(rugby_Game *game, const char *command, char *more) {
-  lists.numbers_used = lists.stand_ins_used = 0;
-  if (is(command, "board") && !more) {
+static void run_command(rugby_Game *game, const Command *command) {
+  if (command->kind == BOARD) {
     show_board(rugby_Game_board(game));
-  } else if (is(command, "strike") || is(command, "amend") || is(command, "insert")) {
-    rugby_Edit edits[MAX_LINE] = {0};
-    size_t count = read_edits(command, more, edits);
-    if (count == 0) return false;
-    rugby_UpdateOrConflict result = rugby_Game_correct(game, (rugby_EditSlice){edits, count});
+  } else if (command->kind == CORRECTION) {
+    rugby_EditSlice edits = {command->edits, command->edit_count};
+    rugby_UpdateOrConflict result = rugby_Game_correct(game, edits);
     if (result.kind == rugby_UpdateOrConflict_ok) show_update(&result.ok, true);
     else show_refusal(rugby_explain_conflict(&result.failed));
   } else {
-    rugby_Event event = {0};
-    if (more || !read_event(command, &event)) return false;
-    rugby_UpdateOrRefusal result = rugby_Game_report(game, &event);
+    rugby_UpdateOrRefusal result = rugby_Game_report(game, &command->event);
     if (result.kind == rugby_UpdateOrRefusal_ok) show_update(&result.ok, true);
     else show_refusal(rugby_explain_refusal(&result.failed));
   }
-  return true;
 }
 
-// Returns false if the line can't be read, or its time is before the last line's.
+// Returns false, and changes nothing, if the line can't be read or is before the last command.
 static bool run_line(rugby_Game *game, char *line) {
   char echo[MAX_LINE];
   line[strcspn(line, "#\r\n")] = 0;
@@ -270,14 +288,17 @@ static bool run_line(rugby_Game *game, char *line) {
   const char *time = strtok(line, " \t");
   if (!time) return !more;
 
+  // Time can't be taken back, so the whole line is read before any passes.
   int64_t now;
-  if (!parse_time(time, &now)) return false;
+  Command command = {0};
+  if (!parse_time(time, &now) || !read_command(more, &command)) return false;
   rugby_UpdateOrTimeWentBack tick = rugby_Game_advance(game, now);
   if (tick.kind != rugby_UpdateOrTimeWentBack_ok) return false;
   show_update(&tick.ok, false);  // A real display would redraw the clocks here too.
 
   puts(echo);
-  return run_command(game, next_word(), more);
+  run_command(game, &command);
+  return true;
 }
 
 int main(void) {
