@@ -22,6 +22,17 @@ for transcript in test/games/*.txt; do
   grep -v '^#' "$transcript" | diff - dist/game.out
 done
 
+# Giving a game's listed entries back to `amend` changes nothing, and shows nothing but those lines.
+for transcript in test/games/*.txt; do
+  { grep -v '^ ' "$transcript"; printf '9999 board\n9999 entries\n'; } > dist/listed.txt
+  dist/scoreboard < dist/listed.txt > dist/listed.out
+  sed '1,/^9999 entries/d; s/^ */9999 amend /' dist/listed.out > dist/amends.txt
+  [ -s dist/amends.txt ]
+  sed -n '/^9999 board/,$p' dist/listed.out | cat dist/listed.out dist/amends.txt - > dist/same.out
+  tail -n 2 dist/listed.txt | cat dist/listed.txt dist/amends.txt - | dist/scoreboard > dist/game.out
+  diff dist/same.out dist/game.out
+done
+
 # A line that isn't a command changes nothing. Before each line of each game come all of its slips,
 # hours too late: a time alone, a stray `;`, and each word mistyped in turn.
 for transcript in test/games/*.txt; do
@@ -45,10 +56,10 @@ done
 status=0
 printf '%s\n' '0 goal home' '1 lineup home for 6' '1 lineup home 1 2 3 4 for' '1 eject home' \
   '1 strike 1;' '1 strike 1;; insert 0 whistle' '1 strike 1; goal 0 whistle' '; strike 1' \
-  '1 goal away; strike 1' '1 board; strike 1' '2 board' |
+  '1 goal away; strike 1' '1 board; strike 1' '1 entries 1' '2 board' |
   dist/scoreboard > dist/bad_edits.out 2> dist/bad_edits.err || status=$?
 [ "$status" = 1 ]
-[ "$(cut -d ' ' -f 2 dist/bad_edits.err | tr '\n' ' ')" = '2 3 4 5 6 7 8 9 10 ' ]
+[ "$(cut -d ' ' -f 2 dist/bad_edits.err | tr '\n' ' ')" = '2 3 4 5 6 7 8 9 10 11 ' ]
 grep -q 'home 1, away 0' dist/bad_edits.out
 
 # Points are whole or half, and no more than a roster could give.
