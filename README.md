@@ -21,6 +21,8 @@ of these:
   joined by `;` are one correction.
 - `board`, which shows the score, the clocks, and any fouls, disqualified athletes, stand-ins and
   points that differ from those that the game began with.
+- `entries`, which lists the entries in the game's order as `ID SECONDS EVENT`, such as
+  `4 20.500 penalty away 6 0`. That's the form that `amend` reads.
 
 A line that isn't a command, such as a time alone, gets an error and changes nothing. So does one
 that's earlier than the last command. Either makes the exit status 1. A command that can be read lets

@@ -154,7 +154,7 @@ static size_t read_edits(const char *command, char *more, rugby_Edit edits[MAX_L
 }
 
 typedef struct {
-  enum { REPORT, CORRECTION, BOARD } kind;
+  enum { REPORT, CORRECTION, BOARD, ENTRIES } kind;
   rugby_Event event;
   rugby_Edit edits[MAX_LINE];
   size_t edit_count;
@@ -174,11 +174,15 @@ static bool read_command(char *more, Command *command) {
     command->kind = BOARD;
     return true;
   }
+  if (is(word, "entries")) {
+    command->kind = ENTRIES;
+    return !*next_word();
+  }
   command->kind = REPORT;
   return read_event(word, &command->event);
 }
 
-// ---- Displays: each of these frees what it's given ----
+// ---- Displays: each of these frees any result that it's given ----
 
 static void show_players(const char *action, rugby_PlayerList players) {
   for (size_t i = 0; i < players.size; i++) {
@@ -262,11 +266,62 @@ static void show_board(rugby_Board board) {
   rugby_drop_Board(&board);
 }
 
+static void show_lineup(rugby_Lineup lineup) {
+  printf("lineup %s", team_names[lineup.team]);
+  for (size_t i = 0; i < lineup.numbers.size; i++) {
+    printf(" %" PRId64, lineup.numbers.data[i]);
+    for (size_t j = 0; j < lineup.stand_ins.size; j++) {
+      rugby_StandIn stand_in = lineup.stand_ins.data[j];
+      if (stand_in.number == lineup.numbers.data[i]) printf(" for %" PRId64, stand_in.replaces);
+    }
+  }
+}
+
+static void show_player(const char *command, rugby_Player player) {
+  printf("%s %s %" PRId64, command, team_names[player.team], player.number);
+}
+
+// In the words that read_event reads.
+static void show_event(rugby_Event event) {
+  switch (event.kind) {
+    case rugby_Event_whistle: printf("whistle"); break;
+    case rugby_Event_next_period: printf("next-period"); break;
+    case rugby_Event_inbound: printf("inbound %s", team_names[event.inbound]); break;
+    case rugby_Event_possession: printf("possession %s", team_names[event.possession]); break;
+    case rugby_Event_goal: printf("goal %s", team_names[event.goal]); break;
+    case rugby_Event_ejection: show_player("eject", event.ejection); break;
+    case rugby_Event_substitution: show_lineup(event.substitution); break;
+    case rugby_Event_timeout:
+      printf("timeout %s %" PRId64, team_names[event.timeout.team], event.timeout.kind);
+      break;
+    case rugby_Event_penalty:
+      show_player("penalty", event.penalty.player);
+      printf(" %" PRId64, event.penalty.kind);
+      break;
+    case rugby_Event_reclassification:
+      show_player("class", event.reclassification.player);
+      printf(" %.1f", event.reclassification.half_points / 2.0);
+      break;
+  }
+}
+
+static void show_entries(rugby_EntryList entries) {
+  for (size_t i = 0; i < entries.size; i++) {
+    rugby_Entry entry = entries.data[i];
+    printf("    %" PRId64 " %" PRId64 ".%03" PRId64 " ", entry.id, entry.at / 1000, entry.at % 1000);
+    show_event(entry.event);
+    puts("");
+  }
+  rugby_drop_EntryList(&entries);
+}
+
 // ---- The table ----
 
 static void run_command(rugby_Game *game, const Command *command) {
   if (command->kind == BOARD) {
     show_board(rugby_Game_board(game));
+  } else if (command->kind == ENTRIES) {
+    show_entries(rugby_Game_entries(game));
   } else if (command->kind == CORRECTION) {
     rugby_EditSlice edits = {command->edits, command->edit_count};
     rugby_UpdateOrConflict result = rugby_Game_correct(game, edits);
