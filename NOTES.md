@@ -1,13 +1,7 @@
 # Notes
 
 ## Open questions
-- **Should a reclassification be able to take the present lineup over the cap?** The ticket takes
-  one for any athlete and any value, but rule 1 says that no team ever has such a lineup. The ticket
-  doesn't lift that rule, and none of its cases goes over. Its "earlier lineups stand" is read as
-  saying that past substitutions aren't judged again. So just that reclassification is refused, and
-  the table has to enter a lineup that fits first. That means waiting for a stoppage, and if the
-  athlete's place in the box leaves no lineup that fits, for their penalty to end. To take it at
-  once, rule 1 would have to be loosened, and a rule would have to say whether that lineup plays on.
+None.
 
 ## Rules that must always hold
 1. No team ever has a lineup over the cap, counted exactly in half points, and a legal lineup is
@@ -86,9 +80,10 @@
   doesn't stop play or end a timeout.
 - It applies from that entry on, and earlier substitutions aren't judged again. A stand-in is
   compared with those they replaced by everyone's present points.
-- It's refused if the team's present lineup would then be over the cap (rule 1). That includes
-  raising a replaced player, if their stand-in would then be counted as too much. A correction that
-  leads to the same is refused too, and names the reclassification.
+- It's refused if the team's present lineup would then be over the cap (rule 1), and the table
+  enters a lineup that fits first. That includes raising a replaced player, if their stand-in would
+  then be counted as too much. A correction that leads to the same is refused too, and names the
+  reclassification.
 - The text scoreboard reads points as digits, which `.0` or `.5` may follow. So `2.50`, `.5` and
   `+2` aren't read.
 
@@ -116,3 +111,9 @@
   `next_period`, or at 0 if it's the first.
 - A correction that moves the start of a clock to the time of its old horn, or later, makes that a
   new run, which gets a horn.
+
+### The text scoreboard
+- Words after `board` are ignored, so that line is still a command. After any other command, they
+  make it a bad line.
+- `entries` shows seconds with three decimals and points with one, and a lineup's numbers in the
+  order that they were entered.
