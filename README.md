@@ -25,8 +25,8 @@ of these:
   `4 20.500 penalty away 6 0`. That's the form that `amend` reads.
 
 A line that isn't a command, such as a time alone, gets an error and changes nothing. So does one
-that's earlier than the last command. Either makes the exit status 1. A command that can be read lets
-time pass even if it's refused, and **its time can't be taken back.**
+that's earlier than the last command. Either makes the exit status 1. A command that can be read
+lets time pass even if it's refused, and **its time can't be taken back.**
 
 In the sample circuit, a second major foul (kind 1) disqualifies. [test/games](test/games) has short
 games with disqualifications, stand-ins and reclassifications, and what the scoreboard shows.
@@ -76,9 +76,9 @@ just been `disqualified` or `reinstated`, and any clocks that ran out but were `
 a correction. To put time back on the clocks, move the whistle earlier.
 
 Each horn goes back to one entry, usually an inbound or a timeout, whose id is in its `set_by`.
-After a false horn, the next possession, timeout or period gets its own as long as that entry comes
-before it. So move the entry with `amend`. **Striking it or changing its event leaves that horn
-withheld, even if it's inserted again.**
+After a false horn, the next possession, timeout or period gets its own if it began after that
+entry, both as it was timed then and as it is now. So use `amend` to move the entry. **Striking it
+or changing its event leaves the next horn withheld, even if the entry is inserted again.**
 
 A kind of penalty's `disqualifies_at` says how many of them disqualify, and 0 means never. To
 replace a player who's in the box, put the stand-in in the substitution's `numbers`, and name both
@@ -161,12 +161,14 @@ from C is trusted.
   that no player is listed twice.
 - Whom a stand-in is counted as, when several players that they've replaced use as much of the cap
   as each other. That can't change what fits.
-- The text scoreboard, including how it reads times and points.
+- The text scoreboard, including how it reads times and points, how it lists entries, and that a
+  line which isn't a command changes nothing.
 
 The tests have examples of these, and compare random games and corrections with a plain model that
 counts one millisecond at a time. Other random games check that a table which misses some play and
 catches up neither loses a horn nor repeats one, even if it mends earlier entries or fills in whole
-periods. Each `explain_…` message has an example, and the scoreboard plays the games in test/games.
+periods. Each `explain_…` message has an example. The scoreboard plays the games in test/games, then
+again with each word mistyped, and again with each listed entry given back to `amend`.
 
 test/hosts.sh runs the C programs with checks for leaks and bad memory use. They include a game of
 100,000 entries, some 200 times a real one, which an optimized build corrects in about 20 ms.

@@ -112,6 +112,7 @@ pub fn Play.advance(edit self, now: Millis) -> List<Expiry> {
     }
   }
 
+  // Nor does it change which entry a horn goes back to.
   claim every horn: Horn {
     if @needs_origin(horn) {
       (old self).needs_origin(horn) and @clocks.is_set_as(before, horn)
@@ -211,7 +212,8 @@ pub spec fn Play.is_set_by(self, before: Play, event: Event, horn: Horn) -> Bool
   }
 }
 
-// Whether a horn could come with no further entry setting its clock.
+// Whether a horn could come before any other entry sets its clock. Then it needs an origin, which
+// is the entry that it goes back to.
 pub spec fn Play.needs_origin(self, horn: Horn) -> Bool {
   match horn {
     :shot => @clocks.phase is :live or @clocks.shot_left != @rules.shot_clock_ms
