@@ -8,11 +8,11 @@ must only panic explicitly
 part src/proofs/late_ticks
 
 import ./src/board { Board, Update }
-import ./src/clocks { Expiry, Horn, is_in_turn }
+import ./src/clocks { Expiry, Horn, Origin, is_in_turn }
 import ./src/events { Event, Foul, Refusal }
-import ./src/horns { Horns }
+import ./src/horns { Heard, Horns }
 import ./src/logbook {
-  Conflict, Edit, Entry, Logbook, has_entry, has_latest_points, has_start, reported,
+  Conflict, Edit, Entry, Logbook, has_latest_points, has_origin, has_start, reported,
 }
 import ./src/penalty_box { served, still_waiting }
 import ./src/play { Play }
@@ -38,12 +38,12 @@ pub type Game {
     heard.expiry.started_at < heard.expiry.at <= @play.clocks.now
   }
   // **Old horns.** In a whole game, a horn only sounds again for a clock that was started since it
-  // last did, or for a spell that began after the last one's clock was set.
+  // last did, or for a spell that began after the last one's origin.
   claim every later, again in @horns.heard {
     every earlier in @horns.heard[..later] {
       if earlier.expiry.horn == again.expiry.horn {
         earlier.expiry.at <= again.expiry.started_at
-          or earlier.expiry.set_at < again.expiry.spell_began_at
+          or earlier.expiry.origin().at < again.expiry.spell_began_at
       }
     }
   }
@@ -51,7 +51,8 @@ pub type Game {
   // twice, unless the clock was started again in between.
   claim every later, again in @horns.heard {
     every earlier in @horns.heard[..later] {
-      if earlier.expiry.horn == again.expiry.horn and earlier.expiry.set_by == again.expiry.set_by {
+      is_same_entry = earlier.expiry.origin().id == again.expiry.origin().id
+      if earlier.expiry.horn == again.expiry.horn and is_same_entry {
         earlier.expiry.at <= again.expiry.started_at
       }
     }
@@ -169,11 +170,8 @@ export fn Game.advance(edit self, now: Int) -> Update fails TimeWentBack {
     every expiry in result.horns { @horns.is_old(expiry, @logbook) }
   }
 
-  // Time alone sets no shot clock, and begins no possession or period.
-  claim every horn in [Horn.shot, Horn.period] {
-    @play.clocks.is_set_as(clocks, horn)
-      and @play.clocks.spell_began_at(horn) == clocks.spell_began_at(horn)
-  }
+  // Time alone begins no spell, and changes no horn's origin.
+  claim every horn: Horn { @play.clocks.spell(horn) == clocks.spell(horn) }
 
   // A horn's start is never made up, or left over from an entry that a correction has moved or
   // struck.
@@ -183,9 +181,9 @@ export fn Game.advance(edit self, now: Int) -> Update fails TimeWentBack {
     }
   }
 
-  // Nor is the entry that it goes back to.
+  // Nor is its origin.
   claim if succeeds {
-    every expiry in result.horns { has_entry(@logbook.entries, expiry.set_by, expiry.set_at) }
+    every expiry in result.horns { has_origin(@logbook.entries, expiry.origin()) }
   }
 
   if now < @play.clocks.now { fail TimeWentBack { now: @play.clocks.now } }
@@ -195,6 +193,17 @@ export fn Game.advance(edit self, now: Int) -> Update fails TimeWentBack {
   proof @logbook.explains_origins(@start, @play, @expiries, now)
   before = @play
   expiries = @play.advance(now)
+
+  // A spell begins no later than its origin, so it's never a later one than its own horn's.
+  prove every expiry in expiries { has_origin(@logbook.entries, expiry.origin()) }
+  prove every expiry in expiries {
+    every heard: Heard {
+      if heard.expiry.origin().id == expiry.origin().id {
+        not heard.has_given_way(expiry, @logbook)
+      }
+    }
+  }
+
   silenced = expiries.filter(expiry => @horns.is_old(expiry, @logbook))
   horns = @horns.sound(expiries, @logbook)
   @expiries += expiries
@@ -226,31 +235,31 @@ export fn Game.report(edit self, event: Event) -> Update fails Refusal {
     }
   }
 
-  // A possession begins just when the ball changes hands, and a period when it's set up.
+  // A spell begins just when the ball changes hands, a timeout is taken or a period is set up.
   spec clocks = (old @play).clocks
-  claim @play.clocks.spell_began_at(:shot)
-    == if @play.possession != old @play.possession {
-      clocks.now
-    } else {
-      clocks.spell_began_at(:shot)
+  claim every horn: Horn {
+    has_begun = match horn {
+      :shot => @play.possession != old @play.possession
+      :timeout => succeeds and event is :timeout(_)
+      :period | :interval => succeeds and event is :next_period
     }
 
-  claim @play.clocks.spell_began_at(:period)
-    == if succeeds and event is :next_period { clocks.now } else { clocks.spell_began_at(:period) }
+    @play.clocks.spell(horn).began_at
+      == if has_begun { clocks.now } else { clocks.spell(horn).began_at }
+  }
 
   // The shot clock counts as set whenever an event changes its time.
-  claim @play.clocks.set_at(:shot) == clocks.now
-    or (@play.clocks.set_at(:shot) == clocks.set_at(:shot)
+  claim @play.clocks.origin(:shot).at == clocks.now
+    or (@play.clocks.origin(:shot).at == clocks.origin(:shot).at
       and @play.clocks.shot_left == clocks.shot_left)
 
-  // Each horn goes back to the last entry that set its clock. A clock that's full and stopped needs
-  // none, since the inbound that starts it will be the one.
+  // Each horn's origin is the entry that NOTES.md names, for as long as it needs one.
   claim if succeeds {
     every horn: Horn {
-      if @play.is_set_by(old @play, event, horn) {
-        @play.clocks.set_by(horn) == @logbook.last_id and @play.clocks.set_at(horn) == clocks.now
+      if @play.has_as_origin(old @play, event, horn) {
+        @play.clocks.origin(horn) == Origin { id: @logbook.last_id, at: clocks.now }
       } else {
-        @play.clocks.is_set_as(clocks, horn) or not @play.needs_origin(horn)
+        @play.clocks.origin(horn) == clocks.origin(horn) or not @play.needs_origin(horn)
       }
     }
   }

@@ -15,6 +15,17 @@ pub type Phase =
 
 pub type Horn = period | shot | timeout | interval
 
+// The entry that a horn goes back to. The comment on `Expiry.set_at` says which one that is.
+pub data Origin { id: Int, at: Millis }
+
+// What a horn is for: a team's possession, a timeout, or a period with its interval.
+pub data Spell { began_at: Millis, origin: Origin }
+
+// A spell has the id 0, which is no entry's, until it's given an origin.
+fn Spell.new(began_at: Millis) -> Spell {
+  Spell { began_at, origin: Origin { id: 0, at: began_at } }
+}
+
 // A clock ran out at `at`, having last been started or set at `started_at`.
 pub data Expiry {
   horn: Horn,
@@ -23,12 +34,16 @@ pub data Expiry {
   // A spell is what a horn is for: a team's possession, a timeout, or a period with its interval.
   // The first period counts as beginning at 0.
   spell_began_at: Millis,
-  // The time and the id of the entry that the horn goes back to. For the shot clock, that's the
-  // last to have given it time or started it from full. For a timeout, it's the timeout. For a
-  // period and its interval, it's the last inbound to have started the period's clock from full.
+  // The time and the id of the horn's origin, which is the entry that it goes back to. For the shot
+  // clock, that's the last to have given it time or started it from full. For a timeout, it's the
+  // timeout. For a period and its interval, it's the last inbound to have started the period's
+  // clock from full.
   set_at: Millis,
   set_by: Int,
 }
+
+// C callers read these as two fields of the expiry, so it can't simply hold an Origin.
+pub fn Expiry.origin(self) -> Origin { Origin { id: @set_by, at: @set_at } }
 
 // Whether both are of the same clock, and it was running for both at some moment.
 pub fn Expiry.overlaps(self, other: Expiry) -> Bool {
@@ -47,17 +62,15 @@ pub type Clocks {
   // What's left of the timeout or the interval, and 0 in any other phase.
   pub readonly pause_left: Millis = 0,
   phase_started_at: Millis = 0,
-  shot_set_at: Millis = 0,
-  possession_began_at: Millis = 0,
-  period_began_at: Millis = 0,
-  period_set_at: Millis = 0,
-  // The id of the entry that each horn goes back to, or 0 until there is one.
-  shot_set_by: Int = 0,
-  period_set_by: Int = 0,
-  timeout_set_by: Int = 0,
+  // The latest spell of each kind.
+  period: Spell = Spell(0),
+  possession: Spell = Spell(0),
+  timeout: Spell = Spell(0),
 }
-  claim @phase_started_at <= @now and @possession_began_at <= @shot_set_at <= @now
-  claim @period_began_at <= @period_set_at <= @now
+  claim @phase_started_at <= @now
+  claim every spell in [@period, @possession, @timeout] {
+    spell.began_at <= spell.origin.at <= @now
+  }
   claim if @phase is not :timeout | :interval { @pause_left == 0 }
 
 pub spec fn Clocks.is_running(self, horn: Horn) -> Bool {
@@ -71,7 +84,7 @@ pub spec fn Clocks.is_running(self, horn: Horn) -> Bool {
 
 // When a clock that's running was last started or set.
 pub spec fn Clocks.started_at(self, horn: Horn) -> Int {
-  if horn is :shot { max(@phase_started_at, @shot_set_at) } else { @phase_started_at }
+  if horn is :shot { max(@phase_started_at, @possession.origin.at) } else { @phase_started_at }
 }
 
 // Whether a clock is still on the run that it was on `before`, and has lost no more or less than
@@ -85,9 +98,8 @@ pub spec fn Clocks.carries_on(self, before: Clocks, horn: Horn) -> Bool {
 // Whether a clock will run out as `expiry` says, if nothing is entered first. `interval` is the
 // length of the one that follows this period, or 0.
 pub spec fn Clocks.awaits(self, expiry: Expiry, interval: Int) -> Bool {
-  Expiry { horn, started_at, at, spell_began_at, set_at, set_by } = expiry
-  if spell_began_at != @spell_began_at(horn) { return false }
-  if set_at != @set_at(horn) or set_by != @set_by(horn) { return false }
+  Expiry { horn, started_at, at, spell_began_at, .. } = expiry
+  if spell_began_at != @spell(horn).began_at or expiry.origin() != @origin(horn) { return false }
   if horn is :interval and @phase is :live {
     return interval > 0 and started_at == @now + @game_left and at == started_at + interval
   }
@@ -120,38 +132,19 @@ pub fn Clocks.left_until(self, horn: Horn) -> Millis {
   }
 }
 
-pub fn Clocks.spell_began_at(self, horn: Horn) -> Millis {
+pub fn Clocks.spell(self, horn: Horn) -> Spell {
   match horn {
-    :period | :interval => @period_began_at
-    :shot => @possession_began_at
-    :timeout => @phase_started_at
+    :period | :interval => @period
+    :shot => @possession
+    :timeout => @timeout
   }
 }
 
-pub fn Clocks.set_at(self, horn: Horn) -> Millis {
-  match horn {
-    :period | :interval => @period_set_at
-    :shot => @shot_set_at
-    :timeout => @phase_started_at
-  }
-}
-
-pub fn Clocks.set_by(self, horn: Horn) -> Int {
-  match horn {
-    :period | :interval => @period_set_by
-    :shot => @shot_set_by
-    :timeout => @timeout_set_by
-  }
-}
-
-// Whether a horn still goes back to the entry that it did `before`.
-pub spec fn Clocks.is_set_as(self, before: Clocks, horn: Horn) -> Bool {
-  @set_by(horn) == before.set_by(horn) and @set_at(horn) == before.set_at(horn)
-}
+pub fn Clocks.origin(self, horn: Horn) -> Origin { @spell(horn).origin }
 
 fn Clocks.expiry(self, horn: Horn, started_at: Millis, at: Millis) -> Expiry {
-  spell_began_at = @spell_began_at(horn)
-  Expiry { horn, started_at, at, spell_began_at, set_at: @set_at(horn), set_by: @set_by(horn) }
+  Spell { began_at, origin } = @spell(horn)
+  Expiry { horn, started_at, at, spell_began_at: began_at, set_at: origin.at, set_by: origin.id }
 }
 
 pub fn Clocks.enter(edit self, phase: Phase, pause: Millis = 0) {
@@ -162,32 +155,28 @@ pub fn Clocks.enter(edit self, phase: Phase, pause: Millis = 0) {
   @phase_started_at = @now
 }
 
-pub fn Clocks.set_up_period(edit self, length: Millis, id: Int) {
-  @set_period(length, id)
-  @period_began_at = @now
+pub fn Clocks.begin_period(edit self, length: Millis) {
+  @game_left = length
+  @period = Spell(@now)
   @enter(:stopped)
 }
 
-pub fn Clocks.set_period(edit self, length: Millis, id: Int) {
-  @game_left = length
-  @period_set_at = @now
-  @period_set_by = id
-}
+// Here and below, `id` is that of the entry being made, which becomes a horn's origin.
+pub fn Clocks.mark_period_origin(edit self, id: Int) { @period.origin = Origin { id, at: @now } }
 
 pub fn Clocks.begin_timeout(edit self, length: Millis, id: Int) {
   @enter(:timeout, length)
-  @timeout_set_by = id
+  @timeout = Spell { began_at: @now, origin: Origin { id, at: @now } }
 }
 
 pub fn Clocks.begin_possession(edit self, left: Millis, id: Int) {
+  @possession = Spell(@now)
   @set_shot(left, id)
-  @possession_began_at = @now
 }
 
 pub fn Clocks.set_shot(edit self, left: Millis, id: Int) {
   @shot_left = left
-  @shot_set_at = @now
-  @shot_set_by = id
+  @possession.origin = Origin { id, at: @now }
 }
 
 // Ends the game if there's no interval to come. An interval that has begun carries on.
@@ -212,7 +201,7 @@ pub fn Clocks.run_play(edit self, until: Millis, interval: Millis?) -> List<Expi
 
   // If both clocks run out together, the period is over and there was no violation.
   if 0 < @shot_left <= played and @shot_left < @game_left {
-    started_at = max(@phase_started_at, @shot_set_at)
+    started_at = max(@phase_started_at, @possession.origin.at)
     expiries.push(@expiry(:shot, started_at, at: @now + @shot_left))
   }
 

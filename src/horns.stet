@@ -4,28 +4,29 @@ import ./clocks { Expiry, Horn }
 import ./events { Event }
 import ./logbook { Logbook }
 
-// `event` is that of the entry which the horn goes back to, as it was when the horn sounded.
+// `event` is that of the horn's origin, as it was when the horn sounded.
 pub data Heard { expiry: Expiry, event: Event? }
 
 pub fn Heard.of(expiry: Expiry, logbook: Logbook) -> Heard {
   claim result.expiry == expiry
   claim every entry in logbook.entries {
-    if entry.id == expiry.set_by { result.event == entry.event }
+    if entry.id == expiry.origin().id { result.event == entry.event }
   }
 
-  Heard { expiry, event: logbook.entry(expiry.set_by)?.event }
+  Heard { expiry, event: logbook.entry(expiry.origin().id)?.event }
 }
 
-// Whether `other` is for a later spell: one that began after the entry that this horn goes back to,
-// both as that was then and as it is now. If not, it may be just the same spell, moved.
+// Whether `other` is for a later spell: one that began after this horn's origin, both as that was
+// then and as it is now. If not, it may be just the same spell, moved.
 pub fn Heard.has_given_way(self, other: Expiry, logbook: Logbook) -> Bool {
   claim result
-    == (@expiry.set_at < other.spell_began_at and any entry in logbook.entries {
-      entry.id == @expiry.set_by and @event == entry.event and entry.at < other.spell_began_at
+    == (@expiry.origin().at < other.spell_began_at and any entry in logbook.entries {
+      entry.id == @expiry.origin().id and @event == entry.event and entry.at < other.spell_began_at
     })
 
-  entry = logbook.entry(@expiry.set_by) else return false
-  @event == entry.event and max(@expiry.set_at, entry.at) < other.spell_began_at
+  origin = @expiry.origin()
+  entry = logbook.entry(origin.id) else return false
+  @event == entry.event and max(origin.at, entry.at) < other.spell_began_at
 }
 
 // Every horn that has sounded, earliest first.
@@ -38,7 +39,7 @@ pub spec fn Horns.has_sounded_since(self, horn: Horn, time: Int) -> Bool {
 }
 
 // A horn is old if it has sounded for some of the same run of its clock, and not for an earlier
-// spell. That's the same whether a mistake was amended, or struck and inserted again.
+// spell. An origin that's struck and inserted again has a new id, so no spell is then a later one.
 pub fn Horns.is_old(self, expiry: Expiry, logbook: Logbook) -> Bool {
   @heard.any(heard => heard.expiry.overlaps(expiry) and not heard.has_given_way(expiry, logbook))
 }
@@ -59,6 +60,11 @@ pub spec fn Horns.follows(self, before: Horns, sounded: [Expiry], logbook: Logbo
 // Returns the horns to sound, which are those that aren't old, and remembers them.
 pub fn Horns.sound(edit self, expiries: [Expiry], logbook: Logbook) -> List<Expiry> {
   claim result == (old self).fresh_ones(expiries, logbook) and @follows(old self, result, logbook)
+  claim every expiry in result {
+    if expiry.started_at < expiry.at and expiry.spell_began_at <= expiry.origin().at {
+      @is_old(expiry, logbook)
+    }
+  }
 
   fresh = expiries.filter(expiry => not @is_old(expiry, logbook))
   @heard += fresh.map(expiry => Heard.of(expiry, logbook))

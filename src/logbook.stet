@@ -2,7 +2,7 @@
 
 part proofs/replay
 
-import ./clocks { Expiry, Horn, Millis }
+import ./clocks { Expiry, Horn, Millis, Origin }
 import ./events { Event, Refusal }
 import ./play { Play, can_start }
 import ./rules { Athlete, Player, Team }
@@ -192,8 +192,8 @@ pub spec fn has_start(entries: [Entry], expiries: [Expiry], horn: Horn, at: Int)
     or (horn is :interval and any expiry in expiries { expiry.horn is :period and expiry.at == at })
 }
 
-pub spec fn has_entry(entries: [Entry], id: Int, at: Int) -> Bool {
-  any entry in entries { entry.id == id and entry.at == at }
+pub spec fn has_origin(entries: [Entry], origin: Origin) -> Bool {
+  any entry in entries { entry.id == origin.id and entry.at == origin.at }
 }
 
 // The athlete, with the points from the last of the entries to reclassify them, if any does.

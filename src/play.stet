@@ -1,5 +1,5 @@
 // The state of a game at one moment, and what time and each event do to it.
-import ./clocks { Clocks, Expiry, Horn, Millis, Phase, is_in_turn }
+import ./clocks { Clocks, Expiry, Horn, Millis, Origin, Phase, is_in_turn }
 import ./discipline { Discipline }
 import ./events { Classification, Event, Foul, Lineup, Refusal, StandIn, Timeout }
 import ./penalty_box { PenaltyBox, served, serves_in_steps, waits_in_steps }
@@ -99,6 +99,7 @@ pub fn Play.advance(edit self, now: Millis) -> List<Expiry> {
   claim is_in_turn(result)
   claim @has_rosters_of(old self)
   claim every expiry in result { expiry.started_at < expiry.at <= now }
+  claim every expiry in result { expiry.spell_began_at <= expiry.origin().at }
 
   // Time alone starts no clock but the interval's, at the end of the period.
   spec before = old @clocks
@@ -112,11 +113,10 @@ pub fn Play.advance(edit self, now: Millis) -> List<Expiry> {
     }
   }
 
-  // Nor does it change which entry a horn goes back to.
+  // Nor does it begin a spell, change a horn's origin or make it need one.
+  claim every horn: Horn { @clocks.spell(horn) == before.spell(horn) }
   claim every horn: Horn {
-    if @needs_origin(horn) {
-      (old self).needs_origin(horn) and @clocks.is_set_as(before, horn)
-    }
+    if @needs_origin(horn) { (old self).needs_origin(horn) }
   }
 
   var expiries = List<Expiry>()
@@ -200,9 +200,9 @@ pub spec fn Play.is_restarted_by(self, event: Event, horn: Horn) -> Bool {
   can_start(event, horn) and (horn is not :interval or @clocks.phase is :over)
 }
 
-// Whether a horn goes back to the event that led here from `before`. A `possession` counts as
-// giving the shot clock time even if that was still full.
-pub spec fn Play.is_set_by(self, before: Play, event: Event, horn: Horn) -> Bool {
+// Whether the event that led here from `before` is a horn's origin. A `possession` counts as giving
+// the shot clock time even if that was still full.
+pub spec fn Play.has_as_origin(self, before: Play, event: Event, horn: Horn) -> Bool {
   match horn {
     :shot => @clocks.shot_left > before.clocks.shot_left
       or event is :possession(_)
@@ -212,8 +212,8 @@ pub spec fn Play.is_set_by(self, before: Play, event: Event, horn: Horn) -> Bool
   }
 }
 
-// Whether a horn could come before any other entry sets its clock. Then it needs an origin, which
-// is the entry that it goes back to.
+// Whether a horn could come before any other entry becomes its origin. A clock that's full and
+// stopped needs none, since the inbound that starts it will be the one.
 pub spec fn Play.needs_origin(self, horn: Horn) -> Bool {
   match horn {
     :shot => @clocks.phase is :live or @clocks.shot_left != @rules.shot_clock_ms
@@ -236,8 +236,8 @@ pub spec fn Play.disqualifies(self, event: Event, player: Player) -> Bool {
   }
 }
 
-// Each event is checked before it changes anything. `id` is its entry's, which is kept with any
-// clock that it sets.
+// Each event is checked before it changes anything. `id` is its entry's, which may become a horn's
+// origin.
 pub fn Play.apply(edit self, event: Event, id: Int) fails Refusal {
   claim @clocks.now == old @clocks.now
   claim every horn: Horn {
@@ -252,10 +252,10 @@ pub fn Play.apply(edit self, event: Event, id: Int) fails Refusal {
 
   claim every horn: Horn {
     if succeeds and @needs_origin(horn) {
-      if @is_set_by(old self, event, horn) {
-        @clocks.set_by(horn) == id and @clocks.set_at(horn) == @clocks.now
+      if @has_as_origin(old self, event, horn) {
+        @clocks.origin(horn) == Origin { id, at: @clocks.now }
       } else {
-        (old self).needs_origin(horn) and @clocks.is_set_as(old @clocks, horn)
+        (old self).needs_origin(horn) and @clocks.origin(horn) == (old @clocks).origin(horn)
       }
     }
   }
@@ -302,8 +302,8 @@ fn Play.inbound(edit self, team: Team, id: Int) fails Refusal {
     if @is_in_lineup(player) { fail :disqualified_in_lineup(player) }
   }
 
-  // A clock that's still full counts as set by the inbound that starts it.
-  if @clocks.game_left == @rules.length_of(@period) { @clocks.set_period(@clocks.game_left, id) }
+  // An inbound is the origin for each clock that it starts from full.
+  if @clocks.game_left == @rules.length_of(@period) { @clocks.mark_period_origin(id) }
   carries_on = @possession == team and 0 < @clocks.shot_left < @rules.shot_clock_ms
   if not carries_on { @reset_shot_clock(team, id) }
   @clocks.enter(:live)
@@ -480,6 +480,6 @@ fn Play.set_up_next_period(edit self, id: Int) {
   proved require @clocks.phase is :interval
 
   @period += 1
-  @clocks.set_up_period(@rules.length_of(@period), id)
+  @clocks.begin_period(@rules.length_of(@period))
   @reset_shot_clock(none, id)
 }

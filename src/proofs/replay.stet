@@ -67,9 +67,7 @@ pub proof fn Logbook.explains_starts(self, start: Play, play: Play, expiries: [E
 
 spec fn has_origins_in(play: Play, entries: [Entry]) -> Bool {
   every horn: Horn {
-    if play.needs_origin(horn) {
-      has_entry(entries, play.clocks.set_by(horn), play.clocks.set_at(horn))
-    }
+    if play.needs_origin(horn) { has_origin(entries, play.clocks.origin(horn)) }
   }
 }
 
@@ -81,12 +79,12 @@ proof fn reported_with_origins(start: Play, entries: [Entry]) {
   reported_with_origins(start, entries[..entries.size - 1])
 }
 
-// Each clock that runs out goes back to an entry that's in the game as it now stands.
+// Each clock that runs out has an origin that's in the game as it now stands.
 pub proof fn Logbook.explains_origins(self, start: Play, play: Play, expiries: [Expiry], now: Int) {
   require every horn: Horn { not start.needs_origin(horn) }
   require @leads_to(start, play, expiries)
   claim if play.advanced(now) is some((_, more)) {
-    every expiry in more { has_entry(@entries, expiry.set_by, expiry.set_at) }
+    every expiry in more { has_origin(@entries, expiry.origin()) }
   }
 
   reported_with_origins(start, @entries)
