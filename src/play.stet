@@ -18,32 +18,27 @@ pub type Play {
   pub readonly possession: Team? = none,
 }
   // **Cap.** This holds in every game, whether it was reported or replayed.
-  claim is_within_cap(@home.lineup, @rules.lineup.cap)
-  claim is_within_cap(@away.lineup, @rules.lineup.cap)
+  claim every team: Team { is_within_cap(@squad(team).lineup, @rules.lineup.cap) }
   // So it does with each stand-in counted as the rules say.
-  claim @box.cap_used_by(:home, @home.lineup) <= @rules.lineup.cap
-  claim @box.cap_used_by(:away, @away.lineup) <= @rules.lineup.cap
+  claim every team: Team {
+    @box.cap_used_by(team, @squad(team).lineup) <= @rules.lineup.cap
+  }
   // **Disqualification.** The ball is never live while a disqualified player is in a lineup.
   claim if @clocks.phase is :live {
     every player in @discipline.disqualified {
-      every athlete in (if player.team is :home { @home.lineup } else { @away.lineup }) {
-        athlete.number != player.number
-      }
+      every athlete in @squad(player.team).lineup { athlete.number != player.number }
     }
   }
   // Everyone in the box is in a lineup.
-  claim @box.is_within(:home, @home.lineup) and @box.is_within(:away, @away.lineup)
+  claim every team: Team { @box.is_within(team, @squad(team).lineup) }
   // **Stand-ins.** Nobody who's waiting for one is in a lineup.
-  claim every athlete in @home.lineup {
-    not @box.keeps_out(Player { team: :home, number: athlete.number })
-  }
-  claim every athlete in @away.lineup {
-    not @box.keeps_out(Player { team: :away, number: athlete.number })
+  claim every team: Team {
+    every athlete in @squad(team).lineup {
+      not @box.keeps_out(Player { team, number: athlete.number })
+    }
   }
   // **Classification.** They're compared by their present points, as those in a lineup are.
-  claim every waiting in @box.replaced {
-    (if waiting.stand_in.team is :home { @home.roster } else { @away.roster }).has(waiting.athlete)
-  }
+  claim every waiting in @box.replaced { @squad(waiting.stand_in.team).roster.has(waiting.athlete) }
   claim every method { @rules == old @rules }
   // No penalty or period begins with its time already gone.
   claim @rules.period_ms > 0 and every rule in @rules.penalties { rule.length_ms > 0 }
@@ -51,14 +46,15 @@ pub type Play {
   claim if @clocks.phase is :interval { @period < @rules.periods or @rules.overtime_ms > 0 }
 
 pub spec fn Play.has_rosters_of(self, other: Play) -> Bool {
-  @home.roster == other.home.roster and @away.roster == other.away.roster
+  every team: Team { @squad(team).roster == other.squad(team).roster }
 }
 
 // The rosters are those from `before`, but for the points that a reclassification gives.
 pub spec fn Play.has_rosters_after(self, before: Play, event: Event) -> Bool {
   :reclassification(change) = event else return @has_rosters_of(before)
-  @home.roster == change.applied_to_each(:home, before.home.roster)
-    and @away.roster == change.applied_to_each(:away, before.away.roster)
+  every team: Team {
+    @squad(team).roster == change.applied_to_each(team, before.squad(team).roster)
+  }
 }
 
 pub fn Play.new(rules: Rules, home: [Athlete], away: [Athlete]) -> Play fails BadSetup {
@@ -466,8 +462,9 @@ fn Play.reclassify(edit self, change: Classification) fails Refusal {
   claim if succeeds {
     @has_rosters_after(old self, :reclassification(change))
       and @box.follows_class(old @box, change)
-      and @home.lineup == change.applied_to_each(:home, old @home.lineup)
-      and @away.lineup == change.applied_to_each(:away, old @away.lineup)
+      and every team: Team {
+        @squad(team).lineup == change.applied_to_each(team, (old self).squad(team).lineup)
+      }
   }
 
   box = @box.reclassified(change)
