@@ -14,9 +14,10 @@ import ./src/horns { Heard, Horns }
 import ./src/logbook {
   Conflict, Edit, Entry, Logbook, has_latest_points, has_origin, has_start, reported,
 }
-import ./src/penalty_box { served, still_waiting }
+import ./src/penalty_box { served }
 import ./src/play { Play }
-import ./src/rules { Athlete, BadSetup, Player, Rules, Team, are_distinct }
+import ./src/rules { Athlete, BadSetup, Player, Rules, Team, are_distinct, is_listed }
+import ./src/squad { has_passed_waits }
 
 pub type Game {
   // The game before any entry, which is where a correction starts from.
@@ -140,7 +141,7 @@ export fn Game.advance(edit self, now: Int) -> Update fails TimeWentBack {
   claim @play.box.penalties == served(old @play.box.penalties, played)
 
   // **Stand-ins.** A replaced player waits for just as long as their stand-in is in the box.
-  claim @play.box.replaced == still_waiting(old @play.box.replaced, @play.box.penalties)
+  claim every team: Team { @play.has_kept_waits(old @play, team) }
 
   // **Horns.** Each clock that has run out is listed once, with the time that it did. It gets its
   // horn, unless that has sounded since the clock was started, and not for an earlier spell.
@@ -204,8 +205,21 @@ export fn Game.advance(edit self, now: Int) -> Update fails TimeWentBack {
     }
   }
 
+  prove every expiry in expiries {
+    (old self).has_silent_clock() or not @horns.has_sounded_since(expiry.horn, expiry.started_at)
+  }
+
   silenced = expiries.filter(expiry => @horns.is_old(expiry, @logbook))
   horns = @horns.sound(expiries, @logbook)
+  prove every expiry in horns {
+    every heard in (old @horns).heard {
+      if heard.expiry.horn == expiry.horn and heard.expiry.at > expiry.started_at {
+        heard.has_given_way(expiry, @logbook)
+      }
+    }
+  }
+
+  prove is_in_turn(horns)
   @expiries += expiries
   Update { ..Update.between(before, @play), horns, silenced }
 }
@@ -267,20 +281,15 @@ export fn Game.report(edit self, event: Event) -> Update fails Refusal {
   // No event leaves a clock without its horn.
   claim if @has_silent_clock() { (old self).has_silent_clock() }
 
-  // **Cap.** A lineup is accepted exactly when it's legal, and is then the one in the game.
-  claim if event is :substitution(lineup) {
-    succeeds == (old @play).can_substitute(lineup)
-      and (fails
-        or @play.squad(lineup.team).lineup == (old @play).squad(lineup.team).named(lineup.numbers))
-  }
-
-  // No lineup changes in any other way, but for the points that a reclassification gives.
+  // **Cap.** A lineup is accepted exactly when it's legal, and is then the one in the game. No
+  // lineup changes in any other way.
+  claim if event is :substitution(lineup) { succeeds == (old @play).can_substitute(lineup) }
   claim every team: Team {
-    (was, present) = ((old @play).squad(team).lineup, @play.squad(team).lineup)
-    if succeeds and event is :reclassification(change) {
-      present == change.applied_to_each(team, was)
+    before = (old @play).squad(team)
+    if succeeds and event is :substitution(lineup) and lineup.team == team {
+      @play.squad(team).playing() == before.named(lineup.numbers)
     } else {
-      present == was or (event is :substitution(lineup) and lineup.team == team)
+      @play.squad(team).lineup == before.lineup
     }
   }
 
@@ -293,12 +302,7 @@ export fn Game.report(edit self, event: Event) -> Update fails Refusal {
   // in the lineup nor waiting for a stand-in.
   claim if event is :reclassification(change) and clocks.phase is not :over {
     squad = (old @play).squad(change.player.team)
-    every athlete in squad.roster {
-      is_counted = squad.lineup.has(athlete) or (old @play).box.keeps_out(change.player)
-      if athlete.number == change.player.number {
-        succeeds or (is_counted and change.half_points > athlete.half_points)
-      }
-    }
+    if is_listed(change.player.number, squad.roster) { succeeds or squad.is_raised_by(change) }
   }
 
   // It changes no clock, penalty or foul, and doesn't stop play or end a timeout.
@@ -362,12 +366,12 @@ export fn Game.report(edit self, event: Event) -> Update fails Refusal {
 
   // **Stand-ins.** A replaced player waits for just as long as the newest one is in the box.
   claim if succeeds {
-    if event is :substitution(lineup) {
-      @play.box.has_passed_waits(old @play.box, lineup, (old @play).squad(lineup.team).lineup)
-    } else if event is :reclassification(change) {
-      @play.box.follows_class(old @play.box, change)
-    } else {
-      @play.box.replaced == still_waiting(old @play.box.replaced, @play.box.penalties)
+    every team: Team {
+      if event is :substitution(lineup) and lineup.team == team {
+        has_passed_waits(@play.squad(team).stand_ins, (old @play).squad(team).stand_ins, lineup)
+      } else {
+        @play.has_kept_waits(old @play, team)
+      }
     }
   }
 
@@ -412,7 +416,7 @@ export fn Game.report(edit self, event: Event) -> Update fails Refusal {
     succeeds
       == (clocks.phase is not :over
         and not (old @play).discipline.bars(player)
-        and any athlete in @play.squad(player.team).roster { athlete.number == player.number })
+        and is_listed(player.number, @play.squad(player.team).roster))
   }
 
   claim if succeeds and event is :ejection(_) {

@@ -5,6 +5,7 @@ import ./events { Foul }
 import ./penalty_box { PenaltyBox }
 import ./play { Play }
 import ./rules { Athlete, Player, Team }
+import ./squad { Squad }
 
 pub type ClockName =
   | game
@@ -135,20 +136,20 @@ fn team_board(play: Play, team: Team) -> TeamBoard {
     disqualified: players
       .filter(player => play.discipline.bars(player))
       .map(player => player.number),
-    stand_ins: squad.lineup.filter_map(athlete => cover_by(play.box, team, athlete)),
+    stand_ins: squad.lineup.filter_map(at => cover_by(squad, squad.roster[at])),
     roster: squad.roster,
   }
 }
 
-fn cover_by(box: PenaltyBox, team: Team, athlete: Athlete) -> Cover? {
+fn cover_by(squad: Squad, athlete: Athlete) -> Cover? {
   number = athlete.number
-  waiting = box.replaced.filter(replaced => replaced.stand_in == Player { team, number })
-  if waiting.is_empty() { return none }
+  waits = squad.stand_ins.filter(stand_in => stand_in.number == number)
+  if waits.is_empty() { return none }
 
   Cover {
     number,
-    replaced: waiting.map(replaced => replaced.athlete.number),
-    counted_as: box.counted_as(team, athlete),
+    replaced: waits.map(stand_in => stand_in.replaces),
+    counted_as: squad.counted_as(athlete),
   }
 }
 

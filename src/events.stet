@@ -44,22 +44,18 @@ pub data Foul { player: Player, kind: Int }
 // An athlete's new points, in halves as on a roster.
 pub data Classification { player: Player, half_points: u8 }
 
-// What one of `team`'s athletes becomes. Only the player's points change.
-pub fn Classification.applied_to(self, team: Team, athlete: Athlete) -> Athlete {
+// What an athlete of the player's team becomes. Only the player's points change.
+pub fn Classification.applied_to(self, athlete: Athlete) -> Athlete {
   claim result.number == athlete.number and result.allowance == athlete.allowance
   claim result.half_points
-    == if team == @player.team and athlete.number == @player.number {
-      @half_points
-    } else {
-      athlete.half_points
-    }
+    == if athlete.number == @player.number { @half_points } else { athlete.half_points }
 
-  if @player != Player { team, number: athlete.number } { return athlete }
+  if athlete.number != @player.number { return athlete }
   Athlete { ..athlete, half_points: @half_points }
 }
 
-pub spec fn Classification.applied_to_each(self, team: Team, athletes: [Athlete]) -> [Athlete] {
-  athletes.map(athlete => @applied_to(team, athlete))
+pub spec fn Classification.applied_to_each(self, athletes: [Athlete]) -> [Athlete] {
+  athletes.map(athlete => @applied_to(athlete))
 }
 
 pub type Event =

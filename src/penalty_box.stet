@@ -3,28 +3,19 @@
 part proofs/box
 
 import ./clocks { Millis }
-import ./events { Classification, Lineup, Refusal, StandIn }
-import ./rules { Athlete, PenaltyRule, Player, ReleaseRule, Team, have_own_numbers }
+import ./events { Lineup, Refusal, StandIn }
+import ./rules { PenaltyRule, Player, ReleaseRule, Team }
 
 // A player's penalties are served one after another. So `left` is the game time until this one
 // ends, including any wait for their earlier ones, and it has begun once `left` is within its
 // length.
 pub data Penalty { player: Player, rule: PenaltyRule, left: Millis }
 
-// An athlete who was replaced in the box, with their present points, and the teammate who's now
-// serving in their place.
-pub data Replaced { athlete: Athlete, stand_in: Player }
-
 pub type PenaltyBox {
   // The penalties that haven't ended, in the order that they were given.
   pub readonly penalties: List<Penalty> = [],
-  // Those who are waiting for a stand-in to leave the box, in the order that they were replaced.
-  pub readonly replaced: List<Replaced> = [],
 }
   claim every penalty in @penalties { penalty.left > 0 }
-  claim every waiting in @replaced {
-    any penalty in @penalties { penalty.player == waiting.stand_in }
-  }
 
 pub fn PenaltyBox.new() -> PenaltyBox { PenaltyBox {} }
 
@@ -71,59 +62,6 @@ pub fn PenaltyBox.add(edit self, player: Player, rule: PenaltyRule) {
   @penalties.push(Penalty { player, rule, left })
 }
 
-// Whether each of the team's players in the box is one of the athletes.
-pub spec fn PenaltyBox.is_within(self, team: Team, athletes: [Athlete]) -> Bool {
-  every penalty in @penalties {
-    penalty.player.team != team
-      or any athlete in athletes { athlete.number == penalty.player.number }
-  }
-}
-
-pub spec fn PenaltyBox.keeps_out(self, player: Player) -> Bool {
-  any waiting in @replaced {
-    waiting.stand_in.team == player.team and waiting.athlete.number == player.number
-  }
-}
-
-// The stand-in that the player is waiting for, if any.
-pub fn PenaltyBox.awaited_by(self, player: Player) -> Player? {
-  claim (result is not none) == @keeps_out(player)
-
-  @replaced.first_where(waiting => {
-    waiting.stand_in.team == player.team and waiting.athlete.number == player.number
-  })?.stand_in
-}
-
-// Whose points and allowance an athlete is counted with. For a stand-in, that's whoever uses the
-// most of the cap among them and those they've replaced, and the latest of those on a tie.
-pub fn PenaltyBox.counted_as(self, team: Team, athlete: Athlete) -> Athlete {
-  claim result.cap_use() >= athlete.cap_use()
-  claim every waiting in @replaced {
-    if waiting.stand_in == Player { team, number: athlete.number } {
-      result.cap_use() >= waiting.athlete.cap_use()
-    }
-  }
-
-  claim result == athlete
-    or (result.cap_use() > athlete.cap_use() and any waiting in @replaced {
-      waiting.stand_in == Player { team, number: athlete.number } and waiting.athlete == result
-    })
-
-  player = Player { team, number: athlete.number }
-  var counted = athlete
-  for waiting in reverse @replaced {
-    if waiting.stand_in == player and waiting.athlete.cap_use() > counted.cap_use() {
-      counted = waiting.athlete
-    }
-  }
-
-  counted
-}
-
-pub spec fn PenaltyBox.cap_used_by(self, team: Team, athletes: [Athlete]) -> Int {
-  athletes.sum(athlete => @counted_as(team, athlete).cap_use())
-}
-
 // Each player in the box stays in the lineup or has one stand-in. That's a member of it who has no
 // time to serve, and who stands in for nobody else.
 pub spec fn PenaltyBox.can_hand_over(self, lineup: Lineup) -> Bool {
@@ -148,19 +86,6 @@ spec fn PenaltyBox.has_fit_stand_ins(self, lineup: Lineup) -> Bool {
   }
 }
 
-// How much of the cap a member of `lineup` is to use. A new stand-in is compared with what the
-// player that they replace was counted as.
-pub spec fn PenaltyBox.cap_use_after(
-  self,
-  lineup: Lineup,
-  outgoing: [Athlete],
-  athlete: Athlete,
-) -> Int {
-  last = outgoing.first_where(out => lineup.names(athlete.number, replaces: out.number))
-    else return @counted_as(lineup.team, athlete).cap_use()
-  max(athlete.cap_use(), @counted_as(lineup.team, last).cap_use())
-}
-
 // The penalties are those from `before`, each with its time, its kind and its place, but served by
 // any stand-in that the lineup names.
 pub spec fn PenaltyBox.follows_handover(self, before: PenaltyBox, lineup: Lineup) -> Bool {
@@ -183,41 +108,12 @@ pub spec fn PenaltyBox.has_passed_time(self, before: PenaltyBox, lineup: Lineup)
   }
 }
 
-// Whoever was waiting now waits for the newest stand-in, as does each player who has just been
-// replaced, and nobody else.
-pub spec fn PenaltyBox.has_passed_waits(
-  self,
-  before: PenaltyBox,
-  lineup: Lineup,
-  outgoing: [Athlete],
-) -> Bool {
-  (every earlier in before.replaced {
-    @replaced.has(Replaced { ..earlier, stand_in: lineup.server_for(earlier.stand_in) })
-  })
-    and (every athlete in outgoing {
-      player = Player { team: lineup.team, number: athlete.number }
-      stand_in = lineup.server_for(player)
-      stand_in == player or @replaced.has(Replaced { athlete, stand_in })
-    })
-    and every waiting in @replaced {
-      (any earlier in before.replaced {
-        waiting == Replaced { ..earlier, stand_in: lineup.server_for(earlier.stand_in) }
-      })
-        or (outgoing.has(waiting.athlete)
-          and waiting.stand_in.team == lineup.team
-          and lineup.names(waiting.stand_in.number, replaces: waiting.athlete.number))
-    }
-}
-
-// The box once `lineup` has followed `outgoing`, and each of its stand-ins has taken over. Only the
-// names change, so each penalty keeps its time, its kind and its place.
-pub fn PenaltyBox.handed_over(self, lineup: Lineup, outgoing: [Athlete]) -> PenaltyBox
-    fails Refusal {
+// The box once each of the lineup's stand-ins has taken over. Only the names change, so each
+// penalty keeps its time, its kind and its place.
+pub fn PenaltyBox.handed_over(self, lineup: Lineup) -> PenaltyBox fails Refusal {
   claim succeeds == @can_hand_over(lineup)
   claim if succeeds {
-    result.follows_handover(self, lineup)
-      and result.has_passed_time(self, lineup)
-      and result.has_passed_waits(self, lineup, outgoing)
+    result.follows_handover(self, lineup) and result.has_passed_time(self, lineup)
   }
 
   @check_stand_ins(lineup)
@@ -234,16 +130,6 @@ pub fn PenaltyBox.handed_over(self, lineup: Lineup, outgoing: [Athlete]) -> Pena
     Penalty { ..penalty, player: lineup.server_for(penalty.player) }
   })
 
-  earlier = @replaced.map(waiting => {
-    Replaced { ..waiting, stand_in: lineup.server_for(waiting.stand_in) }
-  })
-
-  leaving = outgoing.filter_map(athlete => {
-    player = Player { team: lineup.team, number: athlete.number }
-    stand_in = lineup.server_for(player)
-    if stand_in == player { none } else { Replaced { athlete, stand_in } }
-  })
-
   prove every at, penalty in @penalties {
     penalties[at].player == lineup.server_for(penalty.player)
   }
@@ -254,16 +140,7 @@ pub fn PenaltyBox.handed_over(self, lineup: Lineup, outgoing: [Athlete]) -> Pena
     }
   }
 
-  prove every waiting in earlier {
-    any penalty in penalties { penalty.player == waiting.stand_in }
-  }
-
-  prove every waiting in leaving {
-    player = Player { team: lineup.team, number: waiting.athlete.number }
-    @holds(player) and waiting.stand_in == lineup.server_for(player)
-  }
-
-  PenaltyBox { penalties, replaced: earlier + leaving }
+  PenaltyBox { penalties }
 }
 
 fn PenaltyBox.check_stand_ins(self, lineup: Lineup) fails Refusal {
@@ -281,28 +158,6 @@ fn PenaltyBox.check_stand_ins(self, lineup: Lineup) fails Refusal {
   }
 }
 
-// The same players have the same penalties and the same stand-ins, and just one has new points.
-pub spec fn PenaltyBox.follows_class(self, before: PenaltyBox, change: Classification) -> Bool {
-  @penalties == before.penalties
-    and @replaced.size == before.replaced.size
-    and every at, waiting in before.replaced {
-      @replaced[at].stand_in == waiting.stand_in
-        and @replaced[at].athlete == change.applied_to(waiting.stand_in.team, waiting.athlete)
-    }
-}
-
-// The box once an athlete has new points, which a stand-in that they're waiting for is compared
-// with.
-pub fn PenaltyBox.reclassified(self, change: Classification) -> PenaltyBox {
-  claim result.follows_class(self, change)
-
-  replaced = @replaced.map(waiting => {
-    Replaced { ..waiting, athlete: change.applied_to(waiting.stand_in.team, waiting.athlete) }
-  })
-
-  PenaltyBox { ..self, replaced }
-}
-
 // Counts game time toward every penalty.
 pub fn PenaltyBox.serve(edit self, played: Millis) {
   claim every player: Player {
@@ -310,27 +165,12 @@ pub fn PenaltyBox.serve(edit self, played: Millis) {
   }
 
   claim @penalties == served(old @penalties, played)
-  claim @replaced == still_waiting(old @replaced, @penalties)
 
-  @keep(@penalties.filter_map(penalty => penalty.shortened(played)))
-}
-
-// Nobody waits any longer for a stand-in who has none of these penalties.
-fn PenaltyBox.keep(edit self, take penalties: List<Penalty>) {
-  proved require every penalty in penalties { penalty.left > 0 }
-  claim @penalties == old penalties and @replaced == still_waiting(old @replaced, @penalties)
-
-  @replaced.retain(waiting => penalties.any(penalty => penalty.player == waiting.stand_in))
-  @penalties = penalties
+  @penalties = @penalties.filter_map(penalty => penalty.shortened(played))
 }
 
 pub spec fn served(penalties: [Penalty], played: Millis) -> [Penalty] {
   penalties.filter_map(penalty => penalty.shortened(played))
-}
-
-// Those whose stand-in has one of the penalties.
-pub spec fn still_waiting(replaced: [Replaced], penalties: [Penalty]) -> [Replaced] {
-  replaced.filter(waiting => penalties.any(penalty => penalty.player == waiting.stand_in))
 }
 
 // Whether the rule picks the penalty at `at` to end, when `team` concedes a goal.
@@ -389,12 +229,11 @@ pub spec fn PenaltyBox.keeps_the_rest(
 // another, it begins now.
 pub fn PenaltyBox.concede_goal(edit self, team: Team, rule: ReleaseRule) {
   claim @follows_goal(old self, team, rule) and @keeps_the_rest(old self, team, rule)
-  claim @replaced == still_waiting(old @replaced, @penalties)
 
   ended = @ended_by_goal(team, rule) else return
-  @keep(@penalties.filter_map(penalty => {
+  @penalties = @penalties.filter_map(penalty => {
     if penalty.player == ended.player { penalty.shortened(ended.left) } else { penalty }
-  }))
+  })
 }
 
 fn PenaltyBox.ended_by_goal(self, team: Team, rule: ReleaseRule) -> Penalty? {

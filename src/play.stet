@@ -1,10 +1,11 @@
 // The state of a game at one moment, and what time and each event do to it.
+import ./cap { is_within_cap }
 import ./clocks { Clocks, Expiry, Horn, Millis, Origin, Phase, is_in_turn }
 import ./discipline { Discipline }
-import ./events { Classification, Event, Foul, Lineup, Refusal, StandIn, Timeout }
-import ./penalty_box { PenaltyBox, served, serves_in_steps, waits_in_steps }
+import ./events { Classification, Event, Foul, Lineup, Refusal, Timeout }
+import ./penalty_box { PenaltyBox, served, serves_in_steps }
 import ./rules { Athlete, BadSetup, Player, Rules, Team, check_roster }
-import ./squad { Squad, is_within_cap }
+import ./squad { Squad, has_passed_waits, still_serving, waits_in_steps }
 
 pub type Play {
   pub readonly rules: Rules,
@@ -18,27 +19,23 @@ pub type Play {
   pub readonly possession: Team? = none,
 }
   // **Cap.** This holds in every game, whether it was reported or replayed.
-  claim every team: Team { is_within_cap(@squad(team).lineup, @rules.lineup.cap) }
+  claim every team: Team { is_within_cap(@squad(team).playing(), @rules.lineup.cap) }
   // So it does with each stand-in counted as the rules say.
-  claim every team: Team {
-    @box.cap_used_by(team, @squad(team).lineup) <= @rules.lineup.cap
-  }
+  claim every team: Team { @squad(team).cap_used() <= @rules.lineup.cap }
   // **Disqualification.** The ball is never live while a disqualified player is in a lineup.
   claim if @clocks.phase is :live {
-    every player in @discipline.disqualified {
-      every athlete in @squad(player.team).lineup { athlete.number != player.number }
-    }
+    every player in @discipline.disqualified { not @squad(player.team).is_playing(player.number) }
   }
   // Everyone in the box is in a lineup.
-  claim every team: Team { @box.is_within(team, @squad(team).lineup) }
-  // **Stand-ins.** Nobody who's waiting for one is in a lineup.
+  claim every penalty in @box.penalties {
+    @squad(penalty.player.team).is_playing(penalty.player.number)
+  }
+  // **Stand-ins.** Nobody waits for one who has left the box.
   claim every team: Team {
-    every athlete in @squad(team).lineup {
-      not @box.keeps_out(Player { team, number: athlete.number })
+    every stand_in in @squad(team).stand_ins {
+      @box.holds(Player { team, number: stand_in.number })
     }
   }
-  // **Classification.** They're compared by their present points, as those in a lineup are.
-  claim every waiting in @box.replaced { @squad(waiting.stand_in.team).roster.has(waiting.athlete) }
   claim every method { @rules == old @rules }
   // No penalty or period begins with its time already gone.
   claim @rules.period_ms > 0 and every rule in @rules.penalties { rule.length_ms > 0 }
@@ -53,8 +50,15 @@ pub spec fn Play.has_rosters_of(self, other: Play) -> Bool {
 pub spec fn Play.has_rosters_after(self, before: Play, event: Event) -> Bool {
   :reclassification(change) = event else return @has_rosters_of(before)
   every team: Team {
-    @squad(team).roster == change.applied_to_each(team, before.squad(team).roster)
+    roster = before.squad(team).roster
+    @squad(team).roster
+      == if team == change.player.team { change.applied_to_each(roster) } else { roster }
   }
+}
+
+// The team's athletes who were waiting `before` still are, if their stand-in is still in the box.
+pub spec fn Play.has_kept_waits(self, before: Play, team: Team) -> Bool {
+  @squad(team).stand_ins == still_serving(before.squad(team).stand_ins, team, @box.penalties)
 }
 
 pub fn Play.new(rules: Rules, home: [Athlete], away: [Athlete]) -> Play fails BadSetup {
@@ -69,9 +73,7 @@ pub fn Play.squad(self, team: Team) -> read Squad {
   if team is :home { @home } else { @away }
 }
 
-fn Play.is_in_lineup(self, player: Player) -> Bool {
-  @squad(player.team).lineup.any(athlete => athlete.number == player.number)
-}
+fn Play.is_in_lineup(self, player: Player) -> Bool { @squad(player.team).is_playing(player.number) }
 
 pub fn Play.timeouts_left(self, team: Team, kind: Size) -> Int {
   require kind < @rules.timeouts.size
@@ -93,9 +95,10 @@ pub fn Play.advance(edit self, now: Millis) -> List<Expiry> {
   require now >= @clocks.now
   claim every expiry: Expiry { result.has(expiry) == (old self).is_due(expiry, now) }
   claim is_in_turn(result)
-  claim @has_rosters_of(old self)
   claim every expiry in result { expiry.started_at < expiry.at <= now }
+  claim every expiry in result { not @clocks.is_running(expiry.horn) }
   claim every expiry in result { expiry.spell_began_at <= expiry.origin().at }
+  claim @has_rosters_of(old self) and every team: Team { @has_kept_waits(old self, team) }
 
   // Time alone starts no clock but the interval's, at the end of the period.
   spec before = old @clocks
@@ -120,8 +123,8 @@ pub fn Play.advance(edit self, now: Millis) -> List<Expiry> {
     game_left = @clocks.game_left
     expiries = @clocks.run_play(now, @interval_to_come())
     @box.serve(game_left - @clocks.game_left)
-    proof @box.frees_cap(old @box, :home, @home.lineup)
-    proof @box.frees_cap(old @box, :away, @away.lineup)
+    @home.end_waits(:home, @box)
+    @away.end_waits(:away, @box)
   }
 
   if @clocks.wait(now) is some(expiry) { expiries.push(expiry) }
@@ -149,7 +152,8 @@ pub proof fn Play.advances_in_steps(self, early: Int, late: Int) {
   played = min(early - @clocks.now, @clocks.game_left)
   total = min(late - @clocks.now, @clocks.game_left)
   serves_in_steps(@box.penalties, played, total)
-  waits_in_steps(@box.replaced, served(@box.penalties, played), total - played)
+  waits_in_steps(@home.stand_ins, :home, served(@box.penalties, played), total - played)
+  waits_in_steps(@away.stand_ins, :away, served(@box.penalties, played), total - played)
 }
 
 pub proof fn Play.stands_still(self) {
@@ -319,8 +323,8 @@ fn Play.score_goal(edit self, team: Team, id: Int) {
   @stop_play()
   if team is :home { @home.add_goal() } else { @away.add_goal() }
   @box.concede_goal(team.opponent(), @rules.goal_releases)
-  proof @box.frees_cap(old @box, :home, @home.lineup)
-  proof @box.frees_cap(old @box, :away, @away.lineup)
+  @home.end_waits(:home, @box)
+  @away.end_waits(:away, @box)
   @reset_shot_clock(none, id)
 
   // A goal that's entered after the horn may decide the game, or level it.
@@ -367,27 +371,26 @@ fn Play.take_timeout(edit self, timeout: Timeout, id: Int) fails Refusal {
 pub spec fn Play.can_substitute(self, lineup: Lineup) -> Bool {
   Lineup { team, numbers, .. } = lineup
   squad = @squad(team)
-  used = squad.named(numbers).sum(athlete => @box.cap_use_after(lineup, squad.lineup, athlete))
   @clocks.phase is not :live | :over
     and @box.can_hand_over(lineup)
     and squad.can_field(numbers, @rules.lineup.after_losing(@discipline.players_lost(team)))
-    and used <= @rules.lineup.cap
+    and squad.cap_used_after(lineup) <= @rules.lineup.cap
     and every number in numbers {
-      not @discipline.bars(Player { team, number }) and not @box.keeps_out(Player { team, number })
+      not @discipline.bars(Player { team, number }) and not squad.keeps_out(number)
     }
 }
 
 // Each of the team's places in the box uses at least as much of the cap as it did `before`, whoever
 // is now in it. No two of them have become one.
 pub spec fn Play.has_gained_no_room(self, before: Play, lineup: Lineup) -> Bool {
-  team = lineup.team
-  every out in before.squad(team).lineup {
-    player = Player { team, number: out.number }
+  (earlier, present) = (before.squad(lineup.team), @squad(lineup.team))
+  every out in earlier.playing() {
+    player = Player { team: lineup.team, number: out.number }
     server = lineup.server_for(player)
     if before.box.holds(player) {
-      (any athlete in @squad(team).lineup {
+      (any athlete in present.playing() {
         athlete.number == server.number
-          and @box.counted_as(team, athlete).cap_use() >= before.box.counted_as(team, out).cap_use()
+          and present.counted_as(athlete).cap_use() >= earlier.counted_as(out).cap_use()
       })
         and every other: Player {
           if before.box.holds(other) and lineup.server_for(other) == server { other == player }
@@ -398,79 +401,46 @@ pub spec fn Play.has_gained_no_room(self, before: Play, lineup: Lineup) -> Bool 
 
 fn Play.substitute(edit self, lineup: Lineup) fails Refusal {
   proved require @clocks.phase is not :live | :over
+
+  spec team = lineup.team
+  spec before = (old self).squad(team)
   claim succeeds == (old self).can_substitute(lineup)
   claim if fails { identical(self, old self) }
   claim identical(@discipline, old @discipline) and @has_rosters_of(old self)
-  claim every team: Team {
-    before = (old self).squad(team)
-    @squad(team).lineup
-      == if succeeds and team == lineup.team { before.named(lineup.numbers) } else { before.lineup }
-  }
-
+  claim identical(@squad(team.opponent()), (old self).squad(team.opponent()))
   claim if succeeds {
-    @box.follows_handover(old @box, lineup)
+    @squad(team).playing() == before.named(lineup.numbers)
+      and has_passed_waits(@squad(team).stand_ins, before.stand_ins, lineup)
+      and @box.follows_handover(old @box, lineup)
       and @box.has_passed_time(old @box, lineup)
-      and @box.has_passed_waits(old @box, lineup, (old self).squad(lineup.team).lineup)
       and @has_gained_no_room(old self, lineup)
   }
 
-  spec incoming = @squad(lineup.team).named(lineup.numbers)
-  spec opponents = @squad(lineup.team.opponent()).lineup
-  outgoing = @squad(lineup.team).lineup
-  box = @box.handed_over(lineup, outgoing)
-  proof box.counts_lineup_in_turn(@box, lineup, outgoing, incoming)
-  proof box.counts_opponents_alike(@box, lineup, outgoing, opponents)
-
+  box = @box.handed_over(lineup)
+  edit squad = if lineup.team is :home { @home } else { @away }
   for number in lineup.numbers {
-    player = Player { team: lineup.team, number }
-    if @discipline.bars(player) { fail :disqualified(number) }
-    if @box.awaited_by(player) is some(stand_in) {
-      fail :waits_for_stand_in(StandIn { number: stand_in.number, replaces: number })
+    if @discipline.bars(Player { team: lineup.team, number }) { fail :disqualified(number) }
+    if squad.awaited_by(number) is some(stand_in) { fail :waits_for_stand_in(stand_in) }
+  }
+
+  squad.field(lineup, @rules.lineup.after_losing(@discipline.players_lost(lineup.team)))
+  prove every player: Player {
+    if @box.holds(player) and player.team == team {
+      any athlete in squad.playing() { athlete.number == lineup.server_for(player).number }
     }
   }
 
-  limits = @rules.lineup.after_losing(@discipline.players_lost(lineup.team))
-  edit squad = if lineup.team is :home { @home } else { @away }
-  squad.field(lineup.numbers, limits, box, lineup.team)
-  prove box.is_within(lineup.team, incoming)
   @box = box
 }
 
-// The athlete is on the roster, and the team's lineup would still be within the cap.
 pub spec fn Play.can_reclassify(self, change: Classification) -> Bool {
-  Player { team, number } = change.player
-  lineup = change.applied_to_each(team, @squad(team).lineup)
   @clocks.phase is not :over
-    and (any athlete in @squad(team).roster { athlete.number == number })
-    and @box.reclassified(change).cap_used_by(team, lineup) <= @rules.lineup.cap
+    and @squad(change.player.team).can_reclassify(change, @rules.lineup.cap)
 }
 
 fn Play.reclassify(edit self, change: Classification) fails Refusal {
-  proved require @clocks.phase is not :over
-  claim succeeds == (old self).can_reclassify(change)
-  claim if fails { identical(self, old self) }
-  claim if fails {
-    every athlete in @squad(change.player.team).roster {
-      if athlete.number == change.player.number {
-        change.half_points > athlete.half_points
-          and (@squad(change.player.team).lineup.has(athlete) or @box.keeps_out(change.player))
-      }
-    }
-  }
-
-  claim identical(@clocks, old @clocks) and identical(@discipline, old @discipline)
-  claim if succeeds {
-    @has_rosters_after(old self, :reclassification(change))
-      and @box.follows_class(old @box, change)
-      and every team: Team {
-        @squad(team).lineup == change.applied_to_each(team, (old self).squad(team).lineup)
-      }
-  }
-
-  box = @box.reclassified(change)
   edit squad = if change.player.team is :home { @home } else { @away }
-  squad.reclassify(change, @rules.lineup, box)
-  @box = box
+  squad.reclassify(change, @rules.lineup.cap)
 }
 
 fn Play.set_up_next_period(edit self, id: Int) {

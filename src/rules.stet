@@ -161,6 +161,18 @@ pub spec fn have_own_numbers(athletes: [Athlete]) -> Bool {
   }
 }
 
+pub spec fn is_listed(number: Int, roster: [Athlete]) -> Bool {
+  any athlete in roster { athlete.number == number }
+}
+
+// The athlete who has this shirt number.
+pub fn wearer(number: Int, roster: [Athlete]) -> Athlete? {
+  claim (result is not none) == is_listed(number, roster)
+  claim if result is some(athlete) { athlete.number == number and roster.has(athlete) }
+
+  roster.first_where(athlete => athlete.number == number)
+}
+
 pub fn find_repeat(numbers: [Int]) -> Int? {
   claim (result is none) == are_distinct(numbers)
 
