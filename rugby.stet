@@ -8,7 +8,8 @@ must only panic explicitly
 part src/proofs/late_ticks
 
 import ./src/board { Board, Update }
-import ./src/clocks { Expiry, Horn, Origin, is_in_turn }
+import ./src/clocks { Expiry, Horn, is_in_turn }
+import ./src/effects
 import ./src/events { Event, Foul, Refusal }
 import ./src/horns { Heard, Horns }
 import ./src/logbook {
@@ -16,8 +17,7 @@ import ./src/logbook {
 }
 import ./src/penalty_box { served }
 import ./src/play { Play }
-import ./src/rules { Athlete, BadSetup, Player, Rules, Team, are_distinct, is_listed }
-import ./src/squad { has_passed_waits }
+import ./src/rules { Athlete, BadSetup, Player, Rules, Team, are_distinct }
 
 pub type Game {
   // The game before any entry, which is where a correction starts from.
@@ -137,7 +137,7 @@ export fn Game.advance(edit self, now: Int) -> Update fails TimeWentBack {
     result.judges_players(old @play.discipline, @play.discipline)
   }
 
-  // **Release.** The penalties keep their order and their kinds, which a goal goes by.
+  // **Goals.** The penalties keep their order and their kinds, which a goal goes by.
   claim @play.box.penalties == served(old @play.box.penalties, played)
 
   // **Stand-ins.** A replaced player waits for just as long as their stand-in is in the box.
@@ -226,202 +226,118 @@ export fn Game.advance(edit self, now: Int) -> Update fails TimeWentBack {
 
 // Enters an event, at the time that `advance` was last given.
 export fn Game.report(edit self, event: Event) -> Update fails Refusal {
-  claim if fails { identical(self, old self) } else { result.horns.is_empty() }
-  claim identical(@start, old @start) and @horns == old @horns
+  spec was = old @play
+
+  // **Refusals.** A refused event changes nothing.
+  claim if fails { identical(self, old self) }
 
   // **Corrections.** The event is entered as it was given, at the game's time and under a new id.
-  claim @play.clocks.now == old @play.clocks.now
+  claim identical(@start, old @start) and @play.clocks.now == was.clocks.now
   claim if succeeds {
     entry = Entry { id: @logbook.last_id, at: @play.clocks.now, event }
     @logbook.entries == old @logbook.entries + [entry] and entry.id == old @logbook.last_id + 1
   }
 
-  // **Old horns.** A clock counts as started when an event starts or sets it, and at no other time.
-  claim if succeeds {
-    every horn: Horn {
-      if @play.clocks.is_running(horn) {
-        if (old @play).is_restarted_by(event, horn) {
-          @play.clocks.started_at(horn) == old @play.clocks.now
-        } else {
-          @play.clocks.carries_on(old @play.clocks, horn)
-        }
-      }
-    }
+  // **Lineups.** A substitution is accepted exactly when it's legal.
+  claim if event is :substitution(lineup) { succeeds == was.can_substitute(lineup) }
+
+  // Its lineup is then the one in the game, and no lineup changes in any other way.
+  claim if succeeds { effects.sets_lineups(event, was, @play) }
+
+  // **Classification.** A reclassification is accepted exactly when it's legal.
+  claim if event is :reclassification(change) { succeeds == was.can_reclassify(change) }
+
+  // The cap only stands in the way of higher points, for someone who's being counted.
+  claim if fails and event is :reclassification(change) { effects.is_fair_refusal(change, was) }
+
+  // It changes just that athlete's points, and no other event changes anyone's.
+  claim if succeeds { @play.has_rosters_after(was, event) }
+
+  // It changes no clock, penalty or foul, and doesn't stop play or end a timeout.
+  claim if event is :reclassification(_) { effects.leaves_play_alone(was, @play) }
+
+  // **Stand-ins.** A substitution changes only who serves each penalty.
+  claim if succeeds and event is :substitution(lineup) {
+    @play.box.follows_handover(was.box, lineup)
   }
 
-  // A spell begins just when the ball changes hands, a timeout is taken or a period is set up.
-  spec clocks = (old @play).clocks
-  claim every horn: Horn {
-    has_begun = match horn {
-      :shot => @play.possession != old @play.possession
-      :timeout => succeeds and event is :timeout(_)
-      :period | :interval => succeeds and event is :next_period
-    }
-
-    @play.clocks.spell(horn).began_at
-      == if has_begun { clocks.now } else { clocks.spell(horn).began_at }
+  // A stand-in had no time, and takes over all of the replaced player's.
+  claim if succeeds and event is :substitution(lineup) {
+    @play.box.has_passed_time(was.box, lineup)
   }
 
-  // The shot clock counts as set whenever an event changes its time.
-  claim @play.clocks.origin(:shot).at == clocks.now
-    or (@play.clocks.origin(:shot).at == clocks.origin(:shot).at
-      and @play.clocks.shot_left == clocks.shot_left)
+  // Naming one can't choose which penalty a goal ends.
+  claim if succeeds and event is :substitution(_) { effects.keeps_goal_order(was, @play) }
 
-  // Each horn's origin is the entry that NOTES.md names, for as long as it needs one.
-  claim if succeeds {
-    every horn: Horn {
-      if @play.has_as_origin(old @play, event, horn) {
-        @play.clocks.origin(horn) == Origin { id: @logbook.last_id, at: clocks.now }
-      } else {
-        @play.clocks.origin(horn) == clocks.origin(horn) or not @play.needs_origin(horn)
-      }
-    }
+  // Nor can it make room under the cap.
+  claim if succeeds and event is :substitution(lineup) { @play.has_gained_no_room(was, lineup) }
+
+  // A replaced player waits for just as long as the newest stand-in is in the box.
+  claim if succeeds { effects.updates_waits(event, was, @play) }
+
+  // **Penalty time.** A penalty adds its length. Only a goal or a stand-in changes it otherwise.
+  claim if succeeds and event is not :goal(_) | :substitution(_) {
+    effects.adds_time(event, was, @play)
   }
+
+  // The box has each penalty as the rules describe its kind, in the order that they were given.
+  claim if succeeds and event is not :goal(_) | :substitution(_) {
+    effects.queues_penalty(event, was, @play)
+  }
+
+  // No event but the next period changes the game clock's time.
+  claim event is :next_period or @play.clocks.game_left == was.clocks.game_left
+
+  // The table is told of each player whose time has gone, or who has some and had none.
+  claim if succeeds { result.moves_players(was.box, @play.box) }
+
+  // **Goals.** A goal shortens the time of the player that the rules name, and of nobody else.
+  claim if event is :goal(team) {
+    succeeds and @play.box.follows_goal(was.box, team.opponent(), @play.rules.goal_releases)
+  }
+
+  // The other penalties keep their order and their kinds, which the next goal goes by.
+  claim if event is :goal(team) {
+    @play.box.keeps_the_rest(was.box, team.opponent(), @play.rules.goal_releases)
+  }
+
+  // Whatever the rules name, it never frees the scorer's own player, or two players at once.
+  claim if succeeds and event is :goal(team) { effects.frees_one_opponent_at_most(team, result) }
+
+  // **Disqualification.** A foul counts against the player who committed it, and is never lost.
+  claim if succeeds { effects.counts_fouls(event, was, @play) }
+
+  // Only an ejection, or as many fouls of a kind as the rules say, disqualifies, and for good.
+  claim if succeeds { effects.bars_by_the_rules(event, was, @play) }
+
+  // The table is told of just those who have been disqualified.
+  claim if succeeds { result.judges_players(was.discipline, @play.discipline) }
+
+  // An ejection is accepted exactly when it's legal.
+  claim if event is :ejection(player) { succeeds == was.can_eject(player) }
+
+  // It leaves the ball dead, and the shot clock's time as it was.
+  claim if succeeds and event is :ejection(_) {
+    @play.clocks.phase is not :live and @play.clocks.shot_left == was.clocks.shot_left
+  }
+
+  // **Old horns.** No horn sounds, and none is forgotten.
+  claim @horns == old @horns and if succeeds { result.horns.is_empty() }
 
   // No event leaves a clock without its horn.
   claim if @has_silent_clock() { (old self).has_silent_clock() }
 
-  // **Cap.** A lineup is accepted exactly when it's legal, and is then the one in the game. No
-  // lineup changes in any other way.
-  claim if event is :substitution(lineup) { succeeds == (old @play).can_substitute(lineup) }
-  claim every team: Team {
-    before = (old @play).squad(team)
-    if succeeds and event is :substitution(lineup) and lineup.team == team {
-      @play.squad(team).playing() == before.named(lineup.numbers)
-    } else {
-      @play.squad(team).lineup == before.lineup
-    }
-  }
+  // A clock counts as started when an event starts or sets it, and at no other time.
+  claim if succeeds { effects.starts_clocks(event, was, @play) }
 
-  // **Classification.** A reclassification is accepted exactly when it's legal. It changes just
-  // that athlete's points, and no other event changes anyone's.
-  claim if event is :reclassification(change) { succeeds == (old @play).can_reclassify(change) }
-  claim if succeeds { @play.has_rosters_after(old @play, event) }
+  // A spell begins just when the ball changes hands, a timeout is taken or a period is set up.
+  claim if succeeds { effects.begins_spells(event, was, @play) }
 
-  // The cap never stands in the way of points that are no higher, or of an athlete who is neither
-  // in the lineup nor waiting for a stand-in.
-  claim if event is :reclassification(change) and clocks.phase is not :over {
-    squad = (old @play).squad(change.player.team)
-    if is_listed(change.player.number, squad.roster) { succeeds or squad.is_raised_by(change) }
-  }
+  // Each horn's origin is the entry that NOTES.md names, for as long as it needs one.
+  claim if succeeds { effects.marks_origins(event, @logbook.last_id, was, @play) }
 
-  // It changes no clock, penalty or foul, and doesn't stop play or end a timeout.
-  claim if event is :reclassification(_) {
-    identical(@play.clocks, clocks)
-      and @play.box.penalties == old @play.box.penalties
-      and identical(@play.discipline, old @play.discipline)
-  }
-
-  // **Release.** A goal shortens the time of the player that the rules name, and of nobody else.
-  claim if event is :goal(team) {
-    succeeds and @play.box.follows_goal(old @play.box, team.opponent(), @play.rules.goal_releases)
-  }
-
-  // The box has each penalty as the rules describe its kind, in the order that they were given.
-  claim if succeeds {
-    (given, held) = (old @play.box.penalties, @play.box.penalties)
-    match event {
-      :goal(team) =>
-        @play.box.keeps_the_rest(old @play.box, team.opponent(), @play.rules.goal_releases)
-      :penalty(foul) => held.last() is some(last)
-        and held == given + [last]
-        and last.player == foul.player
-        and last.rule == @play.rules.penalties[foul.kind]
-        and last.left == @play.box.time_left(foul.player)
-      :substitution(lineup) => @play.box.follows_handover(old @play.box, lineup)
-      else => held == given
-    }
-  }
-
-  // **Penalty time.** A penalty adds its length to that player's time, a stand-in takes over all of
-  // the replaced player's, and no other event changes anyone's. None but the next period changes
-  // the game clock's.
-  claim if succeeds and event is not :goal(_) | :substitution(_) {
-    every player: Player {
-      added = if event is :penalty(foul) and foul.player == player {
-        Int(@play.rules.penalties[foul.kind].length_ms)
-      } else {
-        0
-      }
-
-      @play.box.time_left(player) == (old @play).box.time_left(player) + added
-    }
-  }
-
-  claim if succeeds and event is :substitution(lineup) {
-    @play.box.has_passed_time(old @play.box, lineup)
-  }
-
-  claim event is :next_period or @play.clocks.game_left == old @play.clocks.game_left
-
-  // The table is told of each player whose time has gone, or who has some and had none.
-  claim if succeeds { result.moves_players(old @play.box, @play.box) }
-
-  // A goal never frees the scorer's own player, or two players at once.
-  claim if succeeds and event is :goal(team) {
-    every player in result.released {
-      player.team != team and every other in result.released { other == player }
-    }
-  }
-
-  // **Stand-ins.** A replaced player waits for just as long as the newest one is in the box.
-  claim if succeeds {
-    every team: Team {
-      if event is :substitution(lineup) and lineup.team == team {
-        has_passed_waits(@play.squad(team).stand_ins, (old @play).squad(team).stand_ins, lineup)
-      } else {
-        @play.has_kept_waits(old @play, team)
-      }
-    }
-  }
-
-  // Naming one can't choose which penalty a goal ends, or make room under the cap.
-  claim if succeeds and event is :substitution(_) {
-    every at in 0..@play.box.penalties.size {
-      every team: Team {
-        rule = @play.rules.goal_releases
-        @play.box.names(at, team, rule) == (old @play).box.names(at, team, rule)
-      }
-    }
-  }
-
-  claim if succeeds and event is :substitution(lineup) {
-    @play.has_gained_no_room(old @play, lineup)
-  }
-
-  // **Disqualification.** A foul counts against the player who committed it, and for good. Only an
-  // ejection, or as many fouls of a kind as the rules say, disqualifies, and no event undoes that.
-  claim if succeeds {
-    if event is :penalty(foul) {
-      @play.discipline.has_counted(old @play.discipline, foul)
-    } else {
-      every foul: Foul {
-        @play.discipline.count(foul) == (old @play).discipline.count(foul)
-      }
-    }
-  }
-
-  claim if succeeds {
-    every player: Player {
-      @play.discipline.bars(player)
-        == ((old @play).discipline.bars(player) or (old @play).disqualifies(event, player))
-    }
-  }
-
-  claim if succeeds {
-    result.judges_players(old @play.discipline, @play.discipline)
-  }
-
-  claim if event is :ejection(player) {
-    succeeds
-      == (clocks.phase is not :over
-        and not (old @play).discipline.bars(player)
-        and is_listed(player.number, @play.squad(player.team).roster))
-  }
-
-  claim if succeeds and event is :ejection(_) {
-    @play.clocks.phase is not :live and @play.clocks.shot_left == clocks.shot_left
-  }
+  // No event takes time off the shot clock, so any that changes its time is its origin.
+  claim @play.clocks.shot_left >= was.clocks.shot_left
 
   before = @play
   @play.apply(event, id: @logbook.last_id + 1)

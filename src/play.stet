@@ -4,7 +4,7 @@ import ./clocks { Clocks, Expiry, Horn, Millis, Origin, Phase, is_in_turn }
 import ./discipline { Discipline }
 import ./events { Classification, Event, Foul, Lineup, Refusal, Timeout }
 import ./penalty_box { PenaltyBox, served, serves_in_steps }
-import ./rules { Athlete, BadSetup, Player, Rules, Team, check_roster }
+import ./rules { Athlete, BadSetup, Player, Rules, Team, check_roster, is_listed }
 import ./squad { Squad, has_passed_waits, still_serving, waits_in_steps }
 
 pub type Play {
@@ -18,7 +18,8 @@ pub type Play {
   // The team that the shot clock is counting for.
   pub readonly possession: Team? = none,
 }
-  // **Cap.** This holds in every game, whether it was reported or replayed.
+  // **Lineups.** None is over the cap. This holds in every game, whether it was reported or
+  // replayed.
   claim every team: Team { is_within_cap(@squad(team).playing(), @rules.lineup.cap) }
   // So it does with each stand-in counted as the rules say.
   claim every team: Team { @squad(team).cap_used() <= @rules.lineup.cap }
@@ -41,6 +42,8 @@ pub type Play {
   claim @rules.period_ms > 0 and every rule in @rules.penalties { rule.length_ms > 0 }
   claim if @clocks.phase is not :interval | :over { @clocks.game_left > 0 }
   claim if @clocks.phase is :interval { @period < @rules.periods or @rules.overtime_ms > 0 }
+  // The shot clock is never more than full.
+  claim @clocks.shot_left <= @rules.shot_clock_ms and @rules.shot_floor_ms <= @rules.shot_clock_ms
 
 pub spec fn Play.has_rosters_of(self, other: Play) -> Bool {
   every team: Team { @squad(team).roster == other.squad(team).roster }
@@ -224,18 +227,6 @@ pub spec fn Play.needs_origin(self, horn: Horn) -> Bool {
   }
 }
 
-// Whether an event that's accepted is one that disqualifies the player.
-pub spec fn Play.disqualifies(self, event: Event, player: Player) -> Bool {
-  match event {
-    :ejection(ejected) => ejected == player
-    :penalty(foul) => foul.player == player
-      and @rules.penalties.get(foul.kind) is some(rule)
-      and rule.disqualifies_at != 0
-      and @discipline.count(foul) + 1 >= rule.disqualifies_at
-    else => false
-  }
-}
-
 // Each event is checked before it changes anything. `id` is its entry's, which may become a horn's
 // origin.
 pub fn Play.apply(edit self, event: Event, id: Int) fails Refusal {
@@ -342,6 +333,12 @@ fn Play.penalize(edit self, foul: Foul, id: Int) fails Refusal {
   if rule.resets_shot_clock and @possession == player.team.opponent() {
     @clocks.set_shot(@rules.shot_clock_ms, id)
   }
+}
+
+pub spec fn Play.can_eject(self, player: Player) -> Bool {
+  @clocks.phase is not :over
+    and not @discipline.bars(player)
+    and is_listed(player.number, @squad(player.team).roster)
 }
 
 fn Play.eject(edit self, player: Player) fails Refusal {

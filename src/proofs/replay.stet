@@ -96,8 +96,20 @@ pub proof fn reported_with_latest_points(start: Play, entries: [Entry]) {
     has_latest_points(history.play, start, entries)
   }
 
-  if entries.is_empty() { return }
-  reported_with_latest_points(start, entries[..entries.size - 1])
+  last = entries.last() else return
+  earlier = entries[..entries.size - 1]
+  reported_with_latest_points(start, earlier)
+  history = reported(start, earlier) else return
+  before = history.until(last.at) else return
+  prove has_latest_points(before.play, start, earlier)
+  after = before.play.applied(last.event, last.id) else return
+  keeps_latest_points(start, entries, before.play, after)
+}
+
+proof fn keeps_latest_points(start: Play, entries: [Entry], before: Play, after: Play) {
+  require entries.last() is some(last) and after.has_rosters_after(before, last.event)
+  require has_latest_points(before, start, entries[..entries.size - 1])
+  claim has_latest_points(after, start, entries)
 }
 
 pub proof fn Logbook.explains_points(self, start: Play, play: Play, expiries: [Expiry]) {
