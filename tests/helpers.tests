@@ -1,7 +1,7 @@
 import ../rugby { Game }
-import ../src/board { ClockName, Update }
+import ../src/board { Board, ClockName, TeamBoard, Update }
 import ../src/clocks { Horn }
-import ../src/events { Classification, Event, Foul, Lineup, StandIn, Timeout }
+import ../src/events { Classification, Event, Excess, Foul, Lineup, StandIn, Timeout }
 import ../src/logbook { Edit, Entry, Missed }
 import ../src/rules { Athlete, LineupRules, PenaltyRule, Player, Rules, Team, TimeoutRule }
 
@@ -41,6 +41,9 @@ pub const roster: List<Athlete> = List.filled_by(7, i => Athlete {
   number: i + 1,
   half_points: u8(i + 1),
 }) + [Athlete { number: 8, half_points: 4, allowance: 1 }]
+
+// A lineup of 8.5 points, against the cap of 8.0.
+pub const half_over = Excess { total: 17, cap: 16 }
 
 // The pair (5, 6) names 5 as the stand-in for 6.
 pub fn lineup(team: Team, numbers: [Int], pairs: [(Int, Int)] = []) -> Event {
@@ -97,9 +100,13 @@ pub fn left(game: Game, clock: ClockName) -> Int? {
   game.board().clocks.first_where(reading => reading.clock == clock)?.left_ms
 }
 
+pub fn side_of(board: Board, team: Team) -> edit TeamBoard {
+  if team is :home { board.home } else { board.away }
+}
+
 pub fn fouls(game: Game, player: Player) -> List<Int> {
   board = game.board()
-  side = if player.team is :home { board.home } else { board.away }
+  side = side_of(board, player.team)
   row = side.fouls.first_where(row => row.number == player.number) else panic("not on the board")
   row.by_kind
 }

@@ -4,19 +4,16 @@ import ../src/events { Excess }
 import ../src/logbook { Clash }
 import ../src/rules { Player, Rules, Team }
 import ./helpers {
-  amend, away, circuit, classify, enter, home, horns, insert, left, lineup, live_game, penalty,
-  roster, sample_circuit, sample_game, timeout,
+  amend, away, circuit, classify, enter, half_over, home, horns, insert, left, lineup, live_game,
+  penalty, roster, sample_circuit, sample_game, side_of, timeout,
 }
-
-const half_over = Excess { total: 17, cap: 16 }
 
 // The half points of each athlete on the board who differs from the roster that the game began
 // with.
 fn changed(game: Game) -> List<(Player, u8)> {
   board = game.board()
   Team.all.flat_map(team => {
-    side = if team is :home { board.home } else { board.away }
-    side.roster
+    side_of(board, team).roster
       .filter(athlete => not roster.has(athlete))
       .map(athlete => (Player { team, number: athlete.number }, athlete.half_points))
   })
@@ -148,7 +145,7 @@ fn game_with_a_stand_in() -> Game {
 }
 
 // The number and the half points that the first away stand-in is counted with.
-fn counted_as(game: Game) -> (Int, u8) {
+fn counted_with(game: Game) -> (Int, u8) {
   athlete = game.board().away.stand_ins[0].counted_as
   (athlete.number, athlete.half_points)
 }
@@ -156,29 +153,29 @@ fn counted_as(game: Game) -> (Int, u8) {
 test "a stand-in is compared with the replaced player's present points" {
   var game = game_with_a_stand_in()
   _ = enter(edit game, 22_000, classify(away(6), 4))
-  expect counted_as(game) == (5, 5) and left(game, :penalty(away(5))) == 60_000
+  expect counted_with(game) == (5, 5) and left(game, :penalty(away(5))) == 60_000
   _ = enter(edit game, 23_000, lineup(:away, [1, 3, 5, 7]))
 }
 
 test "a stand-in's own points count once they're as high, and the other team's never do" {
   var game = game_with_a_stand_in()
   for event in [classify(home(6), 1), classify(away(5), 1)] { _ = game.report(event) }
-  expect counted_as(game) == (6, 6)
+  expect counted_with(game) == (6, 6)
   _ = game.report(classify(away(5), 6))
-  expect counted_as(game) == (5, 6)
+  expect counted_with(game) == (5, 6)
 }
 
 test "a stand-in is compared with everyone they've replaced, whoever was highest before" {
   var game = game_with_a_stand_in()
   _ = game.report(lineup(:away, [1, 2, 7, 3], [(3, 5)]))
   _ = game.report(classify(away(6), 2))
-  expect counted_as(game) == (5, 5)
+  expect counted_with(game) == (5, 5)
 
   // A tie goes to the latest to have served.
   _ = game.report(classify(away(6), 5))
-  expect counted_as(game) == (5, 5)
+  expect counted_with(game) == (5, 5)
   _ = game.report(classify(away(6), 6))
-  expect counted_as(game) == (6, 6)
+  expect counted_with(game) == (6, 6)
 }
 
 test "a replaced player can't take the lineup over the cap through their stand-in" {

@@ -3,8 +3,8 @@ import ../src/events { Excess, Refusal, StandIn }
 import ../src/logbook { Clash }
 import ../src/rules { Rules }
 import ./helpers {
-  amend, away, circuit, common, enter, fouls, home, left, lineup, live_game, major, penalty,
-  sample_game, short,
+  amend, away, circuit, common, enter, fouls, half_over, home, left, lineup, live_game, major,
+  penalty, sample_game, short,
 }
 
 test "a stand-in keeps the replaced player's place in the order for a goal" {
@@ -155,8 +155,6 @@ test "striking a stand-in's substitution puts the replaced player back in the bo
   expect away_stand_ins(game) == []
 }
 
-const half_over = Excess { total: 17, cap: 16 }
-
 test "a stand-in is counted with the replaced player's points until they leave the box" {
   var game = sample_game()
   _ = enter(edit game, 20_000, penalty(away(6)))
@@ -186,7 +184,7 @@ test "a stand-in's allowance doesn't make room" {
 
 // The first athlete is penalized, and each of the others stands in for the one before. Returns the
 // number of the one that the last is counted as.
-fn counted_as(chain: [Int]) -> Int {
+fn last_is_counted_as(chain: [Int]) -> Int {
   var game = live_game()
   _ = game.report(:whistle)
   _ = game.report(lineup(:away, [1, 2, chain[0]]))
@@ -199,7 +197,7 @@ fn counted_as(chain: [Int]) -> Int {
 }
 
 // Numbers 3 and 8 use as much of the cap as each other.
-test counted_as {
+test last_is_counted_as {
   [4, 7]    => 7
   [3, 8]    => 8
   [8, 3]    => 3
