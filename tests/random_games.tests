@@ -1,108 +1,14 @@
-// Plays random games, full of mistakes and corrections, in both the library and the model. Their
-// clocks are a few milliseconds long, so that ties are common.
+// Plays random games, full of mistakes and corrections, in both the library and the model.
 import random
 import ../rugby { Game }
 import ../src/board { Board, ClockName, Cover, Fouls, Reading, TeamBoard, Update }
 import ../src/clocks { Horn }
 import ../src/events { Classification, Event }
 import ../src/logbook { Edit, Entry }
-import ../src/rules { PenaltyRule, Player, ReleaseRule, Rules, Team, TimeoutRule }
-import ./helpers {
-  amend, circuit, classify, enter, horns, insert, left, lineup, penalty, ready_game, roster,
-  silenced, timeout,
-}
+import ../src/rules { Player, Rules, Team }
+import ./generators { Style, draw_event, random_edit, random_rules }
+import ./helpers { circuit, horns, lineup, roster, side_of, silenced }
 import ./model { Model }
-
-fn random_rules(edit rng: random.Rng) -> Rules {
-  Rules {
-    ..circuit,
-    periods: u8(1 + rng.below(4)),
-    period_ms: u32(10 + rng.below(30)),
-    overtime_ms: u32(rng.below(3) * 6),
-    interval_ms: u32(rng.below(4)),
-    halftime_ms: u32(rng.below(7)),
-    shot_clock_ms: u32(3 + rng.below(4)),
-    shot_floor_ms: u32(rng.below(4)),
-    timeouts: [
-      TimeoutRule { length_ms: 2, per_game: 3, per_overtime: 1 },
-      TimeoutRule { length_ms: 5, per_game: 2 },
-    ],
-    penalties: [
-      PenaltyRule { length_ms: 7, ends_on_goal: true, resets_shot_clock: true },
-      PenaltyRule { length_ms: 6, ends_on_goal: false },
-      PenaltyRule { length_ms: 3, ends_on_goal: true },
-    ],
-    goal_releases: ReleaseRule.all[rng.below(3)],
-  }
-}
-
-fn random_event(edit rng: random.Rng) -> Event {
-  team = Team.all[rng.below(2)]
-  match rng.below(20) {
-    0..=5 => :inbound(team)
-    6 => :possession(team)
-    7 => :whistle
-    8..=9 => :goal(team)
-    10..=14 => penalty(Player { team, number: 1 + rng.below(4) }, rng.below(4))
-    15 => timeout(team, rng.below(3))
-    16..=17 => lineup(team, List.filled_by(2 + rng.below(4), _ => 1 + rng.below(9)))
-    else => :next_period
-  }
-}
-
-// Mostly what a table would enter next, since wild lineups would seldom let play go on once someone
-// is disqualified.
-fn rough_event(edit rng: random.Rng, model: Model) -> Event {
-  team = Team.all[rng.below(2)]
-  playing = model.sides[Int(team)].lineup
-  match rng.below(30) {
-    0..=11 => random_event(edit rng)
-    12..=14 => penalty(Player { team, number: rng.choice(playing) else 1 }, rng.below(3))
-    15..=20 => :inbound(team)
-    21 => :ejection(Player { team, number: 1 + rng.below(9) })
-    else => likely_lineup(edit rng, model, team)
-  }
-}
-
-// Mostly points near the roster's, so that ties and lineups at the cap are common.
-fn random_reclassification(edit rng: random.Rng) -> Event {
-  player = Player { team: Team.all[rng.below(2)], number: 1 + rng.below(9) }
-  classify(player, u8(rng.below(if rng.below(20) == 0 { 256 } else { 9 })))
-}
-
-// Takes out the disqualified and a few others, brings some athletes on, and names stand-ins, who
-// are sometimes the wrong ones.
-fn likely_lineup(edit rng: random.Rng, model: Model, team: Team) -> Event {
-  var numbers = model.sides[Int(team)].lineup.filter(number => {
-    not model.disqualified.has(Player { team, number }) and rng.below(4) > 0
-  })
-
-  for _ in numbers.size..4 { numbers.push_unique(1 + rng.below(8)) }
-  var pairs = List<(Int, Int)>()
-  for player, _ in model.box {
-    if player.team == team and not numbers.has(player.number) {
-      pairs.push((rng.choice(numbers) else panic("a lineup was just filled"), player.number))
-    }
-  }
-
-  if rng.below(10) == 0 { pairs.push((1 + rng.below(9), 1 + rng.below(9))) }
-  lineup(team, numbers, pairs)
-}
-
-// Most edits are to recent entries, where they meet the clocks that are still running.
-fn random_edit(edit rng: random.Rng, entries: [Entry], now: Int, event: Event) -> Edit {
-  reach = if rng.below(4) == 0 { entries.size } else { min(entries.size, 3) }
-  if reach == 0 { return :strike(1) }
-
-  entry = entries[entries.size - 1 - rng.below(reach)]
-  at = entry.at + rng.below(7) - 3
-  match rng.below(5) {
-    0 => :strike(entry.id)
-    1 => amend(entry.id, entry.at, event)
-    2..=3 => amend(entry.id, at, entry.event)
-    else => insert(now - rng.below(6), event)
-  }
-}
 
 // One run of a clock that has just run out, with the entry that its horn goes back to.
 data Run { horn: Horn, began_at: Int, started_at: Int, at: Int, origin: Entry }
@@ -330,13 +236,6 @@ test "the library agrees with the model when athletes are reclassified" (seed: I
   check_game(edit rng, rules, :reclassified)
 }
 
-type Style = plain | rough | reclassified
-
-fn draw_event(edit rng: random.Rng, model: Model, style: Style) -> Event {
-  if style is :reclassified and rng.below(3) == 0 { return random_reclassification(edit rng) }
-  if style is :plain { random_event(edit rng) } else { rough_event(edit rng, model) }
-}
-
 fn check_game(edit rng: random.Rng, rules: Rules, style: Style) {
   var game = Game(rules, roster, roster), table = Table { model: Model(rules, roster) }
   for team in Team.all {
@@ -404,141 +303,4 @@ fn check_new_points(before: Board, after: Board, change: Classification) {
 
   playing = side.roster.filter(athlete => side.lineup.has(athlete.number))
   expect playing.sum(athlete => Int(athlete.half_points) - athlete.allowance) <= circuit.lineup.cap
-}
-
-// The horns of any possession, timeout or period that an event brought to an end.
-fn ended_by(event: Event, before: Board, after: Board) -> List<Horn> {
-  var ended = List<Horn>()
-  if after.possession != before.possession { ended.push(:shot) }
-  if event is :timeout(_) { ended.push(:timeout) }
-  if after.period != before.period { ended.extend([Horn.period, Horn.interval]) }
-  ended
-}
-
-// Some play that a table has missed: the edits that insert it, the horns of whatever it brought to
-// an end, and the time of its last event.
-data Stretch { missed: List<Edit> = [], ended: Set<Horn> = Set(), later: Int }
-
-// Enters a few events, all after `now`.
-fn play_stretch(edit rng: random.Rng, edit truth: Game, now: Int) -> Stretch {
-  var stretch = Stretch { later: now }
-  for _ in 0..rng.below(6) {
-    stretch.later += 1 + rng.below(2)
-    event = random_event(edit rng)
-    before = truth.board()
-    _ = enter(edit truth, stretch.later, event) catch _ { continue }
-    stretch.missed.push(insert(stretch.later, event))
-    stretch.ended.extend(ended_by(event, before, truth.board()))
-  }
-
-  stretch
-}
-
-// This doesn't use the model, or the library's idea of an old horn. One table enters everything,
-// and another misses a stretch of play, sounds some false horns, and then inserts what it missed.
-test "a table that catches up sounds each horn that it hasn't already" (seed: Int) {
-  var rng = random.new(seed)
-  var attentive = ready_game(random_rules(edit rng)), now = 0
-  for _ in 0..100 {
-    now += rng.below(3)
-    _ = enter(edit attentive, now, random_event(edit rng)) catch _ { continue }
-
-    var truth = copy attentive, distracted = copy attentive
-    Stretch { missed, ended, later } = play_stretch(edit rng, edit truth, now)
-    heard = distracted.advance(later).horns.filter(early => not ended.has(early.horn))
-    _ = distracted.correct(missed)
-    expect distracted.advance(later + 99).horns == truth.advance(later + 99).horns.filter(due => {
-      not heard.any(early => early.horn == due.horn and early.at > due.started_at)
-    })
-  }
-}
-
-// Nor does this. The table has also got something wrong before the stretch that it misses.
-test "whatever began in missed play gets its horn, though earlier entries are mended" (seed: Int) {
-  var rng = random.new(seed)
-  var game = ready_game(Rules { ..random_rules(edit rng), periods: 99 }), now = 0
-  for _ in 0..100 {
-    now += rng.below(3)
-    _ = enter(edit game, now, random_event(edit rng)) catch _ { continue }
-
-    mend = random_mend(edit rng, game.entries(), now)
-    var truth = copy game, distracted = copy game
-    _ = truth.correct([mend]) catch _ { continue }
-    Stretch { missed, ended, later } = play_stretch(edit rng, edit truth, now)
-
-    noticed = later + rng.below(4)
-    _ = truth.advance(noticed)
-    _ = distracted.advance(noticed)
-    _ = distracted.correct([mend] + missed)
-    expect distracted.advance(later + 99).horns.filter(due => ended.has(due.horn))
-      == truth.advance(later + 99).horns.filter(due => ended.has(due.horn))
-  }
-}
-
-// Moves one of the last few entries. Unless it's an inbound, a possession or a timeout, it may be
-// struck or changed instead.
-fn random_mend(edit rng: random.Rng, entries: [Entry], now: Int) -> Edit {
-  entry = rng.choice(entries.last_items(3)) else panic("a game begins with its lineups")
-  match rng.below(if entry.event is :inbound(_) | :possession(_) | :timeout(_) { 1 } else { 3 }) {
-    0 => amend(entry.id, min(entry.at + rng.below(5) - 2, now), entry.event)
-    1 => amend(entry.id, entry.at, random_event(edit rng))
-    else => :strike(entry.id)
-  }
-}
-
-// A missed turnover that leaves the shot clock as it was doesn't make its horn a new one.
-test "time that's put back repeats no shot horn, whatever turnover is inserted" (seed: Int) {
-  var rng = random.new(seed)
-  var game = ready_game(Rules { ..random_rules(edit rng), period_ms: 999 })
-  for now in 1..300 {
-    _ = game.advance(now)
-    if game.board().phase is :live and left(game, :shot) == 1 {
-      turnover = insert(now - rng.below(min(now, 12)), :possession(Team.all[rng.below(2)]))
-      check_put_back(game, now, turnover)
-    }
-
-    if rng.below(2) == 0 {
-      _ = game.report(random_event(edit rng)) catch _ { continue }
-    }
-  }
-}
-
-// The shot clock has 1 ms left at `now`.
-fn check_put_back(game: Game, now: Int, turnover: Edit) {
-  var early = copy game, late = copy game
-  _ = early.correct([turnover])
-  if left(early, :shot) != 1 { return }
-
-  team = early.board().possession else panic("a live ball is someone's")
-  expect horns(late.advance(now + 1)) == [(:shot, now + 1)]
-  _ = late.correct([turnover, insert(now - 1, :whistle), insert(now, :inbound(team))]) catch _ {
-    return
-  }
-
-  expect late.advance(now + 2).horns == []
-}
-
-// The scoreboard was started late. Whatever number the period turns out to have, a correction has
-// to leave the hall with the same horns to hear.
-test "filling in earlier periods neither repeats a horn nor loses one" (seed: Int) {
-  var rng = random.new(seed)
-  var game = ready_game(Rules { ..random_rules(edit rng), periods: 99 }), now = 200
-  var earlier = List<Edit>()
-  for period in 0..=rng.below(3) {
-    earlier.extend([insert(50 * period, :inbound(:home)), insert(50 * period + 45, :next_period)])
-  }
-
-  for _ in 0..60 {
-    _ = enter(edit game, now, random_event(edit rng)) catch _ { continue }
-    now += rng.below(6)
-    _ = game.advance(now)
-
-    // The first two entries are the lineups, which the earlier periods need.
-    change = random_edit(edit rng, game.entries()[2..], now, random_event(edit rng))
-    var unfilled = copy game, filled = copy game
-    _ = unfilled.correct([change]) catch _ { continue }
-    _ = filled.correct(earlier)
-    _ = filled.correct([change])
-    expect horns(filled.advance(now + 99)) == horns(unfilled.advance(now + 99))
-  }
 }
