@@ -1,7 +1,9 @@
 // A slow, plain table official, which counts one millisecond at a time and keeps a queue of
 // penalties for each player. It shares the library's types, and none of its functions.
+import ../src/board { ClockName, Cover, Fouls, Reading, TeamBoard }
 import ../src/clocks { Horn, Phase }
 import ../src/events { Event, Foul, Lineup }
+import ../src/logbook { Edit, Entry }
 import ../src/rules { Athlete, Player, Rules, Team }
 
 pub data Term { order: Int, left: Int, ends_on_goal: Bool }
@@ -261,4 +263,165 @@ fn Model.freed_by_goal(self, scorer: Team) -> Player? {
 
   best = try ranked.min_by(rank => (rank.0, rank.1))
   best.2
+}
+
+pub fn Model.clocks(self) -> Set<Reading> {
+  is_live = @phase is :live
+  var clocks: List<(ClockName, Int, Bool)> = [
+    (:game, @game, is_live),
+    (:shot, @shot, is_live),
+    (:timeout, if @phase is :timeout { @pause } else { 0 }, true),
+    (:interval, if @phase is :interval { @pause } else { 0 }, true),
+  ]
+
+  for player, terms in @box {
+    clocks.push((:penalty(player), terms.sum(term => term.left), is_live))
+  }
+
+  Set.of(clocks.map(((clock, left_ms, runs)) => {
+    Reading { clock, left_ms, is_running: runs and left_ms > 0 }
+  }))
+}
+
+pub fn Model.team_board(self, team: Team) -> TeamBoard {
+  side = @sides[Int(team)]
+  fouls = @roster.map(athlete => {
+    var by_kind = List.filled(@rules.penalties.size, 0)
+    for foul in @fouls {
+      if foul.player == Player { team, number: athlete.number } { by_kind[foul.kind] += 1 }
+    }
+
+    Fouls { number: athlete.number, by_kind }
+  })
+
+  stand_ins = side.lineup.filter_map(number => {
+    player = Player { team, number }
+    Cover { number, replaced: try @replaced.get(player), counted_as: @counted(player) }
+  })
+
+  lost = @disqualified.keys().filter(player => player.team == team)
+  TeamBoard {
+    score: side.score,
+    lineup: side.lineup,
+    timeouts_left: side.timeouts,
+    fouls,
+    disqualified: lost.map(player => player.number).sorted(),
+    stand_ins,
+    roster: @roster.map(athlete => @athlete(Player { team, number: athlete.number })),
+  }
+}
+
+// One run of a clock that has just run out, with the entry that its horn goes back to.
+pub data Run { horn: Horn, began_at: Int, started_at: Int, at: Int, origin: Entry }
+
+// The model, with the paper score sheet and the horns that the hall has heard.
+pub data Table {
+  model: Model,
+  sheet: List<Entry> = [],
+  last_id: Int = 0,
+  heard: List<Run> = [],
+  origins: Map<Horn, Entry> = Map(),
+  // Each clock that has run out according to the sheet.
+  ran_out: List<(Horn, Int)> = [],
+}
+
+fn Table.write(edit self, at: Int, event: Event) {
+  @last_id += 1
+  @sheet.push(Entry { id: @last_id, at, event })
+}
+
+// Plays an entry in the model, and sees from its clocks which horns now go back to that entry.
+fn Table.play(edit self, entry: Entry) {
+  shot = @model.shot
+  @model.enter(entry.event)
+  is_reset =
+    entry.event is :inbound(_) | :possession(_) and @model.shot == @model.rules.shot_clock_ms
+  if is_reset or @model.shot > shot { @origins[:shot] = entry }
+  if entry.event is :timeout(_) { @origins[:timeout] = entry }
+  if entry.event is :inbound(_) and @model.game == @model.period_length() {
+    for horn in [Horn.period, Horn.interval] { @origins[horn] = entry }
+  }
+}
+
+fn Table.run_of(self, horn: Horn) -> Run {
+  began_at = @model.began.get(horn) else panic("a clock that runs out is for something")
+  started_at = @model.started.get(horn) else panic("a clock that runs out was started")
+  origin = @origins.get(horn) else panic("a horn goes back to an entry")
+  Run { horn, began_at, started_at, at: @model.now, origin }
+}
+
+fn Table.has_heard(self, run: Run) -> Bool {
+  @heard.any(heard => {
+    is_shared = max(heard.started_at, run.started_at) < min(heard.at, run.at)
+    is_later = @sheet.any(entry => {
+      Entry { ..entry, at: heard.origin.at } == heard.origin
+        and run.began_at > max(entry.at, heard.origin.at)
+    })
+
+    heard.horn == run.horn and is_shared and not is_later
+  })
+}
+
+pub fn Table.enter(edit self, event: Event) {
+  @write(@model.now, event)
+  @play(Entry { id: @last_id, at: @model.now, event })
+}
+
+// Lets time pass, and returns the clocks that ran out with a horn and those that did without.
+pub fn Table.wait(edit self, elapsed: Int) -> (List<(Horn, Int)>, List<(Horn, Int)>) {
+  var loud = List<(Horn, Int)>(), quiet = List<(Horn, Int)>()
+  for _ in 0..elapsed {
+    horn = @model.tick() else continue
+    due = (horn, @model.now)
+    @ran_out.push(due)
+    run = @run_of(horn)
+    if @has_heard(run) {
+      quiet.push(due)
+    } else {
+      loud.push(due)
+      @heard.push(run)
+    }
+  }
+
+  (loud, quiet)
+}
+
+// Returns the table after a correction and the horns that turn out to be overdue, or none if the
+// correction has to be refused.
+pub fn Table.corrected(self, edits: [Edit]) -> (Table, List<(Horn, Int)>)? {
+  var table = Table {
+    ..self,
+    model: Model(@model.rules, @model.roster),
+    origins: Map(),
+    ran_out: [],
+  }
+
+  for change in edits {
+    match change {
+      :strike(id) => _ = table.sheet.remove(try table.sheet.find_where(entry => entry.id == id))
+      :amend(new) => table.sheet[try table.sheet.find_where(entry => entry.id == new.id)] = new
+      :insert(missed) => table.write(missed.at, missed.event)
+    }
+
+    if not table.sheet.all(entry => 0 <= entry.at <= @model.now) { return none }
+  }
+
+  table.sheet.sort_by(entry => (entry.at, entry.id))
+  sheet = table.sheet
+  var overdue = List<(Horn, Int)>()
+  for now in 0..=@model.now {
+    if now > 0 and table.model.tick() is some(horn) {
+      due = (horn, now)
+      table.ran_out.push(due)
+      if not table.has_heard(table.run_of(horn)) and not @ran_out.has(due) { overdue.push(due) }
+    }
+
+    for entry in sheet {
+      if entry.at != now { continue }
+      if not table.model.allows(entry.event) { return none }
+      table.play(entry)
+    }
+  }
+
+  (table, overdue)
 }
