@@ -82,7 +82,7 @@ fn check_report(edit game: Game, edit table: Table, event: Event) -> Update? {
 
 // The team's penalty time, and how much of the cap its players in the box use, going by the board.
 fn box_totals(board: Board, team: Team) -> (Int, Int) {
-  side = if team is :home { board.home } else { board.away }
+  side = side_of(board, team)
   var time = 0, used = 0
   for reading in board.clocks {
     if reading.clock is :penalty(player) and player.team == team {
@@ -111,9 +111,8 @@ fn check_handover(before: Game, after: Game, team: Team) {
 // counted as have changed, and the lineup isn't over the cap.
 fn check_new_points(before: Board, after: Board, change: Classification) {
   var expected = copy before
-  is_home = change.player.team is :home
-  side = if is_home { after.home } else { after.away }
-  edit sheet = if is_home { expected.home } else { expected.away }
+  side = side_of(after, change.player.team)
+  edit sheet = side_of(edit expected, change.player.team)
   sheet.roster[change.player.number - 1].half_points = change.half_points
   for at, cover in side.stand_ins { sheet.stand_ins[at].counted_as = cover.counted_as }
   expect after == expected
