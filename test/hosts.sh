@@ -2,93 +2,126 @@
 set -e
 # Builds the library for C, and runs the C programs with checks for leaks and bad memory use.
 
-stet build --lib c rugby.stet -o dist/c
+# What the scoreboard last showed, and its errors.
+out=dist/scoreboard.out
+err=dist/scoreboard.err
+
+# Names the check that follows, so that a failure can say which it was.
+check() { current=$1; }
+trap '[ $? = 0 ] || echo "This check failed: $current" >&2' EXIT
+
+fail() {
+  echo "$1" >&2
+  exit 1
+}
 
 build() {
   cc -O1 -g -Wall -Wextra -Werror -fsanitize=address,undefined -fno-sanitize-recover=all \
     -iquote dist/c "hosts/c/$1.c" dist/c/rugby_rt.c dist/c/librugby.a -pthread -o "dist/$1"
 }
 
-build tests
-dist/tests
+# Runs the scoreboard, which has to give just these errors. Any error makes its exit status 1.
+expect_errors() {
+  status=0
+  dist/scoreboard 2> "$err" || status=$?
+  for error; do echo "$error"; done | diff - "$err" >&2
+  [ "$status" = $(($# > 0)) ] || fail "The exit status was $status."
+}
 
-build scoreboard
-dist/scoreboard < hosts/c/sample_game.txt > dist/sample_game.out
-diff hosts/c/sample_game.expected dist/sample_game.out
+# Plays the input, whose bad lines have to be just those with these numbers.
+play() {
+  for number; do
+    shift
+    set -- "$@" "line $number isn't a command at a later time"
+  done
+  expect_errors "$@" > "$out"
+}
+
+shows() { grep -qF "$1" "$out" || fail "The scoreboard didn't show: $1"; }
+lines() { printf '%s\n' "$@"; }
 
 # A transcript has each line of input, followed by what it shows. Only the input is unindented.
-for transcript in test/games/*.txt; do
-  grep -v '^ ' "$transcript" | dist/scoreboard > dist/game.out
-  grep -v '^#' "$transcript" | diff - dist/game.out
+input_of() { grep -v '^ ' "$1"; }
+output_of() { grep -v '^#' "$1"; }
+
+check "the library and the C programs build"
+stet build --lib c rugby.stet -o dist/c
+build tests
+build scoreboard
+
+check "hosts/c/tests.c passes"
+dist/tests
+
+check "the sample game shows what it should"
+play < hosts/c/sample_game.txt
+diff hosts/c/sample_game.expected "$out"
+
+for game in test/games/*.txt; do
+  check "$game shows what it should"
+  input_of "$game" | play
+  output_of "$game" | diff - "$out"
 done
 
-# Giving a game's listed entries back to `amend` changes nothing, and shows nothing but those lines.
-for transcript in test/games/*.txt; do
-  { grep -v '^ ' "$transcript"; printf '9999 board\n9999 entries\n'; } > dist/listed.txt
-  dist/scoreboard < dist/listed.txt > dist/listed.out
-  sed '1,/^9999 entries/d; s/^ */9999 amend /' dist/listed.out > dist/amends.txt
-  [ -s dist/amends.txt ]
-  sed -n '/^9999 board/,$p' dist/listed.out | cat dist/listed.out dist/amends.txt - > dist/same.out
-  tail -n 2 dist/listed.txt | cat dist/listed.txt dist/amends.txt - | dist/scoreboard > dist/game.out
-  diff dist/same.out dist/game.out
+ask_for_state() { lines '9999 board' '9999 entries'; }
+
+for game in test/games/*.txt; do
+  check "giving the entries of $game back to amend changes nothing"
+  { input_of "$game"; ask_for_state; } | play
+  cp "$out" dist/game_and_state.txt
+  sed -n '/^9999 board/,$p' "$out" > dist/state.txt
+  sed '1,/^9999 entries/d' "$out" > dist/entries.txt
+  [ -s dist/entries.txt ] || fail "No entries were listed."
+
+  # Each amend shows nothing but its own line, and the state is then the same.
+  sed 's/^ */9999 amend /' dist/entries.txt > dist/amends.txt
+  { input_of "$game"; ask_for_state; cat dist/amends.txt; ask_for_state; } | play
+  cat dist/game_and_state.txt dist/amends.txt dist/state.txt | diff - "$out"
 done
 
-# A line that isn't a command changes nothing. Before each line of each game come all of its slips,
-# hours too late: a time alone, a stray `;`, and each word mistyped in turn.
-for transcript in test/games/*.txt; do
-  grep -v '^[ #]' "$transcript" | awk '{
+# Before each command come all of its slips, hours too late: a time alone, a stray `;`, and each
+# word mistyped in turn.
+add_slips() {
+  grep -v '^#' | awk '{
     line = $0
     $1 = 9999
     print $1
     print $0 ";"
     for (i = 1; i <= NF; i++) { word = $i; $i = word "x"; print; $i = word }
     print line
-  }' > dist/slips.txt
-  status=0
-  dist/scoreboard < dist/slips.txt > dist/slips.out 2> dist/slips.err || status=$?
-  [ "$status" = 1 ]
-  grep -v '^#' "$transcript" | diff - dist/slips.out
-  grep -n '^9999' dist/slips.txt | sed "s/^/line /; s/:.*/ isn't a command at a later time/" |
-    diff - dist/slips.err
+  }'
+}
+
+for game in test/games/*.txt; do
+  check "lines that aren't commands change nothing in $game"
+  input_of "$game" | add_slips > dist/slips.txt
+  play $(grep -n '^9999' dist/slips.txt | cut -d : -f 1) < dist/slips.txt
+  output_of "$game" | diff - "$out"
 done
 
-# A `for` needs a number on each side, and a `;` an edit. None of a bad line's edits is made.
-status=0
-printf '%s\n' '0 goal home' '1 lineup home for 6' '1 lineup home 1 2 3 4 for' '1 eject home' \
+check "a 'for' needs a number on each side and a ';' an edit, and a bad line makes no edit"
+lines '0 goal home' '1 lineup home for 6' '1 lineup home 1 2 3 4 for' '1 eject home' \
   '1 strike 1;' '1 strike 1;; insert 0 whistle' '1 strike 1; goal 0 whistle' '; strike 1' \
-  '1 goal away; strike 1' '1 board; strike 1' '1 entries 1' '2 board' |
-  dist/scoreboard > dist/bad_edits.out 2> dist/bad_edits.err || status=$?
-[ "$status" = 1 ]
-[ "$(cut -d ' ' -f 2 dist/bad_edits.err | tr '\n' ' ')" = '2 3 4 5 6 7 8 9 10 11 ' ]
-grep -q 'home 1, away 0' dist/bad_edits.out
+  '1 goal away; strike 1' '1 board; strike 1' '1 entries 1' '2 board' | play $(seq 2 11)
+shows 'home 1, away 0'
 
-# Points are whole or half, and no more than a roster could give.
-status=0
+check "points are whole or half, and no more than a roster could give"
 {
   printf '20 class away 5 %s\n' 2.3 -1 128 256 4294967298 18446744073709551618 '' 2. .5 2.50 +2 \
     2e0 0x2 nan 2,5 '2 2'
-  printf '%s\n' '21 class 5 2' '22 insert 0 class away 5 2.3' '24 board'
-} | dist/scoreboard > dist/bad_points.out 2> dist/bad_points.err || status=$?
-[ "$status" = 1 ]
-[ "$(cut -d ' ' -f 2 dist/bad_points.err)" = "$(seq 18)" ]
-grep -q 'home 0, away 0' dist/bad_points.out
-if grep -E '^ +(class|REFUSED)' dist/bad_points.out; then exit 1; fi
+  lines '21 class 5 2' '22 insert 0 class away 5 2.3' '24 board'
+} | play $(seq 18)
+shows 'home 0, away 0'
+if grep -E '^ +(class|REFUSED)' "$out"; then fail "That line reached the library."; fi
 
-# Each bad line is reported, and the game goes on.
-status=0
-printf '5 whistle\n5 goal hme\nsoon whistle\n4 whistle\n6 goal home 2\n%0300d whistle\n7 goal away\n8 board\n' 6 |
-  dist/scoreboard > dist/bad_lines.out 2> dist/bad_lines.err || status=$?
-[ "$status" = 1 ]
-[ "$(cut -d ' ' -f 2 dist/bad_lines.err | tr -d '\n')" = 23456 ]
-grep -q 'home 0, away 1' dist/bad_lines.out
+check "each bad line is reported, and the game goes on"
+lines '5 whistle' '5 goal hme' 'soon whistle' '4 whistle' '6 goal home 2' \
+  "$(printf '%0300d whistle' 6)" '7 goal away' '8 board' | play 2 3 4 5 6
+shows 'home 0, away 1'
 
-# A mistyped line lets no time pass, and shows nothing but its error.
-status=0
-printf '%s\n' '0 lineup home 1 2 6 7' '0 lineup away 1 2 6 7' '10 inbound home' '2000 whistel' \
-  '21 whistle' '22 board' | dist/scoreboard > dist/slip.out 2> dist/slip.err || status=$?
-[ "$status" = 1 ]
-echo "line 4 isn't a command at a later time" | diff - dist/slip.err
-diff - dist/slip.out << END
+check "a mistyped line lets no time pass, and shows nothing but its error"
+lines '0 lineup home 1 2 6 7' '0 lineup away 1 2 6 7' '10 inbound home' '2000 whistel' \
+  '21 whistle' '22 board' | play 4
+diff - "$out" << END
 0 lineup home 1 2 6 7
 0 lineup away 1 2 6 7
 10 inbound home
@@ -105,40 +138,27 @@ diff - dist/slip.out << END
     interval 0:00.0
 END
 
-# A command that's refused does let time pass.
-status=0
-printf '%s\n' '5 inbound home' '4 whistle' '7 strike 1' '6 whistle' '7 whistle' |
-  dist/scoreboard > dist/refused.out 2> dist/refused.err || status=$?
-[ "$status" = 1 ]
-[ "$(cut -d ' ' -f 2 dist/refused.err | tr -d '\n')" = 24 ]
-[ "$(grep -c REFUSED dist/refused.out)" = 2 ]
+check "a command that's refused does let time pass"
+lines '5 inbound home' '4 whistle' '7 strike 1' '6 whistle' '7 whistle' | play 2 4
+[ "$(grep -c REFUSED "$out")" = 2 ] || fail "Two commands should have been refused."
 
-# A line with a zero byte in it is bad, and the next one still counts.
-status=0
-printf '1 goal away\000\n2 goal home\n3 board\n' |
-  dist/scoreboard > dist/zero_byte.out 2> dist/zero_byte.err || status=$?
-[ "$status" = 1 ]
-[ "$(cut -d ' ' -f 2 dist/zero_byte.err)" = 1 ]
-grep -q 'home 1, away 0' dist/zero_byte.out
+check "a line with a zero byte in it is bad, and the next one still counts"
+printf '1 goal away\000\n2 goal home\n3 board\n' | play 1
+shows 'home 1, away 0'
 
-# A horn reaches the display at once, and not when the input ends.
-rm -f dist/live.out
+check "a horn reaches the display at once, and not when the input ends"
+rm "$out"
 {
-  printf '0 timeout home 0\n31 board\n'
+  lines '0 timeout home 0' '31 board'
   for _ in $(seq 300); do
-    if grep -qs 'HORN timeout' dist/live.out; then echo '32 whistle'; break; fi
+    if grep -qs 'HORN timeout' "$out"; then echo '32 whistle'; break; fi
     sleep 0.1
   done
-} | dist/scoreboard > dist/live.out
-grep -q '32 whistle' dist/live.out
+} | play
+shows '32 whistle'
 
-# Input that can't be read, or output that can't be written, isn't a success.
-status=0
-dist/scoreboard < hosts 2> dist/no_input.err || status=$?
-[ "$status" = 1 ]
-grep -q "can't read" dist/no_input.err
+check "input that can't be read isn't a success"
+expect_errors "can't read the input" < hosts
 
-status=0
-dist/scoreboard < hosts/c/sample_game.txt >&- 2> dist/no_output.err || status=$?
-[ "$status" = 1 ]
-grep -q "can't write" dist/no_output.err
+check "output that can't be written isn't a success"
+expect_errors "can't write the output" < hosts/c/sample_game.txt >&-
