@@ -138,6 +138,22 @@ diff - "$out" << END
     interval 0:00.0
 END
 
+check "times are read to the nearest millisecond, and clocks are shown rounded up"
+lines '0 lineup home 1 2 6 7' '0 lineup away 1 2 6 7' '10 inbound home' '49.999 board now' \
+  '50.0004 whistle # late' '50.0006 whistle' '51 entries' | play
+shows 'game 7:20.1'
+shows 'shot 0:00.1'
+shows 'HORN shot, due at 50.0'
+tail -n 2 "$out" > dist/entries.txt
+lines '    4 50.000 whistle' '    5 50.001 whistle' | diff - dist/entries.txt
+
+check "a line may have 254 characters before its newline, and no more"
+{
+  lines '0 lineup home 1 2 6 7' '0 lineup away 1 2 6 7'
+  printf '%-254s\n%-255s\n7 board\n' '5 goal home' '6 goal home'
+} | play 4
+shows 'home 1, away 0'
+
 check "a command that's refused does let time pass"
 lines '5 inbound home' '4 whistle' '7 strike 1' '6 whistle' '7 whistle' | play 2 4
 [ "$(grep -c REFUSED "$out")" = 2 ] || fail "Two commands should have been refused."
