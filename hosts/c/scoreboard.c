@@ -11,175 +11,182 @@ static const char *const horn_names[] = {"period", "shot", "timeout", "interval"
 static const char *const clock_names[] = {"game", "shot", "timeout", "interval", "penalty"};
 static const char *const phase_names[] = {"stopped", "live", "timeout", "interval", "over"};
 
-// ---- Buttons: each of these reads words from the current line ----
+static const char *const event_words[] = {
+  [rugby_Event_inbound] = "inbound",
+  [rugby_Event_possession] = "possession",
+  [rugby_Event_whistle] = "whistle",
+  [rugby_Event_goal] = "goal",
+  [rugby_Event_penalty] = "penalty",
+  [rugby_Event_timeout] = "timeout",
+  [rugby_Event_substitution] = "lineup",
+  [rugby_Event_next_period] = "next-period",
+  [rugby_Event_ejection] = "eject",
+  [rugby_Event_reclassification] = "class",
+};
 
-enum { MAX_LINE = 256 };
+static const char *const edit_words[] = {
+  [rugby_Edit_strike] = "strike",
+  [rugby_Edit_amend] = "amend",
+  [rugby_Edit_insert] = "insert",
+};
 
-static const char *next_word(void) {
-  const char *word = strtok(NULL, " \t\r\n");
-  return word ? word : "";
-}
+// ---- Buttons: each read_ function moves past what it reads, or returns false ----
+
+// A line has fewer numbers, stand-ins or edits than MAX_ITEMS, since each takes a word and a space.
+enum { MAX_LINE = 256, MAX_ITEMS = MAX_LINE / 2 };
+
+// Reads one line, a word at a time. A `;` is a word by itself.
+typedef struct {
+  char word[MAX_LINE];  // The next word, which is empty at the end of the line.
+  const char *rest;     // What follows it.
+
+  // The line's lineups point into these. The library copies them, so they needn't outlast the line.
+  int64_t numbers[MAX_ITEMS];
+  rugby_StandIn stand_ins[MAX_ITEMS];
+  size_t numbers_used, stand_ins_used;
+} Reader;
 
 static bool is(const char *word, const char *expected) { return strcmp(word, expected) == 0; }
 
-static bool parse_number(const char *word, int64_t *number) {
-  char extra;
-  return sscanf(word, "%18" SCNd64 "%c", number, &extra) == 1;
+static void move_on(Reader *reader) {
+  const char *start = reader->rest + strspn(reader->rest, " \t");
+  size_t size = *start == ';' ? 1 : strcspn(start, " \t;");
+  memcpy(reader->word, start, size);
+  reader->word[size] = 0;
+  reader->rest = start + size;
 }
 
-static bool parse_time(const char *word, int64_t *ms) {
+// Whether there's another word before the next `;` or the end of the line.
+static bool has_more(const Reader *reader) { return *reader->word && !is(reader->word, ";"); }
+
+static bool read_word(Reader *reader, const char *expected) {
+  if (!is(reader->word, expected)) return false;
+  move_on(reader);
+  return true;
+}
+
+// Reads any one of the words, and gives its position.
+static bool read_choice(Reader *reader, const char *const words[], size_t count, uint8_t *choice) {
+  for (*choice = 0; *choice < count; ++*choice) {
+    if (read_word(reader, words[*choice])) return true;
+  }
+  return false;
+}
+
+static bool read_number(Reader *reader, int64_t *number) {
+  char extra;
+  if (sscanf(reader->word, "%18" SCNd64 "%c", number, &extra) != 1) return false;
+  move_on(reader);
+  return true;
+}
+
+static bool read_time(Reader *reader, int64_t *ms) {
   char *end;
-  double seconds = strtod(word, &end);
-  if (end == word || *end || !(seconds >= 0 && seconds < 1e12)) return false;
+  double seconds = strtod(reader->word, &end);
+  if (end == reader->word || *end || !(seconds >= 0 && seconds < 1e12)) return false;
   *ms = (int64_t)(seconds * 1000 + 0.5);
+  move_on(reader);
   return true;
 }
 
 // Digits, which `.0` or `.5` may follow.
-static bool parse_points(const char *word, uint8_t *half_points) {
-  size_t digits = strspn(word, "0123456789");
-  const char *rest = word + digits;
-  if (digits == 0 || !(is(rest, "") || is(rest, ".0") || is(rest, ".5"))) return false;
-  double halves = 2 * strtod(word, NULL);
+static bool read_points(Reader *reader, uint8_t *half_points) {
+  size_t digits = strspn(reader->word, "0123456789");
+  const char *fraction = reader->word + digits;
+  if (digits == 0 || !(is(fraction, "") || is(fraction, ".0") || is(fraction, ".5"))) return false;
+  double halves = 2 * strtod(reader->word, NULL);
   if (halves > UINT8_MAX) return false;
   *half_points = (uint8_t)halves;
+  move_on(reader);
   return true;
 }
 
-static bool read_team(rugby_Team *team) {
-  const char *word = next_word();
-  *team = is(word, "home") ? rugby_Team_home : rugby_Team_away;
-  return is(word, team_names[*team]);
+static bool read_team(Reader *reader, rugby_Team *team) {
+  return read_choice(reader, team_names, COUNT(team_names), team);
 }
 
-static bool read_player(rugby_Player *player) {
-  return read_team(&player->team) && parse_number(next_word(), &player->number);
+static bool read_player(Reader *reader, rugby_Player *player) {
+  return read_team(reader, &player->team) && read_number(reader, &player->number);
 }
 
-// The lists in all of a line's lineups. They're only good until the next line, which is enough
-// because the library copies them. Each item takes a word, so they can't fill up.
-static struct {
-  int64_t numbers[MAX_LINE];
-  rugby_StandIn stand_ins[MAX_LINE];
-  size_t numbers_used, stand_ins_used;
-} lists;
-
-static bool read_lineup(rugby_Lineup *lineup) {
-  lineup->numbers = (rugby_IntList){.data = lists.numbers + lists.numbers_used};
-  lineup->stand_ins = (rugby_StandInList){.data = lists.stand_ins + lists.stand_ins_used};
-  if (!read_team(&lineup->team)) return false;
-  for (const char *word; *(word = next_word());) {
-    if (is(word, "for") && lineup->numbers.size > 0) {
-      rugby_StandIn *stand_in = &lineup->stand_ins.data[lineup->stand_ins.size++];
-      stand_in->number = lineup->numbers.data[lineup->numbers.size - 1];
-      if (!parse_number(next_word(), &stand_in->replaces)) return false;
-    } else if (!parse_number(word, &lineup->numbers.data[lineup->numbers.size++])) {
-      return false;
+static bool read_lineup(Reader *reader, rugby_Lineup *lineup) {
+  lineup->numbers = (rugby_IntList){.data = reader->numbers + reader->numbers_used};
+  lineup->stand_ins = (rugby_StandInList){.data = reader->stand_ins + reader->stand_ins_used};
+  if (!read_team(reader, &lineup->team)) return false;
+  while (has_more(reader)) {
+    int64_t number, replaces;
+    if (!read_number(reader, &number)) return false;
+    lineup->numbers.data[lineup->numbers.size++] = number;
+    while (read_word(reader, "for")) {
+      if (!read_number(reader, &replaces)) return false;
+      lineup->stand_ins.data[lineup->stand_ins.size++] = (rugby_StandIn){number, replaces};
     }
   }
-  lists.numbers_used += lineup->numbers.size;
-  lists.stand_ins_used += lineup->stand_ins.size;
+  reader->numbers_used += lineup->numbers.size;
+  reader->stand_ins_used += lineup->stand_ins.size;
   return true;
 }
 
-static bool read_event(const char *command, rugby_Event *event) {
-  bool is_read = true;
-  if (is(command, "whistle")) {
-    event->kind = rugby_Event_whistle;
-  } else if (is(command, "next-period")) {
-    event->kind = rugby_Event_next_period;
-  } else if (is(command, "inbound")) {
-    event->kind = rugby_Event_inbound;
-    is_read = read_team(&event->inbound);
-  } else if (is(command, "possession")) {
-    event->kind = rugby_Event_possession;
-    is_read = read_team(&event->possession);
-  } else if (is(command, "goal")) {
-    event->kind = rugby_Event_goal;
-    is_read = read_team(&event->goal);
-  } else if (is(command, "timeout")) {
-    event->kind = rugby_Event_timeout;
-    is_read = read_team(&event->timeout.team) && parse_number(next_word(), &event->timeout.kind);
-  } else if (is(command, "penalty")) {
-    event->kind = rugby_Event_penalty;
-    is_read = read_player(&event->penalty.player) && parse_number(next_word(), &event->penalty.kind);
-  } else if (is(command, "eject")) {
-    event->kind = rugby_Event_ejection;
-    is_read = read_player(&event->ejection);
-  } else if (is(command, "class")) {
-    event->kind = rugby_Event_reclassification;
-    is_read = read_player(&event->reclassification.player) &&
-              parse_points(next_word(), &event->reclassification.half_points);
-  } else if (is(command, "lineup")) {
-    event->kind = rugby_Event_substitution;
-    is_read = read_lineup(&event->substitution);
-  } else {
-    is_read = false;
+static bool read_event(Reader *reader, rugby_Event *event) {
+  if (!read_choice(reader, event_words, COUNT(event_words), &event->kind)) return false;
+  switch (event->kind) {
+    case rugby_Event_inbound: return read_team(reader, &event->inbound);
+    case rugby_Event_possession: return read_team(reader, &event->possession);
+    case rugby_Event_goal: return read_team(reader, &event->goal);
+    case rugby_Event_ejection: return read_player(reader, &event->ejection);
+    case rugby_Event_substitution: return read_lineup(reader, &event->substitution);
+    case rugby_Event_timeout:
+      return read_team(reader, &event->timeout.team) && read_number(reader, &event->timeout.kind);
+    case rugby_Event_penalty:
+      return read_player(reader, &event->penalty.player) && read_number(reader, &event->penalty.kind);
+    case rugby_Event_reclassification:
+      return read_player(reader, &event->reclassification.player) &&
+             read_points(reader, &event->reclassification.half_points);
+    default: return true;  // The others are just their word.
   }
-  return is_read && !*next_word();
 }
 
-static bool read_edit(const char *command, rugby_Edit *edit) {
-  if (is(command, "strike")) {
-    edit->kind = rugby_Edit_strike;
-    return parse_number(next_word(), &edit->strike) && !*next_word();
+static bool starts_edit(const Reader *reader) {
+  for (size_t kind = 0; kind < COUNT(edit_words); kind++) {
+    if (is(reader->word, edit_words[kind])) return true;
   }
-  if (is(command, "amend")) {
-    edit->kind = rugby_Edit_amend;
-    return parse_number(next_word(), &edit->amend.id) && parse_time(next_word(), &edit->amend.at) &&
-           read_event(next_word(), &edit->amend.event);
-  }
-  edit->kind = rugby_Edit_insert;
-  return is(command, "insert") && parse_time(next_word(), &edit->insert.at) &&
-         read_event(next_word(), &edit->insert.event);
+  return false;
 }
 
-// Ends the text at its first `;`, and returns what followed that, or NULL if it has none.
-static char *cut_edit(char *text) {
-  char *semicolon = strchr(text, ';');
-  if (!semicolon) return NULL;
-  *semicolon = 0;
-  return semicolon + 1;
-}
-
-// Returns how many edits there are, or 0 if one can't be read. `more` has those after the first.
-static size_t read_edits(const char *command, char *more, rugby_Edit edits[MAX_LINE]) {
-  for (size_t count = 0; command && read_edit(command, &edits[count++]);) {
-    if (!more) return count;
-    char *next = more;
-    more = cut_edit(next);
-    command = strtok(next, " \t");
+static bool read_edit(Reader *reader, rugby_Edit *edit) {
+  if (!read_choice(reader, edit_words, COUNT(edit_words), &edit->kind)) return false;
+  if (edit->kind == rugby_Edit_strike) return read_number(reader, &edit->strike);
+  if (edit->kind == rugby_Edit_amend) {
+    return read_number(reader, &edit->amend.id) && read_time(reader, &edit->amend.at) &&
+           read_event(reader, &edit->amend.event);
   }
-  return 0;
+  return read_time(reader, &edit->insert.at) && read_event(reader, &edit->insert.event);
 }
 
 typedef struct {
   enum { REPORT, CORRECTION, BOARD, ENTRIES } kind;
   rugby_Event event;
-  rugby_Edit edits[MAX_LINE];
+  rugby_Edit edits[MAX_ITEMS];
   size_t edit_count;
 } Command;
 
-// `more` is what follows the line's first `;`, if any.
-static bool read_command(char *more, Command *command) {
-  lists.numbers_used = lists.stand_ins_used = 0;
-  const char *word = next_word();
-  if (is(word, "strike") || is(word, "amend") || is(word, "insert")) {
-    command->kind = CORRECTION;
-    command->edit_count = read_edits(word, more, command->edits);
-    return command->edit_count > 0;
-  }
-  if (more) return false;
-  if (is(word, "board")) {
+// A command takes up the rest of its line.
+static bool read_command(Reader *reader, Command *command) {
+  if (read_word(reader, "board")) {
     command->kind = BOARD;
-    return true;
-  }
-  if (is(word, "entries")) {
+    while (has_more(reader)) move_on(reader);
+  } else if (read_word(reader, "entries")) {
     command->kind = ENTRIES;
-    return !*next_word();
+  } else if (starts_edit(reader)) {
+    command->kind = CORRECTION;
+    do {
+      if (!read_edit(reader, &command->edits[command->edit_count++])) return false;
+    } while (read_word(reader, ";"));
+  } else {
+    command->kind = REPORT;
+    if (!read_event(reader, &command->event)) return false;
   }
-  command->kind = REPORT;
-  return read_event(word, &command->event);
+  return !*reader->word;
 }
 
 // ---- Displays: each of these frees any result that it's given ----
@@ -267,7 +274,7 @@ static void show_board(rugby_Board board) {
 }
 
 static void show_lineup(rugby_Lineup lineup) {
-  printf("lineup %s", team_names[lineup.team]);
+  printf(" %s", team_names[lineup.team]);
   for (size_t i = 0; i < lineup.numbers.size; i++) {
     printf(" %" PRId64, lineup.numbers.data[i]);
     for (size_t j = 0; j < lineup.stand_ins.size; j++) {
@@ -277,29 +284,28 @@ static void show_lineup(rugby_Lineup lineup) {
   }
 }
 
-static void show_player(const char *command, rugby_Player player) {
-  printf("%s %s %" PRId64, command, team_names[player.team], player.number);
+static void show_player(rugby_Player player) {
+  printf(" %s %" PRId64, team_names[player.team], player.number);
 }
 
-// In the words that read_event reads.
+// In the form that read_event reads.
 static void show_event(rugby_Event event) {
+  fputs(event_words[event.kind], stdout);
   switch (event.kind) {
-    case rugby_Event_whistle: printf("whistle"); break;
-    case rugby_Event_next_period: printf("next-period"); break;
-    case rugby_Event_inbound: printf("inbound %s", team_names[event.inbound]); break;
-    case rugby_Event_possession: printf("possession %s", team_names[event.possession]); break;
-    case rugby_Event_goal: printf("goal %s", team_names[event.goal]); break;
-    case rugby_Event_ejection: show_player("eject", event.ejection); break;
+    case rugby_Event_inbound: printf(" %s", team_names[event.inbound]); break;
+    case rugby_Event_possession: printf(" %s", team_names[event.possession]); break;
+    case rugby_Event_goal: printf(" %s", team_names[event.goal]); break;
+    case rugby_Event_ejection: show_player(event.ejection); break;
     case rugby_Event_substitution: show_lineup(event.substitution); break;
     case rugby_Event_timeout:
-      printf("timeout %s %" PRId64, team_names[event.timeout.team], event.timeout.kind);
+      printf(" %s %" PRId64, team_names[event.timeout.team], event.timeout.kind);
       break;
     case rugby_Event_penalty:
-      show_player("penalty", event.penalty.player);
+      show_player(event.penalty.player);
       printf(" %" PRId64, event.penalty.kind);
       break;
     case rugby_Event_reclassification:
-      show_player("class", event.reclassification.player);
+      show_player(event.reclassification.player);
       printf(" %.1f", event.reclassification.half_points / 2.0);
       break;
   }
@@ -336,22 +342,20 @@ static void run_command(rugby_Game *game, const Command *command) {
 
 // Returns false, and changes nothing, if the line can't be read or is before the last command.
 static bool run_line(rugby_Game *game, char *line) {
-  char echo[MAX_LINE];
   line[strcspn(line, "#\r\n")] = 0;
-  strcpy(echo, line);
-  char *more = cut_edit(line);
-  const char *time = strtok(line, " \t");
-  if (!time) return !more;
+  Reader reader = {.rest = line};
+  move_on(&reader);
+  if (!*reader.word) return true;  // It's blank, or just a comment.
 
   // Time can't be taken back, so the whole line is read before any passes.
   int64_t now;
   Command command = {0};
-  if (!parse_time(time, &now) || !read_command(more, &command)) return false;
+  if (!read_time(&reader, &now) || !read_command(&reader, &command)) return false;
   rugby_UpdateOrTimeWentBack tick = rugby_Game_advance(game, now);
   if (tick.kind != rugby_UpdateOrTimeWentBack_ok) return false;
   show_update(&tick.ok, false);  // A real display would redraw the clocks here too.
 
-  puts(echo);
+  puts(line);
   run_command(game, &command);
   return true;
 }
