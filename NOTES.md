@@ -75,8 +75,8 @@
   horn could stop good play. That clock is listed as `silenced` even if it has been reset since.
 
 ### Old horns
-- A horn is **old** if the same horn has already sounded since its clock was last started, unless
-  it's for a later spell. So if time is put back and the clock just keeps running, it runs out
+- A horn is **old** if the same horn has already sounded during the same run of its clock, unless
+  it's now for a later spell. So if time is put back and the clock just keeps running, it runs out
   silently, even when a missed foul gives the same team a full shot clock. It gets its horn if play
   is restarted, or if a correction moves its start to the time of the old horn or later.
 - A **spell** is a possession, a timeout, or a period with its interval. A possession begins when

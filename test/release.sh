@@ -11,3 +11,9 @@ if grep -A 3 -E 'not proved|claims are weak' dist/release/rugby.h; then exit 1; 
 
 cc -O2 -iquote dist/release hosts/c/scoreboard.c dist/release/librugby.a -o dist/release/scoreboard
 dist/release/scoreboard < hosts/c/sample_game.txt | diff hosts/c/sample_game.expected -
+
+# The short game in README.md shows just what that says.
+sed '1,/^out\/scoreboard << END/d; /^END/,$d' README.md > dist/release/readme_game.txt
+sed '1,/^```text/d; /^```/,$d' README.md > dist/release/readme_game.expected
+[ -s dist/release/readme_game.txt ]
+dist/release/scoreboard < dist/release/readme_game.txt | diff dist/release/readme_game.expected -
