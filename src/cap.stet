@@ -50,9 +50,6 @@ pub fn find_excess(
   var total = 0, allowed = Int(cap)
   for done, athlete in lineup {
     invariant total - allowed == cap_used_by(lineup[..done], stand_ins, roster) - cap
-    invariant total - allowed + cap
-      >= lineup[..done].sum(one => Int(one.half_points))
-        - lineup[..done].sum(one => Int(one.allowance))
 
     counted = counted_as(athlete, stand_ins, roster)
     total += counted.half_points

@@ -101,7 +101,6 @@ pub proof fn reported_with_latest_points(start: Play, entries: [Entry]) {
   reported_with_latest_points(start, earlier)
   history = reported(start, earlier) else return
   before = history.until(last.at) else return
-  prove has_latest_points(before.play, start, earlier)
   after = before.play.applied(last.event, last.id) else return
   keeps_latest_points(start, entries, before.play, after)
 }

@@ -6,10 +6,6 @@ pub proof fn waits_in_steps(stand_ins: [StandIn], team: Team, halfway: [Penalty]
   claim still_serving(still_serving(stand_ins, team, halfway), team, later)
     == still_serving(stand_ins, team, later)
 
-  prove every rest in later {
-    any penalty in halfway { penalty.player == rest.player }
-  }
-
   if stand_ins.is_empty() { return }
   waits_in_steps(stand_ins[..stand_ins.size - 1], team, halfway, more)
 }
