@@ -177,16 +177,20 @@ calls that return. The code that copies values to and from C is trusted.
 
 **Lineups and points**
 - No lineup is ever over its cap plus its allowances, even after a correction.
-- A substitution is accepted exactly when it's legal.
+- A substitution is accepted exactly when it's legal, by the rules for stand-ins and disqualified
+  athletes too.
 - Each athlete is counted with their latest points, and keeps their allowance.
 - Until the game is over, anyone on the roster can be reclassified, unless their team's lineup would
-  go over the cap. That changes nothing but their points, so play or a timeout goes on.
+  go over the cap. That only ever refuses higher points.
+- A reclassification changes no clock, penalty or foul, nor anyone else's points. It doesn't stop
+  play or end a timeout.
 
 **Penalties and goals**
 - A penalty adds just its length to a player's time. They serve just the time that comes off the
   game clock, which runs only while the ball is live, and are released exactly when it's up.
 - A goal shortens the time of the player that the rules name, and nobody else's. It never releases
-  two players, or one of the scorer's. No other report lets anyone off any time.
+  two players, or one of the scorer's. No other report shortens anyone's time, except by passing it
+  to a stand-in.
 - A stand-in takes over all of one player's penalties, each with its time, its kind and its place in
   the order for a goal. They use at least as much of the cap as that player did.
 - A replaced player is kept out of the lineup for just as long as the stand-in is in the box.
@@ -201,8 +205,8 @@ calls that return. The code that copies values to and from C is trusted.
 **Horns**
 - `advance` lists each clock that has run out, once, with the time that it did. If the shot and game
   clocks run out together, it lists only the period.
-- Each of those gets its horn unless that's an old one, as NOTES.md defines it. Only a correction
-  can make a horn old.
+- Each of those gets its horn unless that's an old one, as NOTES.md defines it. In a game with no
+  correction, they all get theirs.
 - Each horn's origin is the entry that NOTES.md names. One entry never gives the same horn twice,
   unless its clock was started again in between.
 - A report or a correction sounds no horn, and never makes the game forget one.
@@ -214,8 +218,8 @@ calls that return. The code that copies values to and from C is trusted.
   the first place.
 - It's refused exactly when an edit has a bad id or time, or an entry would then have been refused.
   It names the first such entry, with the reason.
-- It lists as `silenced` each clock that now turns out to have run out, unless its horn is old or it
-  ran out at the same time before.
+- It lists as `silenced` each clock that now turns out to have run out, unless its horn is old or
+  it ran out at the same time before.
 
 **Every call**
 - A game is set up exactly when no teammates share a number and the rules can be played. They need
