@@ -11,7 +11,7 @@ import ./src/board { Board, Update }
 import ./src/clocks { Expiry, Horn, is_in_turn }
 import ./src/effects
 import ./src/events { Event, Foul, Refusal }
-import ./src/horns { Heard, Horns }
+import ./src/horns { Horns }
 import ./src/logbook {
   Conflict, Edit, Entry, Logbook, has_latest_points, has_origin, has_start, reported,
 }
@@ -194,33 +194,18 @@ export fn Game.advance(edit self, now: Int) -> Update fails TimeWentBack {
   proof @logbook.explains_origins(@start, @play, @expiries, now)
   before = @play
   expiries = @play.advance(now)
-
-  // A spell begins no later than its origin, so it's never a later one than its own horn's.
-  prove every expiry in expiries { has_origin(@logbook.entries, expiry.origin()) }
-  prove every expiry in expiries {
-    every heard: Heard {
-      if heard.expiry.origin().id == expiry.origin().id {
-        not heard.has_given_way(expiry, @logbook)
-      }
-    }
-  }
-
+  proof @horns.repeats_none(expiries, @logbook)
   prove every expiry in expiries {
     (old self).has_silent_clock() or not @horns.has_sounded_since(expiry.horn, expiry.started_at)
   }
 
   silenced = expiries.filter(expiry => @horns.is_old(expiry, @logbook))
   horns = @horns.sound(expiries, @logbook)
-  prove every expiry in horns {
-    every heard in (old @horns).heard {
-      if heard.expiry.horn == expiry.horn and heard.expiry.at > expiry.started_at {
-        heard.has_given_way(expiry, @logbook)
-      }
-    }
+  @expiries += expiries
+  prove every expiry in expiries {
+    has_start(@logbook.entries, @expiries, expiry.horn, expiry.started_at)
   }
 
-  prove is_in_turn(horns)
-  @expiries += expiries
   Update { ..Update.between(before, @play), horns, silenced }
 }
 

@@ -1,8 +1,11 @@
 // Remembers the horns that have sounded. A correction can rewrite the game, but not what the hall
 // has heard, so this is kept outside of what's replayed.
-import ./clocks { Expiry, Horn }
+
+part proofs/horns
+
+import ./clocks { Expiry, Horn, is_in_turn }
 import ./events { Event }
-import ./logbook { Logbook }
+import ./logbook { Logbook, has_origin }
 
 // `event` is that of the horn's origin, as it was when the horn sounded.
 pub data Heard { expiry: Expiry, event: Event? }
