@@ -165,6 +165,8 @@ pub fn PenaltyBox.serve(edit self, played: Millis) {
   }
 
   claim @penalties == served(old @penalties, played)
+  claim @penalties.size < old @penalties.size
+    or every penalty in old @penalties { penalty.left > played }
 
   @penalties = @penalties.filter_map(penalty => penalty.shortened(played))
 }

@@ -125,9 +125,14 @@ pub fn Play.advance(edit self, now: Millis) -> List<Expiry> {
   if @clocks.phase is :live {
     game_left = @clocks.game_left
     expiries = @clocks.run_play(now, @interval_to_come())
+    penalties = @box.penalties.size
     @box.serve(game_left - @clocks.game_left)
-    @home.end_waits(:home, @box)
-    @away.end_waits(:away, @box)
+
+    // Most ticks end no penalty, so they're spared the search.
+    if @box.penalties.size < penalties {
+      @home.end_waits(:home, @box)
+      @away.end_waits(:away, @box)
+    }
   }
 
   if @clocks.wait(now) is some(expiry) { expiries.push(expiry) }
